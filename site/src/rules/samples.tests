@@ -1,0 +1,20 @@
+// Blocks for tests to peel.
+import ./block { Block, Flaw, FlawKind, Span }
+import ./sheet { Layers, Sheet }
+
+pub fn flat_block(flaws: List<Flaw> = []) -> Block { Block { surface: Sheet.even(50), flaws } }
+
+// Its surface drops from 50 to `then` at column 40.
+pub fn stepped_block(then: Layers) -> Block {
+  Block { surface: Sheet.of((column, _) => if column < 40 { 50 } else { then }) }
+}
+
+// It covers columns 30 to 33 and lanes 4 to 13.
+pub fn flaw(kind: FlawKind, lowest: Layers, highest: Layers) -> Flaw {
+  Flaw {
+    kind,
+    columns: Span { first: 30, last: 33 },
+    lanes: Span { first: 4, last: 13 },
+    heights: Span { first: lowest, last: highest },
+  }
+}
