@@ -1,6 +1,6 @@
 // A crack on its way through a block. It crosses a column at a time, and has a height of its own in
 // each lane, so a flaw can throw part of it and leave the rest alone.
-import ./block { Block }
+import ./block { Block, Flaw }
 import ./sheet { Column, Lane, Layers, Sheet, area, columns, lanes, max_layers, point }
 
 // The block stays whole until the leaf is lifted off, and `leaf` is what lies over the crack so
@@ -28,14 +28,15 @@ pub fn Split.new(take block: Block, depth: Layers) -> Split {
 
 pub fn Split.is_over(self) -> Bool { @reached == columns or @front.all(height => height is none) }
 
-// Whether the crack went straight on in a lane, as far as there was mica to go through, or else met
-// one of the block's flaws.
-pub spec fn holds_its_layer(before: Split, after: Split, lane: Lane) -> Bool {
+// Whether the crack moved by just `rise` layers in a lane. It's let off only if that took it out
+// through the surface, or into one of the block's flaws, and it can't go under the bottom.
+pub spec fn moves_by(rise: Int, before: Split, after: Split, lane: Lane) -> Bool {
   height = before.front[lane] else return after.front[lane] is none
   if before.reached == columns { return after.front[lane] == height }
-  after.front[lane] == height
-    or (after.front[lane] is none and before.block.surface.at(before.reached, lane) <= height)
-    or any flaw in before.block.flaws { flaw.blocks(before.reached, lane, height) }
+  aimed = max(height + rise, 0)
+  if aimed >= before.block.surface.at(before.reached, lane) { return after.front[lane] is none }
+  (after.front[lane] is some(now) and now == aimed)
+    or any flaw in before.block.flaws { flaw.blocks(before.reached, lane, aimed) }
 }
 
 // Opens the next column, after moving the whole crack up by `rise` layers.
@@ -43,17 +44,14 @@ pub fn Split.advance(edit self, rise: Int) {
   require @reached < columns and -1 <= rise <= 1
   spec column = old @reached
   claim @reached == column + 1 and @block == old @block
-  claim every lane in 0..lanes {
-    @front[lane] == next_height(@block, column, lane, (old @front)[lane], rise)
-  }
-
-  claim if rise == 0 {
-    every lane in 0..lanes { holds_its_layer(old self, self, lane) }
-  }
+  claim every lane in 0..lanes { moves_by(rise, old self, self, lane) }
 
   // The leaf gains just what's over the crack, and the part that was already open stays as it was.
   claim every lane in 0..lanes {
-    @leaf.at(column, lane) == over(@block.surface.at(column, lane), @front[lane])
+    match @front[lane] {
+      some(height) => height + @leaf.at(column, lane) == @block.surface.at(column, lane)
+      none => @leaf.at(column, lane) == 0
+    }
   }
 
   claim every at in 0..column * lanes { @leaf.points[at] == (old @leaf).points[at] }
@@ -76,6 +74,18 @@ fn next_height(block: Block, column: Column, lane: Lane, from: Layers?, rise: In
 }
 
 fn over(surface: Layers, crack: Layers?) -> Layers { surface - (crack else surface) }
+
+// A flaw that the crack would meet in this column, if it went there from `rise` layers higher.
+pub fn Split.flaw_in_the_way(self, column: Column, rise: Int) -> Flaw? {
+  for lane in 0..lanes {
+    height = @front[lane] else continue
+    aimed = (height + rise).clamp(0, max_layers)
+    if aimed >= @block.surface.at(column, lane) { continue }
+    if @block.flaw_at(column, lane, aimed) is some(flaw) { return flaw }
+  }
+
+  none
+}
 
 // The block as it will be once the leaf is lifted off.
 pub fn Split.remainder(self) -> Block {

@@ -1,0 +1,130 @@
+// The blade at work on one leaf. Time passes in ticks, so a peel goes the same way on any screen.
+import ./block { Block, FlawKind }
+import ./sheet { Layers, lanes }
+import ./split { Split, moves_by }
+
+pub const tick_ms = 10
+pub const ticks_per_column = 7
+
+// Strain grows by one for each tick of pushing.
+pub const breaking_strain = 170
+const strain_after_a_slip = 100
+const easing_per_tick = 2
+
+pub type Strain = Int where 0 <= it <= breaking_strain
+
+// How many ticks the blade spends at each tilt.
+pub type Beat = Int where it > 0
+
+pub table Tilt | rise: Int {
+  up           | 1
+  level        | 0
+  down         | -1
+}
+
+const rocking: [Tilt; 4] = [:level, :up, :level, :down]
+
+// Why the crack changed layers.
+pub type Cause = steered(Tilt) | slipped | struck(FlawKind)
+pub data Mark { column: Int, cause: Cause }
+
+pub type Peel {
+  pub readonly split: Split,
+  pub readonly beat: Beat,
+  pub readonly is_pushing: Bool = false,
+  pub readonly strain: Strain = 0,
+  pub readonly marks: List<Mark> = [],
+  // The ticks since the peel was set up, and those spent pushing since the crack last advanced.
+  pub readonly clock: Int = 0,
+  pub readonly travel: Int = 0,
+}
+  claim @clock >= 0 and 0 <= @travel < ticks_per_column
+
+pub fn Peel.new(take block: Block, depth: Layers, beat: Beat) -> Peel {
+  claim result.split.block == block and result.split.reached == 0
+
+  Peel { split: Split(block, depth), beat }
+}
+
+pub fn Peel.has_begun(self) -> Bool { @split.reached > 0 }
+
+pub fn Peel.tilt(self) -> Tilt { rocking[@clock / @beat % 4] }
+
+// Where a push would send the crack now. The first one only seats the blade, so it's always true.
+pub fn Peel.aim(self) -> Tilt {
+  claim result == if @split.reached == 0 { Tilt.level } else { @tilt() }
+
+  if @has_begun() { @tilt() } else { :level }
+}
+
+// Starts a push, which opens a column at once, in the direction that the blade is pointing.
+pub fn Peel.press(edit self) {
+  spec is_ignored = old (@is_pushing or @split.is_over())
+  claim if is_ignored { identical(self, old self) }
+  claim if not is_ignored {
+    @is_pushing
+      and @split.reached == old @split.reached + 1
+      and every lane in 0..lanes { moves_by((old @aim()).rise, old @split, @split, lane) }
+  }
+
+  claim @split.block == old @split.block
+
+  if @is_pushing or @split.is_over() { return }
+  aim = @aim()
+  if aim != :level { @mark(:steered(aim)) }
+  @is_pushing = true
+  @strain = min(@strain + ticks_per_column, breaking_strain)
+  @advance(aim.rise)
+}
+
+pub fn Peel.release(edit self) {
+  claim identical(self, Peel { ..old self, is_pushing: false })
+
+  @is_pushing = false
+}
+
+pub fn Peel.tick(edit self) {
+  // While the blade rests, the crack stays where it is and the strain eases.
+  claim if not old @is_pushing {
+    identical(@split, old @split) and (@strain < old @strain or @strain == 0)
+  }
+
+  // While it's pushed, the crack keeps its layer however the blade rocks, until the strain is full.
+  spec rise = if old @strain + 1 >= breaking_strain { 1 } else { 0 }
+  claim identical(@split, old @split)
+    or every lane in 0..lanes { moves_by(rise, old @split, @split, lane) }
+  claim @split.block == old @split.block
+
+  @clock += 1
+  if not @is_pushing or @split.is_over() {
+    @strain = max(@strain - easing_per_tick, 0)
+    return
+  }
+
+  @strain = min(@strain + 1, breaking_strain)
+  if @travel + 1 < ticks_per_column {
+    @travel += 1
+  } else if @strain < breaking_strain {
+    @advance(0)
+  } else {
+    // An overbent leaf relieves itself by shedding a layer, so a slip is always upward.
+    @mark(:slipped)
+    @strain = strain_after_a_slip
+    @advance(1)
+  }
+}
+
+fn Peel.advance(edit self, rise: Int) {
+  require @split.reached < sheet.columns
+
+  if @split.flaw_in_the_way(@split.reached, rise) is some(flaw) {
+    is_marked =
+      @marks.any(mark => mark.cause == :struck(flaw.kind) and flaw.columns.has(mark.column))
+    if not is_marked { @mark(:struck(flaw.kind)) }
+  }
+
+  @travel = 0
+  @split.advance(rise)
+}
+
+fn Peel.mark(edit self, cause: Cause) { @marks.push(Mark { column: @split.reached, cause }) }
