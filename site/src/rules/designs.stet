@@ -1,0 +1,29 @@
+// The lanterns that can be made, from the gentlest to the hardest.
+import json { Json }
+import ./peel { Beat }
+import ./sheet { Layers }
+
+// `terraces` is how many steps a fresh block has in its surface, and `clear_layers` is how many lie
+// between one flaw and the next above it, on average.
+pub table Design | title: Str | beat: Beat | terraces: Int | clear_layers: Int {
+  ember          | "Ember"    | 70         | 0             | 12
+  tide           | "Tide"     | 60         | 1             | 9
+  orchard        | "Orchard"  | 52         | 2             | 8
+  nocturne       | "Nocturne" | 45         | 3             | 6
+  carnival       | "Carnival" | 38         | 3             | 5
+}
+
+Design is Json
+
+// The thickness that each pane calls for.
+pub fn Design.panes(self) -> List<Layers> {
+  match self {
+    :ember => [12, 5, 13, 11]
+    :tide => [8, 9, 15, 10, 7]
+    :orchard => [16, 11, 17, 12, 10, 6]
+    :nocturne => [7, 14, 3, 13, 8, 2]
+    :carnival => [13, 12, 11, 16, 9, 8, 14, 19]
+  }
+}
+
+pub fn Design.next(self) -> Design? { Design.all.get(Int(self) + 1) }
