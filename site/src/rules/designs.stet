@@ -21,7 +21,7 @@ pub fn Design.panes(self) -> List<Layers> {
     :ember => [12, 5, 13, 11]
     :tide => [8, 9, 15, 10, 7]
     :orchard => [16, 11, 17, 12, 10, 6]
-    :nocturne => [7, 14, 3, 13, 8, 2]
+    :nocturne => [7, 14, 4, 13, 8, 15]
     :carnival => [13, 12, 11, 16, 9, 8, 14, 19]
   }
 }

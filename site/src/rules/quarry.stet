@@ -52,7 +52,7 @@ fn stack_flaws(edit rng: Rng, column: Int, ceiling: Int, clear_layers: Int) -> L
 }
 
 fn grow_flaw(edit rng: Rng, column: Int, height: Int) -> Flaw {
-  width = 8 + rng.below(4)
+  width = 11 + rng.below(5)
   lane = rng.below(lanes - width + 1)
   Flaw {
     kind: if rng.chance(0.5) { FlawKind.garnet } else { :bubble },

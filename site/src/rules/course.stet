@@ -1,0 +1,72 @@
+// Works out where the crack ought to go, and what to tell the player about it.
+import ./block { Block, Flaw, FlawKind }
+import ./peel { Peel, Tilt, breaking_strain }
+import ./sheet { Column, Layers, columns, commonest }
+import ./split { Split }
+
+// The coach warns of a flaw this many columns ahead, and says to steer when it's within the second.
+const warning_distance = 16
+const steering_distance = 7
+
+pub const warning_strain = breaking_strain * 7 / 10
+
+// The height of the block's surface in most of this column's lanes.
+pub fn surface_height(block: Block, column: Column) -> Layers {
+  commonest(block.surface.across(column)) else panic("a sheet has lanes")
+}
+
+// The height of the crack's tip in most of the lanes that it's still in.
+pub fn tip_height(split: Split) -> Layers? { commonest(split.front.filter_map(height => height)) }
+
+// How thick the leaf will be in the next column, if the crack goes straight on.
+pub fn thickness_ahead(split: Split) -> Layers {
+  tip = tip_height(split) else return 0
+  max(surface_height(split.block, min(split.reached, columns - 1)) - tip, 0)
+}
+
+// The nearest flaw that the crack would meet in so many columns, after one push at this tilt.
+pub fn flaw_ahead(split: Split, tilt: Tilt, distance: Int) -> Flaw? {
+  for column in split.reached..min(split.reached + distance, columns) {
+    if split.flaw_in_the_way(column, tilt.rise) is some(flaw) { return flaw }
+  }
+
+  none
+}
+
+// The tilt that comes nearest to the wanted thickness, and meets no flaw in so many columns.
+pub fn best_tilt(split: Split, wanted: Layers, distance: Int) -> Tilt {
+  thickness = thickness_ahead(split)
+  tip = tip_height(split) else return :level
+  best = Tilt.all.min_by(tilt => {
+    leaves_block = thickness - tilt.rise <= 0 or tip + tilt.rise < 0
+    meets_flaw = flaw_ahead(split, tilt, distance) is not none
+    (leaves_block, meets_flaw, (thickness - tilt.rise - wanted).abs(), tilt != :level)
+  })
+
+  best else :level
+}
+
+pub type Advice =
+  | begin
+  | let_go
+  | beware(FlawKind)
+  | dodge(FlawKind, Tilt)
+  | pass_by
+  | correct(Tilt)
+  | keep_pushing
+  | resume
+
+pub fn advise(peel: Peel, wanted: Layers) -> Advice {
+  if not peel.has_begun() { return :begin }
+  if peel.is_pushing and peel.strain >= warning_strain { return :let_go }
+  split = peel.split
+  tilt = best_tilt(split, wanted, steering_distance)
+  if tilt != :level {
+    flaw = flaw_ahead(split, :level, steering_distance) else return :correct(tilt)
+    return :dodge(flaw.kind, tilt)
+  }
+
+  if flaw_ahead(split, :level, warning_distance) is some(flaw) { return :beware(flaw.kind) }
+  if best_tilt(split, wanted, 0) != :level { return :pass_by }
+  if peel.is_pushing { :keep_pushing } else { :resume }
+}
