@@ -1,0 +1,115 @@
+// One lantern in the making: its panes, and the block that they're being peeled from.
+import json { Json }
+import ./block { Block }
+import ./course { surface_height }
+import ./designs { Design }
+import ./grade { Grade, grade }
+import ./peel { Peel }
+import ./quarry { cut_block }
+import ./sheet { Layers, Sheet, area }
+import ./split { Split }
+
+// `loose` is a leaf that has come off the block, and has yet to be set or thrown away.
+pub type Job {
+  pub readonly design: Design,
+  pub readonly block: Block,
+  pub readonly blocks_used: u32 = 1,
+  pub readonly panes: List<Sheet?>,
+  pub readonly chosen: Int = 0,
+  pub readonly loose: Sheet? = none,
+}
+  claim @panes.size == @design.panes().size and 0 <= @chosen < @panes.size
+
+Job is Json
+
+pub fn Job.new(design: Design) -> Job {
+  Job { design, block: cut_block(design, 1), panes: List.filled(design.panes().size, none) }
+}
+
+pub fn Job.wanted(self) -> Layers { @design.panes()[@chosen] }
+
+pub fn Job.is_block_spent(self) -> Bool { surface_height(@block, 0) < @wanted() }
+
+pub fn Job.is_complete(self) -> Bool { @panes.all(pane => pane is not none) }
+
+pub fn Job.grade_of(self, pane: Int) -> Grade? {
+  @panes[pane].map(leaf => grade(leaf, @design.panes()[pane]))
+}
+
+pub fn Job.stars(self) -> Int {
+  var stars = 0
+  for pane in 0..@panes.size { stars += @grade_of(pane)?.stars() else 0 }
+  stars
+}
+
+pub fn Job.start_peel(self) -> Peel {
+  claim result.split.block == @block
+
+  Peel(@block, @wanted(), @design.beat)
+}
+
+pub fn Job.choose(edit self, pane: Int) {
+  require 0 <= pane < @panes.size
+  claim identical(self, Job { ..old self, chosen: pane })
+
+  @chosen = pane
+}
+
+// Takes a leaf off the block. A split of any other block is ignored, so the same layers can't be
+// lifted twice, even from two tabs.
+pub fn Job.lift(edit self, split: Split) {
+  spec is_lifted = old (split.block == @block and @loose is none)
+  claim if is_lifted { @loose == split.leaf } else { identical(self, old self) }
+  claim if is_lifted {
+    every at in 0..area {
+      @block.surface.points[at] + split.leaf.points[at] == (old @block).surface.points[at]
+    }
+  }
+
+  claim identical(@panes, old @panes)
+
+  if split.block != @block or @loose is not none { return }
+  @block = split.remainder()
+  @loose = split.leaf
+}
+
+// Sets the loose leaf in the chosen pane, and moves on to the pane that most needs work.
+pub fn Job.set_leaf(edit self) {
+  claim @loose is none and identical(@block, old @block)
+  claim every pane in 0..@panes.size {
+    is_set = pane == old @chosen and old @loose is not none
+    @panes[pane] == if is_set { old @loose } else { (old @panes)[pane] }
+  }
+
+  leaf = @loose.take() else return
+  @panes[@chosen] = leaf
+  @chosen = @neediest_pane()
+}
+
+fn Job.neediest_pane(self) -> Int {
+  claim 0 <= result < @panes.size
+
+  var neediest = 0
+  for pane in 1..@panes.size {
+    if @true_color(pane) < @true_color(neediest) { neediest = pane }
+  }
+
+  neediest
+}
+
+// An empty pane counts as worse than any leaf.
+fn Job.true_color(self, pane: Int) -> Int { @grade_of(pane)?.true_color else -1 }
+
+// The layers of a leaf that's thrown away don't go back into the block.
+pub fn Job.discard_leaf(edit self) {
+  claim identical(self, Job { ..old self, loose: none })
+
+  @loose = none
+}
+
+pub fn Job.replace_block(edit self) {
+  claim identical(@panes, old @panes) and identical(@loose, old @loose)
+
+  @blocks_used += 1
+  @block = cut_block(@design, @blocks_used)
+}

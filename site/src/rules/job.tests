@@ -1,0 +1,57 @@
+import ./apprentice { peel_leaf }
+
+fn peel_one(edit job: Job) { job.lift(peel_leaf(job.block, job.wanted(), 1)) }
+
+fn mica_in(sheet: Sheet) -> Int { sheet.points.sum() }
+
+test "four leaves fill the first lantern, and with the block they add up to what was quarried" {
+  var job = Job(:ember)
+  quarried = mica_in(job.block.surface)
+  for pane in 0..4 {
+    expect job.chosen == pane and not job.is_complete()
+    peel_one(edit job)
+    job.set_leaf()
+  }
+
+  expect job.is_complete() and job.stars() == 12
+  expect mica_in(job.block.surface) + job.panes.filter_map(pane => pane).sum(mica_in) == quarried
+}
+
+test "the same leaf can't be lifted twice" {
+  var job = Job(:ember)
+  split = peel_leaf(job.block, 12, 1)
+  job.lift(split)
+  job.discard_leaf()
+  job.lift(split)
+  expect job.loose is none and surface_height(job.block, 0) == 55 - 12
+}
+
+test "a loose leaf can be set in another pane, and is graded for that one" {
+  var job = Job(:ember)
+  peel_one(edit job)
+  job.choose(1)
+  job.set_leaf()
+  expect job.grade_of(0) is none and job.grade_of(1)?.true_color == 0 and job.chosen == 0
+}
+
+test "a block is spent once it's thinner than the pane needs, and can be replaced" {
+  var job = Job(:ember)
+  for _ in 0..4 {
+    expect not job.is_block_spent()
+    peel_one(edit job)
+    job.discard_leaf()
+  }
+
+  expect job.is_block_spent()
+  job.choose(1)
+  expect not job.is_block_spent()
+  job.replace_block()
+  expect job.blocks_used == 2 and surface_height(job.block, 0) == 55
+}
+
+test "a job reads back as it was saved, and one with a pane too few is refused" {
+  var job = Job(:ember)
+  peel_one(edit job)
+  expect json.try_decode<Job>(json.encode(job)) == job
+  expect json.try_decode<Job>(json.encode(job).replace("ember", "tide")) is none
+}
