@@ -20,7 +20,7 @@ pub type Job {
 }
   claim @panes.size == @design.panes().size and 0 <= @chosen < @panes.size
 
-Job is Json
+pub Job is Json
 
 pub fn Job.new(design: Design) -> Job {
   Job { design, block: cut_block(design, 1), panes: List.filled(design.panes().size, none) }

@@ -48,6 +48,12 @@ pub fn Peel.new(take block: Block, depth: Layers, beat: Beat) -> Peel {
 
 pub fn Peel.has_begun(self) -> Bool { @split.reached > 0 }
 
+// How far the crack has run, in columns, for drawing it smoothly between one and the next.
+pub fn Peel.tip(self) -> F64 {
+  if @split.is_over() or not @has_begun() { return F64(@split.reached) }
+  F64(@split.reached - 1) + F64(@travel + 1) / F64(ticks_per_column)
+}
+
 pub fn Peel.tilt(self) -> Tilt { rocking[@clock / @beat % 4] }
 
 // Where a push would send the crack now. The first one only seats the blade, so it's always true.

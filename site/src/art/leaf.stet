@@ -1,0 +1,73 @@
+// Draws a sheet from above.
+import browser
+import ../rules/colors { color_of }
+import ../rules/sheet { Lane, Layers, Sheet, columns, lanes }
+import ./easel { Frame, add_line }
+import ./grain { corner }
+
+// A stretch of one lane that's all of one thickness. It stops short of column `end`.
+data Run { lane: Lane, start: Int, end: Int }
+
+// Paints a leaf as it looks between the polarizers, where nothing but thickness sets its color.
+pub fn paint_leaf(pen: CanvasRenderingContext2D, frame: Frame, leaf: Sheet) {
+  paint_by_thickness(pen, frame, leaf, thickness => color_of(thickness).css())
+}
+
+// All of one thickness is filled at once, so that no seams show between its lanes.
+pub fn paint_by_thickness(
+  pen: CanvasRenderingContext2D,
+  frame: Frame,
+  sheet: Sheet,
+  color_for: fn(Layers) -> Text,
+) {
+  for thickness, runs in runs_by_thickness(sheet) {
+    if thickness == 0 { continue }
+    pen.begin_path()
+    for run in runs { add_run(pen, frame, run) }
+    pen.fill_style = color_for(thickness)
+    pen.fill()
+  }
+}
+
+fn runs_by_thickness(sheet: Sheet) -> Map<Layers, List<Run>> {
+  var runs = Map<Layers, List<Run>>()
+  for lane in 0..lanes {
+    var start = 0
+    for end in 1..=columns {
+      thickness = sheet.at(start, lane)
+      if end < columns and sheet.at(end, lane) == thickness { continue }
+      runs.get_or_insert(thickness, []).push(Run { lane, start, end })
+      start = end
+    }
+  }
+
+  runs
+}
+
+fn add_run(pen: CanvasRenderingContext2D, frame: Frame, run: Run) {
+  count = run.end - run.start + 1
+  near_side = List.filled_by(count, step => corner(frame, run.start + step, run.lane))
+  far_side = List.filled_by(count, step => corner(frame, run.end - step, run.lane + 1))
+  add_line(pen, near_side + far_side)
+}
+
+// Draws a hairline wherever a sheet steps from one thickness to another.
+pub fn trace_steps(pen: CanvasRenderingContext2D, frame: Frame, sheet: Sheet, color: Str) {
+  pen.begin_path()
+  for column in 0..columns {
+    for lane in 0..lanes {
+      thickness = sheet.at(column, lane)
+      if column > 0 and sheet.at(column - 1, lane) != thickness {
+        add_line(pen, [corner(frame, column, lane), corner(frame, column, lane + 1)])
+      }
+
+      if lane > 0 and sheet.at(column, lane - 1) != thickness {
+        add_line(pen, [corner(frame, column, lane), corner(frame, column + 1, lane)])
+      }
+    }
+  }
+
+  pen.stroke_style = color
+  pen.line_width = 1
+  pen.stroke()
+}

@@ -1,0 +1,70 @@
+// The peel that's under way, and the clock and the hands that drive it.
+import ./rules/peel { tick_ms }
+import ./workshop
+
+// A hidden tab gets no frames, so a longer gap between two counts as only this long.
+const longest_frame_ms = 100.0
+
+pub type Hand = key(Text) | pointer(Int)
+
+pub var peel = workshop.job.start_peel()
+
+// The blade is pushed for as long as any key or finger is holding it.
+var hands: List<Hand> = []
+
+pub live can_push = workshop.job.loose is none and not workshop.job.is_block_spent()
+pub live is_over = @peel.split.is_over()
+
+pub fn hold(hand: Hand) {
+  if not @can_push { return }
+  if not @hands.has(hand) { @hands.push(hand) }
+  @peel.press()
+}
+
+pub fn let_go(hand: Hand) {
+  @hands.retain(other => other != hand)
+  if @hands.is_empty() { @peel.release() }
+}
+
+pub fn let_go_of_everything() {
+  @hands = []
+  @peel.release()
+}
+
+// A key that's let go in another window is never reported.
+task let_go_when_away {
+  loop {
+    await Window.wait_for(["blur", "visibilitychange"])
+    let_go_of_everything()
+  }
+}
+
+task set_up_the_next_leaf {
+  restart on workshop.job
+
+  @hands = []
+  @peel = workshop.job.start_peel()
+}
+
+task keep_time {
+  run while @can_push
+
+  var last_frame = await Window.next_frame(), owed_ms = 0.0
+  loop {
+    now = await Window.next_frame()
+    owed_ms += min(now - last_frame, longest_frame_ms)
+    last_frame = now
+    while owed_ms >= F64(tick_ms) {
+      owed_ms -= F64(tick_ms)
+      @peel.tick()
+    }
+  }
+}
+
+// The pause gives the leaf time to float free, and the player time to stop pushing.
+task lift_the_leaf {
+  run while @is_over
+
+  await sleep(900ms)
+  workshop.lift(@peel.split)
+}

@@ -1,0 +1,38 @@
+.stage {
+  flex: 1;
+  display: grid;
+  grid-template-rows: minmax(0, 4fr) minmax(0, 5fr);
+  min-height: 0;
+  overflow: hidden;
+  border: 1px solid var(--rule);
+  border-radius: 14px;
+  background: #050408;
+  cursor: pointer;
+  touch-action: none;
+  user-select: none;
+  -webkit-user-select: none;
+}
+
+figure {
+  position: relative;
+  margin: 0;
+}
+
+canvas {
+  position: absolute;
+  inset: 0;
+  width: 100%;
+  height: 100%;
+}
+
+figcaption {
+  position: absolute;
+  z-index: 1;
+  top: 8px;
+  left: 12px;
+  width: 10%;
+  margin: 0;
+  color: var(--faint);
+  font-size: 0.72rem;
+  line-height: 1.3;
+}

@@ -1,0 +1,29 @@
+// The lanterns that have been worked on, which the browser keeps between visits.
+import json { Json }
+import storage
+import ./rules/designs { Design }
+import ./rules/job { Job }
+import ./rules/split { Split }
+
+data Workshop { design: Design = :ember, jobs: List<Job> = [] }
+Workshop is Json
+
+fn Workshop.job_for(self, design: Design) -> Job {
+  @jobs.first_where(started => started.design == design) else Job(design)
+}
+
+fn Workshop.work(edit self, change: pure fn(edit Job)) {
+  var current = @job_for(@design)
+  change(edit current)
+  @jobs.retain(other => other.design != current.design)
+  @jobs.push(current)
+}
+
+live saved = storage.slot("workshop", Workshop {})
+
+// The lantern that's on the bench.
+pub live job = @saved.value.job_for(@saved.value.design)
+
+pub fn lift(split: Split) {
+  @saved.change(it => it.work((edit current) => current.lift(split)))
+}
