@@ -36,3 +36,8 @@ figcaption {
   font-size: 0.72rem;
   line-height: 1.3;
 }
+
+.section {
+  border-top: 1px solid var(--rule);
+  background: linear-gradient(#0f0c16, #1b1620);
+}

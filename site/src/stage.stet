@@ -2,6 +2,8 @@
 import browser
 import ./art/easel { prepare }
 import ./art/plan { draw_loose_leaf, draw_plan }
+import ./art/profile { framing }
+import ./art/section { draw_section }
 import ./bench
 import ./workshop
 
@@ -22,6 +24,14 @@ pub view Stage() {
         on.mount={await show_plan(element)}
       ></canvas>
     </figure>
+    <figure class="section">
+      <figcaption>"From the side"</figcaption>
+      <canvas
+        role="img"
+        aria-label="The crack from the side"
+        on.mount={await show_section(element)}
+      ></canvas>
+    </figure>
   </div>
 }
 
@@ -33,5 +43,20 @@ fn show_plan(canvas: HTMLCanvasElement) {
       some(leaf) => draw_loose_leaf(easel, leaf)
       none => draw_plan(easel, bench.peel)
     }
+  }
+}
+
+fn show_section(canvas: HTMLCanvasElement) {
+  var camera = framing(bench.peel.split, workshop.job.wanted())
+  var last_frame = await Window.next_frame(), seconds_free = 0.0
+  loop {
+    now = await Window.next_frame()
+    seconds = (now - last_frame) / 1000.0
+    last_frame = now
+    wanted = workshop.job.wanted()
+    camera = camera.toward(framing(bench.peel.split, wanted), min(seconds * 6.0, 1.0))
+    seconds_free = if bench.is_over { seconds_free + seconds } else { 0.0 }
+    easel = prepare(canvas) else continue
+    draw_section(easel, camera, bench.peel, wanted, seconds_free)
   }
 }

@@ -35,8 +35,14 @@ fn bend(column: Int, lane: Int) -> Point {
   lag = 1.6 * off_center * off_center
   wander = 1.7 * ridges(along / 13.0, across / 4.0) + 0.5 * ridges(along / 5.0 + 40.0, across)
   drift = 0.9 * ridges(along / 22.0 + 80.0, across / 7.0) + 0.3 * ridges(along / 6.0, across + 40.0)
-  Point { x: (along - lag + wander) / F64(columns), y: (across + drift) / F64(lanes) }
+  y = 0.5 + ((across + drift * 0.7) / F64(lanes) - 0.5) * breadth_at(along / F64(columns))
+  Point { x: (along - lag + wander) / F64(columns), y }
 }
+
+// A crystal of mica has its corners cut off, so it narrows over this share of its length.
+const taper = 0.1
+
+fn breadth_at(share: F64) -> F64 { mix(0.4, 1.0, min(min(share, 1.0 - share) / taper, 1.0)) }
 
 // Noise from -1 to 1 that runs straight between its peaks, as the edge of a crystal does.
 fn ridges(x: F64, y: F64) -> F64 {

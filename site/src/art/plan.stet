@@ -86,7 +86,7 @@ fn draw_block(pen: CanvasRenderingContext2D, frame: Frame, block: Block) {
 // Fine scratches lie along the crystal's three axes.
 fn draw_glints(pen: CanvasRenderingContext2D, frame: Frame) {
   for i in 0..70 {
-    at = frame.place(Point { x: 0.04 + 0.9 * scatter(i, 1), y: 0.14 + 0.72 * scatter(i, 2) })
+    at = frame.place(Point { x: 0.09 + 0.82 * scatter(i, 1), y: 0.14 + 0.72 * scatter(i, 2) })
     (angle, reach) = (F64(i % 3 * 60).to_radians(), frame.height * 0.1 * scatter(i, 3))
     (dx, dy) = (angle.cos() * reach, angle.sin() * reach)
     ends = [Point { x: at.x - dx, y: at.y - dy }, Point { x: at.x + dx, y: at.y + dy }]

@@ -1,0 +1,110 @@
+// The block from the side, where the player steers.
+import browser
+import ../rules/block { Flaw }
+import ../rules/colors { color_of }
+import ../rules/peel { Peel }
+import ../rules/sheet { Layers, columns }
+import ./blade { draw_aim, draw_blade, draw_marks }
+import ./easel { Easel, Point, add_line, fill_shape, scatter, stroke_line }
+import ./flaws { draw_grain, threat_of }
+import ./lens { Lens }
+import ./profile { Camera, Slice, profile_of }
+
+pub fn draw_section(easel: Easel, camera: Camera, peel: Peel, wanted: Layers, seconds_free: F64) {
+  (pen, lens) = (easel.pen, Lens(easel, camera, peel, seconds_free))
+  profile = profile_of(peel.split)
+  draw_block(pen, lens, camera, profile)
+  for flaw in peel.split.block.flaws {
+    if is_in_view(flaw, camera, profile) { draw_flaw(pen, lens, flaw, peel) }
+  }
+
+  draw_guide(pen, lens, profile, wanted)
+  draw_leaf(pen, lens, profile[..peel.split.reached])
+  draw_marks(pen, lens, peel, profile)
+  if peel.split.is_over() { return }
+  draw_blade(pen, lens, peel, profile)
+  draw_aim(pen, lens, peel)
+}
+
+// A stepped line along the block, at each column's height.
+fn skyline(lens: Lens, heights: [Int]) -> List<Point> {
+  var points = List<Point>()
+  for column, height in heights {
+    points.push(lens.at(F64(column), F64(height)))
+    points.push(lens.at(F64(column + 1), F64(height)))
+  }
+
+  points
+}
+
+fn draw_block(pen: CanvasRenderingContext2D, lens: Lens, camera: Camera, profile: [Slice]) {
+  base = [lens.at(F64(columns), 0.0), lens.at(0.0, 0.0)]
+  ridges = profile.map(slice => if slice.leaf > 0 { slice.floor } else { Int(slice.ridge) })
+  pen.fill_style = "rgb(120 100 80 / 0.22)"
+  fill_shape(pen, skyline(lens, ridges) + base)
+
+  top = skyline(lens, profile.map(slice => slice.floor))
+  pen.save()
+  pen.begin_path()
+  add_line(pen, top + base)
+  pen.clip()
+  for layer in camera.bottom.floor().to_int_clamped(0, 200)..camera.top.to_int_clamped(0, 200) {
+    corner = lens.at(0.0, F64(layer + 1))
+    width = lens.column_width * F64(columns)
+    pen.fill_style = "hsl({(22.0 + 14.0 * scatter(layer, 5)).round()} 17% {15 + layer % 2 * 4}%)"
+    pen.fill_rect(corner.x, corner.y, width, lens.layer_height + 1.0)
+    pen.fill_style = "rgb(255 230 190 / 0.11)"
+    pen.fill_rect(corner.x, corner.y - 0.5, width, 1)
+  }
+
+  pen.restore()
+  stroke_line(pen, top, "rgb(255 230 190 / 0.55)", 1.5)
+}
+
+fn is_in_view(flaw: Flaw, camera: Camera, profile: [Slice]) -> Bool {
+  slice = profile.get(flaw.columns.first) else return false
+  is_in_leaf = slice.leaf > 0 and flaw.heights.first > slice.floor
+  not is_in_leaf and F64(flaw.heights.last) + 0.5 > camera.bottom
+}
+
+fn draw_flaw(pen: CanvasRenderingContext2D, lens: Lens, flaw: Flaw, peel: Peel) {
+  near = lens.at(F64(flaw.columns.first), F64(flaw.heights.last) + 0.55)
+  far = lens.at(F64(flaw.columns.last + 1), F64(flaw.heights.first) - 0.55)
+  center = Point { x: (near.x + far.x) / 2.0, y: (near.y + far.y) / 2.0 }
+  size = Point { x: far.x - center.x, y: far.y - center.y }
+  draw_grain(pen, flaw.kind, center, size, threat_of(flaw, peel))
+}
+
+// The guide lies the wanted number of layers under the surface, so it copies every step in it.
+fn draw_guide(pen: CanvasRenderingContext2D, lens: Lens, profile: [Slice], wanted: Layers) {
+  line = skyline(lens, profile.map(slice => slice.surface - wanted))
+  stroke_line(pen, line, color_of(wanted).css(opacity: 0.22), 6.0)
+  pen.set_line_dash([7.0, 5.0])
+  stroke_line(pen, line, color_of(wanted).css(), 2.0)
+  pen.set_line_dash(List<F64>())
+}
+
+fn draw_leaf(pen: CanvasRenderingContext2D, lens: Lens, opened: [Slice]) {
+  var start = 0
+  for end in 1..=opened.size {
+    if opened.get(end) == opened[start] { continue }
+    if opened[start].leaf > 0 { draw_stretch(pen, lens, opened[start], start, end) }
+    start = end
+  }
+}
+
+// A stretch of the leaf that's all of one thickness, with a line between each layer and the next.
+fn draw_stretch(pen: CanvasRenderingContext2D, lens: Lens, slice: Slice, start: Int, end: Int) {
+  lines = List.filled_by(slice.leaf + 1, layer => {
+    List.filled_by(
+      end - start + 1,
+      step => lens.lifted(F64(start + step), F64(slice.floor + layer)),
+    )
+  })
+
+  color = color_of(slice.leaf)
+  pen.fill_style = color.css(opacity: 0.42)
+  fill_shape(pen, lines[0] + lines[slice.leaf].reversed())
+  for line in lines { stroke_line(pen, line, color.css(opacity: 0.6), 1.0) }
+  for face in [0, slice.leaf] { stroke_line(pen, lines[face], color.css(), 2.0) }
+}
