@@ -1,5 +1,6 @@
 // Leaves of Mica: peel sheets of just the right thickness, and make a lantern of them.
 import ./bench
+import ./gauges { Chart, Controls }
 import ./stage { Stage }
 
 view Page() {
@@ -9,7 +10,11 @@ view Page() {
     on.keyup={bench.let_go(:key(event.code))}
   >
     <header><h1>"Leaves of Mica"</h1></header>
-    <main><Stage/></main>
+    <main>
+      <Chart/>
+      <Stage/>
+      <Controls/>
+    </main>
   </div>
 }
 

@@ -35,8 +35,9 @@ fn bend(column: Int, lane: Int) -> Point {
   lag = 1.6 * off_center * off_center
   wander = 1.7 * ridges(along / 13.0, across / 4.0) + 0.5 * ridges(along / 5.0 + 40.0, across)
   drift = 0.9 * ridges(along / 22.0 + 80.0, across / 7.0) + 0.3 * ridges(along / 6.0, across + 40.0)
-  y = 0.5 + ((across + drift * 0.7) / F64(lanes) - 0.5) * breadth_at(along / F64(columns))
-  Point { x: (along - lag + wander) / F64(columns), y }
+  breadth = breadth_at(along / F64(columns))
+  y = 0.5 + ((across + drift * 0.7) / F64(lanes) - 0.5) * breadth
+  Point { x: (along + (wander - lag) * breadth * breadth) / F64(columns), y }
 }
 
 // A crystal of mica has its corners cut off, so it narrows over this share of its length.

@@ -93,7 +93,8 @@ fn draw_leaf(pen: CanvasRenderingContext2D, lens: Lens, opened: [Slice]) {
   }
 }
 
-// A stretch of the leaf that's all of one thickness, with a line between each layer and the next.
+// A stretch of the leaf that's all of one thickness. From the side it's clear, so its faces are
+// marked with the color that it has from above.
 fn draw_stretch(pen: CanvasRenderingContext2D, lens: Lens, slice: Slice, start: Int, end: Int) {
   lines = List.filled_by(slice.leaf + 1, layer => {
     List.filled_by(
@@ -102,9 +103,10 @@ fn draw_stretch(pen: CanvasRenderingContext2D, lens: Lens, slice: Slice, start: 
     )
   })
 
-  color = color_of(slice.leaf)
-  pen.fill_style = color.css(opacity: 0.42)
+  pen.fill_style = "rgb(225 215 235 / 0.17)"
   fill_shape(pen, lines[0] + lines[slice.leaf].reversed())
-  for line in lines { stroke_line(pen, line, color.css(opacity: 0.6), 1.0) }
-  for face in [0, slice.leaf] { stroke_line(pen, lines[face], color.css(), 2.0) }
+  for line in lines { stroke_line(pen, line, "rgb(255 245 235 / 0.3)", 1.0) }
+  for face in [0, slice.leaf] {
+    stroke_line(pen, lines[face], color_of(slice.leaf).css(), 4.0)
+  }
 }

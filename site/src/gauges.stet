@@ -1,0 +1,90 @@
+// The color chart over the block, and the button and the gauges under it.
+import icons { Icon }
+import ./bench
+import ./rules/colors { color_of }
+import ./rules/course { advise, thickness_ahead, warning_strain }
+import ./rules/peel { breaking_strain }
+import ./rules/sheet { Layers }
+import ./words { describe_aim, describe_thickness, say }
+import ./workshop
+
+const charted_layers = 20
+
+pub view Chart() {
+  live wanted = workshop.job.wanted()
+  live thickness = thickness_ahead(bench.peel.split)
+  live is_peeling = bench.peel.has_begun() and not bench.is_over
+
+  <div class="chart">
+    <p class="wanted">
+      <small>"Pane {workshop.job.chosen + 1} wants"</small>
+      <strong>{describe_thickness(@wanted)}</strong>
+    </p>
+    <ol aria-label="The color of each thickness">
+      for layers in 1..=charted_layers {
+        <li
+          class.is-wanted={layers == @wanted}
+          aria-current={@is_peeling and layers == @thickness}
+          title={describe_thickness(layers)}
+        >
+          <Swatch thickness={layers}/>
+          "{layers}"
+        </li>
+      }
+    </ol>
+  </div>
+}
+
+pub view Swatch(thickness: Layers) {
+  color = color_of(thickness)
+
+  <span class="swatch" style.background-color="rgb({color.red} {color.green} {color.blue})"></span>
+}
+
+pub view Controls() {
+  live strain = bench.peel.strain * 100 / breaking_strain
+  live is_strained = bench.peel.strain >= warning_strain
+  live advice = advise(bench.peel, workshop.job.wanted())
+
+  <div class="controls">
+    <PushButton/>
+    <div class="strain" class.is-high={@is_strained}>
+      <small id="strain">"Strain"</small>
+      <div role="meter" aria-labelledby="strain" aria-valuenow={@strain}>
+        <div style.width="{@strain}%"></div>
+      </div>
+    </div>
+    <p role="status" class.is-urgent={@advice is :let_go | :dodge(_, _) and not bench.is_over}>
+      if bench.is_over { "The leaf comes free." } else if bench.can_push { {say(@advice)} }
+    </p>
+  </div>
+}
+
+view PushButton() {
+  live aim = bench.peel.aim()
+  live is_pushing = bench.peel.is_pushing
+
+  <button
+    class="push aim-{@aim.name}"
+    class.is-pushing={@is_pushing}
+    aria-label="Push the blade"
+    disabled={not bench.can_push}
+    autofocus={bench.can_push}
+    on.pointerdown={if event.button == 0 { bench.hold(:pointer(event.id)) }}
+    on.pointermove={}
+    on.pointerup={bench.let_go(:pointer(event.id))}
+    on.pointercancel={bench.let_go(:pointer(event.id))}
+    on.keydown.enter={if not event.repeat { bench.hold(:key(event.code)) }}
+    on.contextmenu.prevent={}
+  >
+    <Icon name={icons.move_right}/>
+    <span>
+      <strong>
+        if @is_pushing { "Pushing" } else { "Hold to push" }
+      </strong>
+      <small>
+        if @is_pushing { "Let go to rest" } else { {describe_aim(@aim)} }
+      </small>
+    </span>
+  </button>
+}

@@ -1,0 +1,65 @@
+import test_tabs { BrowserTab, css, role, wait }
+import ./playing { open_bench, push }
+
+with test_tabs
+
+fn strain(tab: BrowserTab) -> Int {
+  tab.attribute(css("[role=meter]"), "aria-valuenow")?.to_int() else panic("the meter has no value")
+}
+
+fn wait_for_aim(tab: BrowserTab, aim: Str) {
+  while not tab.is_visible(aim) { wait(50ms) }
+}
+
+test "the chart marks the wanted thickness, and the one that's being peeled" {
+  tab = open_bench()
+  expect tab.texts(css(".wanted strong")) == ["apricot, 12 layers"]
+  expect tab.texts(css(".is-wanted")) == ["12"] and tab.count(css("li[aria-current=true]")) == 0
+  push(tab, 2s)
+  expect tab.texts(css("li[aria-current=true]")) == ["11"]
+  expect tab.texts(role(:status)) == ["Too thin. Pause, and push as the blade tips down."]
+}
+
+test "strain builds while the button is held, and eases when it's let go" {
+  tab = open_bench()
+  tab.hover("Push the blade")
+  tab.pointer_down()
+  wait(1400ms)
+
+  // That's 147 ticks of 170, give or take the ten in a frame.
+  expect 80 <= strain(tab) <= 92
+  expect tab.is_visible("Let go! Much more strain and the crack will slip.")
+  tab.pointer_up()
+  wait(1s)
+  expect strain(tab) == 0
+}
+
+test "a push does what the button said it would" {
+  tab = open_bench()
+  push(tab, 100ms)
+  for (aim, thickness) in [("Down: thicker", "13"), ("Level", "13"), ("Up: thinner", "12")] {
+    wait_for_aim(tab, aim)
+    push(tab, 100ms)
+    expect tab.texts(css("li[aria-current=true]")) == [thickness]
+  }
+}
+
+test "the blade is pushed until the last hand lets go" {
+  tab = open_bench()
+  tab.key_down("enter")
+  push(tab, 200ms)
+  expect tab.is_visible("Pushing")
+  tab.key_up("enter")
+  expect tab.is_visible("Hold to push")
+}
+
+test "a key that repeats is still one push" {
+  tab = open_bench()
+  tab.key_down("space")
+  for _ in 0..12 {
+    wait(100ms)
+    tab.key_repeat("space")
+  }
+
+  expect tab.texts(css("li[aria-current=true]")) == ["12"]
+}
