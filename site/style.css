@@ -57,3 +57,10 @@ h1, h2 {
   flex-direction: column;
   gap: 10px;
 }
+
+.workshop > aside {
+  grid-area: lantern;
+  display: flex;
+  flex-direction: column;
+  gap: 10px;
+}

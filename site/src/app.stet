@@ -1,6 +1,8 @@
 // Leaves of Mica: peel sheets of just the right thickness, and make a lantern of them.
+import widgets/dialog
 import ./bench
 import ./gauges { Chart, Controls }
+import ./panes { Panes, Stock }
 import ./stage { Stage }
 
 view Page() {
@@ -15,6 +17,11 @@ view Page() {
       <Stage/>
       <Controls/>
     </main>
+    <aside aria-label="Your lantern">
+      <Panes/>
+      <Stock/>
+    </aside>
+    <dialog.ConfirmDialog/>
   </div>
 }
 

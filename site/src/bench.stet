@@ -13,6 +13,7 @@ pub var peel = workshop.job.start_peel()
 var hands: List<Hand> = []
 
 pub live can_push = workshop.job.loose is none and not workshop.job.is_block_spent()
+pub live is_busy = @peel.has_begun()
 pub live is_over = @peel.split.is_over()
 
 pub fn hold(hand: Hand) {

@@ -13,7 +13,7 @@ const charted_layers = 20
 pub view Chart() {
   live wanted = workshop.job.wanted()
   live thickness = thickness_ahead(bench.peel.split)
-  live is_peeling = bench.peel.has_begun() and not bench.is_over
+  live is_peeling = bench.is_busy and not bench.is_over
 
   <div class="chart">
     <p class="wanted">

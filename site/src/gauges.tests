@@ -1,14 +1,10 @@
 import test_tabs { BrowserTab, css, role, wait }
-import ./playing { open_bench, push }
+import ./playing { open_bench, push, wait_for_aim }
 
 with test_tabs
 
 fn strain(tab: BrowserTab) -> Int {
   tab.attribute(css("[role=meter]"), "aria-valuenow")?.to_int() else panic("the meter has no value")
-}
-
-fn wait_for_aim(tab: BrowserTab, aim: Str) {
-  while not tab.is_visible(aim) { wait(50ms) }
 }
 
 test "the chart marks the wanted thickness, and the one that's being peeled" {

@@ -23,6 +23,19 @@ pub fn push(tab: BrowserTab, time: Duration) {
   tab.key_up("space")
 }
 
+pub fn wait_for_aim(tab: BrowserTab, aim: Str) {
+  while not tab.is_visible(aim) { wait(50ms) }
+}
+
+// Peels to the end in short pushes on the level, and takes no notice of flaws.
+pub fn peel_straight(tab: BrowserTab) {
+  while tab.count(css(".verdict")) == 0 {
+    wait_for_aim(tab, "Level")
+    push(tab, 1400ms)
+    wait(1s)
+  }
+}
+
 // The color halfway across the view from above, in this column of the block.
 pub fn leaf_color(tab: BrowserTab, column: Int) -> Rgb {
   size = tab.bounding_box(css(".plan canvas"))

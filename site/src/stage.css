@@ -7,15 +7,15 @@
   border: 1px solid var(--rule);
   border-radius: 14px;
   background: #050408;
-  cursor: pointer;
-  touch-action: none;
-  user-select: none;
-  -webkit-user-select: none;
 }
 
 figure {
   position: relative;
   margin: 0;
+  cursor: pointer;
+  touch-action: none;
+  user-select: none;
+  -webkit-user-select: none;
 }
 
 canvas {
@@ -38,6 +38,7 @@ figcaption {
 }
 
 .section {
+  grid-area: 2 / 1;
   border-top: 1px solid var(--rule);
   background: linear-gradient(#0f0c16, #1b1620);
 }

@@ -5,34 +5,42 @@ import ./art/plan { draw_loose_leaf, draw_plan }
 import ./art/profile { framing }
 import ./art/section { draw_section }
 import ./bench
+import ./verdict { Verdict }
 import ./workshop
 
 pub view Stage() {
-  <div
-    class="stage"
+  <div class="stage">
+    <Picture class="plan" caption="From above, between polarizers">
+      <canvas
+        role="img"
+        aria-label="The leaf from above"
+        on.mount={await show_plan(element)}
+      ></canvas>
+    </Picture>
+    <Picture class="section" caption="From the side">
+      <canvas
+        role="img"
+        aria-label="The crack from the side"
+        on.mount={await show_section(element)}
+      ></canvas>
+    </Picture>
+    <Verdict/>
+  </div>
+}
+
+// With a handler for moves, the figure hears the pointer go up even after it has strayed outside.
+view Picture(caption: Str, children: view(), ...figure) {
+  <figure
+    ...
     on.pointerdown={if event.button == 0 { bench.hold(:pointer(event.id)) }}
     on.pointermove={}
     on.pointerup={bench.let_go(:pointer(event.id))}
     on.pointercancel={bench.let_go(:pointer(event.id))}
     on.contextmenu.prevent={}
   >
-    <figure class="plan">
-      <figcaption>"From above, between polarizers"</figcaption>
-      <canvas
-        role="img"
-        aria-label="The leaf from above"
-        on.mount={await show_plan(element)}
-      ></canvas>
-    </figure>
-    <figure class="section">
-      <figcaption>"From the side"</figcaption>
-      <canvas
-        role="img"
-        aria-label="The crack from the side"
-        on.mount={await show_section(element)}
-      ></canvas>
-    </figure>
-  </div>
+    <figcaption>{caption}</figcaption>
+    children()
+  </figure>
 }
 
 fn show_plan(canvas: HTMLCanvasElement) {

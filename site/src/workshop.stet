@@ -27,3 +27,19 @@ pub live job = @saved.value.job_for(@saved.value.design)
 pub fn lift(split: Split) {
   @saved.change(it => it.work((edit current) => current.lift(split)))
 }
+
+pub fn choose(pane: Int) {
+  @saved.change(it => it.work((edit current) => current.choose(pane)))
+}
+
+pub fn set_leaf() {
+  @saved.change(it => it.work((edit current) => current.set_leaf()))
+}
+
+pub fn discard_leaf() {
+  @saved.change(it => it.work((edit current) => current.discard_leaf()))
+}
+
+pub fn replace_block() {
+  @saved.change(it => it.work((edit current) => current.replace_block()))
+}
