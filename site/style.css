@@ -20,6 +20,7 @@ body {
 
 h1, h2 {
   margin: 0;
+  font-family: var(--font-heading);
   font-weight: 400;
   letter-spacing: 0.01em;
 }
@@ -63,4 +64,23 @@ h1, h2 {
   display: flex;
   flex-direction: column;
   gap: 10px;
+}
+
+.alcove {
+  position: relative;
+  flex: 1;
+  min-height: 150px;
+  overflow: hidden;
+  border: 1px solid var(--rule);
+  border-radius: 14px;
+  background: #08060c;
+}
+
+canvas.lantern {
+  position: absolute;
+  inset: 0;
+  width: 100%;
+  height: 100%;
+  cursor: grab;
+  touch-action: pan-y;
 }

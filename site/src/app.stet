@@ -2,8 +2,10 @@
 import widgets/dialog
 import ./bench
 import ./gauges { Chart, Controls }
+import ./lantern_view { Lantern }
 import ./panes { Panes, Stock }
 import ./stage { Stage }
+import ./workshop
 
 view Page() {
   <div
@@ -18,6 +20,7 @@ view Page() {
       <Controls/>
     </main>
     <aside aria-label="Your lantern">
+      <div class="alcove"><Lantern design={workshop.job.design} leaves={workshop.job.panes}/></div>
       <Panes/>
       <Stock/>
     </aside>

@@ -1,16 +1,18 @@
 // The block from above. Whatever the crack has freed lights up between the polarizers.
 import browser
 import ../rules/block { Block, Flaw }
+import ../rules/colors { color_of }
 import ../rules/course { surface_height }
 import ../rules/peel { Peel, breaking_strain }
 import ../rules/sheet { Sheet, columns, lanes }
-import ./easel { Easel, Frame, Point, add_line, fill_shape, scatter, stroke_line }
+import ./easel { Easel, Frame, Point, add_line, fill_shape, glow, scatter, stroke_line }
 import ./flaws { Threat, draw_grain, threat_of }
 import ./grain { corner, line_across, outline }
 import ./leaf { paint_by_thickness, paint_leaf, trace_steps }
 
 pub fn draw_plan(easel: Easel, peel: Peel) {
   (pen, frame) = (easel.pen, easel.block_frame())
+  draw_halo(pen, frame, peel.split.leaf)
   draw_blade(pen, frame, peel.tip())
   draw_block(pen, frame, peel.split.block)
   for flaw in peel.split.block.flaws {
@@ -36,10 +38,28 @@ pub fn draw_plan(easel: Easel, peel: Peel) {
 // A leaf that has come off the block, by itself.
 pub fn draw_loose_leaf(easel: Easel, leaf: Sheet) {
   frame = easel.block_frame()
+  draw_halo(easel.pen, frame, leaf)
   easel.pen.fill_style = "#15131c"
   fill_shape(easel.pen, outline(frame))
   paint_leaf(easel.pen, frame, leaf)
   trace_steps(easel.pen, frame, leaf, "rgb(255 255 255 / 0.4)")
+}
+
+// Light spills round the leaf. It's painted first, so that it can't change the leaf's own colors.
+fn draw_halo(pen: CanvasRenderingContext2D, frame: Frame, leaf: Sheet) {
+  for column in 4..columns by 8 {
+    for lane in [1, lanes - 1] {
+      thickness = leaf.at(column, lane)
+      if thickness == 0 { continue }
+      glow(
+        pen,
+        corner(frame, column, lane),
+        frame.width * 0.13,
+        color_of(thickness).channels(),
+        0.22,
+      )
+    }
+  }
 }
 
 // The blade goes under the leaf, so all that shows is what has yet to go in.

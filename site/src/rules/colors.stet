@@ -23,9 +23,9 @@ const names: List<Text> = [
 // Thicker sheets than these only alternate between paler and paler pinks and greens.
 pub fn name_of(thickness: Layers) -> Str { names.get(thickness) else "washed out" }
 
-pub fn Color.css(self, opacity: F64 = 1.0) -> Text {
-  "rgb({@red} {@green} {@blue} / {opacity.to_fixed(3)})"
-}
+pub fn Color.channels(self) -> Text { "{@red} {@green} {@blue}" }
+
+pub fn Color.css(self, opacity: F64 = 1.0) -> Text { "rgb({@channels()} / {opacity.to_fixed(3)})" }
 
 // An amount of each of the screen's three lights, before its gamma is applied.
 data Light { red: F64 = 0.0, green: F64 = 0.0, blue: F64 = 0.0 }
