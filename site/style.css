@@ -53,10 +53,15 @@ h1, h2 {
 
 .workshop > main {
   grid-area: main;
-  position: relative;
+}
+
+.bench {
   display: flex;
   flex-direction: column;
   gap: 10px;
+  height: 100%;
+  margin: 0;
+  padding: 0;
 }
 
 .workshop > aside {
@@ -83,4 +88,75 @@ canvas.lantern {
   height: 100%;
   cursor: grab;
   touch-action: pan-y;
+}
+
+.alcove > button {
+  position: absolute;
+  top: 10px;
+  right: 10px;
+}
+
+.shelf {
+  min-width: 0;
+  margin: 0 auto 0 24px;
+}
+
+.shelf small {
+  color: var(--brass);
+  font-size: 0.75rem;
+  white-space: nowrap;
+}
+
+/* The title and the finale each fill the window, with a lantern beside some words. */
+dialog.showcase {
+  display: grid;
+  grid-template: minmax(0, 1fr) / minmax(0, 3fr) minmax(22rem, 2fr);
+  gap: 0;
+  width: 100vw;
+  max-width: none;
+  height: 100dvh;
+  max-height: none;
+  margin: 0;
+  padding: 0;
+  border: 0;
+  border-radius: 0;
+  background: #08060c;
+  color: var(--paper);
+}
+
+.display {
+  position: relative;
+  margin: 0;
+  mask-image: linear-gradient(to right, transparent, black 6%, black 94%, transparent);
+}
+
+.placard {
+  display: flex;
+  flex-direction: column;
+  justify-content: safe center;
+  gap: 16px;
+  max-width: 34rem;
+  margin: 0;
+  padding: 24px 40px 24px 8px;
+  overflow: auto;
+}
+
+.placard h2 {
+  font-size: clamp(2.2rem, 4.6vw, 4rem);
+  line-height: 1.05;
+}
+
+.placard p {
+  margin: 0;
+  color: var(--faint);
+}
+
+.placard .lead {
+  color: var(--paper);
+  font: 1.25rem / 1.35 var(--font-heading);
+}
+
+.placard button {
+  height: 44px;
+  padding-inline: 18px;
 }

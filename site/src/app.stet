@@ -1,11 +1,18 @@
 // Leaves of Mica: peel sheets of just the right thickness, and make a lantern of them.
 import widgets/dialog
+import widgets/tabs
 import ./bench
+import ./finale { Finale }
 import ./gauges { Chart, Controls }
 import ./lantern_view { Lantern }
 import ./panes { Panes, Stock }
+import ./shelf { Shelf }
 import ./stage { Stage }
 import ./workshop
+
+type Overlay = finale
+
+var overlay: Overlay? = none
 
 view Page() {
   <div
@@ -13,19 +20,42 @@ view Page() {
     on.keydown={press_key(event)}
     on.keyup={bench.let_go(:key(event.code))}
   >
-    <header><h1>"Leaves of Mica"</h1></header>
+    <header>
+      <h1>"Leaves of Mica"</h1>
+      <Shelf/>
+    </header>
     <main>
-      <Chart/>
-      <Stage/>
-      <Controls/>
+      <tabs.Panel id="lanterns" class="bench">
+        <Chart/>
+        <Stage on.set={set_leaf()}/>
+        <Controls/>
+      </tabs.Panel>
     </main>
     <aside aria-label="Your lantern">
-      <div class="alcove"><Lantern design={workshop.job.design} leaves={workshop.job.panes}/></div>
+      <div class="alcove">
+        <Lantern design={workshop.job.design} leaves={workshop.job.panes}/>
+        if workshop.job.is_complete() {
+          <button class="small" on.click={show(:finale)}>"Look closer"</button>
+        }
+      </div>
       <Panes/>
       <Stock/>
     </aside>
+    if @overlay == :finale { <Finale job={workshop.job} on.close={@overlay = none}/> }
     <dialog.ConfirmDialog/>
   </div>
+}
+
+// A dialog keeps its keys to itself, so the blade would never hear that one had been let go.
+fn show(next: Overlay) {
+  bench.let_go_of_everything()
+  @overlay = next
+}
+
+fn set_leaf() {
+  was_complete = workshop.job.is_complete()
+  workshop.set_leaf()
+  if workshop.job.is_complete() and not was_complete { show(:finale) }
 }
 
 // Space pushes the blade wherever the focus is, except while there's no blade to push. Even then, a

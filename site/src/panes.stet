@@ -33,6 +33,7 @@ pub view Stock() {
 }
 
 fn replace_block() {
+  bench.let_go_of_everything()
   is_sure = not bench.is_busy
     or await dialog.confirm(
       "Give up this leaf?",

@@ -8,7 +8,7 @@ import ./bench
 import ./verdict { Verdict }
 import ./workshop
 
-pub view Stage() {
+pub view Stage(on.set) {
   <div class="stage">
     <Picture class="plan" caption="From above, between polarizers">
       <canvas
@@ -24,7 +24,7 @@ pub view Stage() {
         on.mount={await show_section(element)}
       ></canvas>
     </Picture>
-    <Verdict/>
+    <Verdict on.set={on.set()}/>
   </div>
 }
 

@@ -4,9 +4,9 @@ import ./rules/grade { Grade, grade, most_stars, star_marks }
 import ./rules/sheet { Sheet }
 import ./workshop
 
-pub view Verdict() {
+pub view Verdict(on.set) {
   if workshop.job.loose is some(leaf) {
-    <LooseLeaf leaf={leaf}/>
+    <LooseLeaf leaf={leaf} on.set={on.set()}/>
   } else if workshop.job.is_block_spent() {
     <section class="verdict" aria-label="A spent block">
       <h2>"This block is too thin for {name_of(workshop.job.wanted())}"</h2>
@@ -18,7 +18,7 @@ pub view Verdict() {
   }
 }
 
-view LooseLeaf(leaf: Sheet) {
+view LooseLeaf(leaf: Sheet, on.set) {
   live earned = grade(leaf, workshop.job.wanted())
   live rival = workshop.job.grade_of(workshop.job.chosen)
   live is_keeper = @earned.stars() > 0 and @earned.true_color >= (@rival?.true_color else 0)
@@ -35,7 +35,7 @@ view LooseLeaf(leaf: Sheet) {
       <small>"The next star is at {mark}%."</small>
     }
     <div class="row">
-      <button class.primary={@is_keeper} autofocus={@is_keeper} on.click={workshop.set_leaf()}>
+      <button class.primary={@is_keeper} autofocus={@is_keeper} on.click={on.set()}>
         "Set it in the lantern"
       </button>
       <button

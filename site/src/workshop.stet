@@ -43,3 +43,9 @@ pub fn discard_leaf() {
 pub fn replace_block() {
   @saved.change(it => it.work((edit current) => current.replace_block()))
 }
+
+pub fn take_up(design: Design) { @saved.change(it => it.design = design) }
+
+pub fn stars_for(design: Design) -> Int {
+  @saved.value.jobs.first_where(started => started.design == design)?.stars() else 0
+}

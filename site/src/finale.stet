@@ -1,0 +1,60 @@
+// A finished lantern, lit and filling the window.
+import browser
+import icons { Icon }
+import widgets/dialog
+import ./art/easel { Easel }
+import ./art/lantern { draw_lantern }
+import ./art/pane { blank_picture }
+import ./lantern_view { Lantern, paint_panes }
+import ./rules/grade { most_stars }
+import ./rules/job { Job }
+import ./workshop
+
+const picture_size = 1400.0
+
+pub view Finale(job: Job, on.close) {
+  live stars = job.stars()
+  live possible = job.panes.size * most_stars
+
+  <dialog.Dialog class="showcase" aria-label="Your finished lantern" on.close={on.close()}>
+    <div class="display"><Lantern design={job.design} leaves={job.panes}/></div>
+    <div class="placard">
+      <h2>"{job.design.title} is lit"</h2>
+      <p class="lead">
+        "{@stars} of {@possible} stars, from {Int(job.blocks_used).with_noun("block", "blocks")} of mica."
+      </p>
+      <p>
+        "Drag the lantern to turn it. "
+        if @stars < @possible { "You can peel any pane again for a truer color." }
+      </p>
+      <div class="row">
+        if job.design.next() is some(next) {
+          <button
+            class="primary"
+            autofocus
+            on.click={
+              workshop.take_up(next)
+              on.close()
+            }
+          >
+            "Go on to {next.title}"
+          </button>
+        }
+        <button on.click={await save_picture(job)}>
+          <Icon name={icons.download}/>"Save a picture"
+        </button>
+        <button on.click={on.close()}>"Back to the bench"</button>
+      </div>
+    </div>
+  </dialog.Dialog>
+}
+
+fn save_picture(job: Job) {
+  pen = blank_picture(picture_size, picture_size)
+  pen.fill_style = "#08060c"
+  pen.fill_rect(0, 0, picture_size, picture_size)
+  easel = Easel { pen, width: picture_size, height: picture_size }
+  draw_lantern(easel, paint_panes(job.design, job.panes), -0.5, 0.0)
+  picture = await pen.canvas.blob("image/png") else return
+  Files.download(File([picture], "{job.design.name}-lantern.png", type: "image/png"))
+}

@@ -1,0 +1,67 @@
+import json
+import test_tabs { BrowserTab, css, role, wait }
+import ./playing { open_bench, push }
+import ./rules/apprentice { peel_leaf }
+import ./rules/designs { Design }
+
+with test_tabs
+
+// Opens a lantern whose last leaf is loose, and whose other panes each have three stars.
+fn open_nearly_done(design: Design) -> BrowserTab {
+  var job = Job(design)
+  for pane in 0..job.panes.size {
+    job.set_leaf()
+    job.lift(peel_leaf(job.block, job.wanted(), 1))
+  }
+
+  tab = open_bench()
+  tab.store(:local, "workshop", "\{\"design\":\"{design.name}\",\"jobs\":[{json.encode(job)}]}")
+  tab.reload()
+  tab
+}
+
+test "the last leaf lights the lantern, and the next one can be begun" {
+  tab = open_nearly_done(:ember)
+  expect tab.texts(role(:tab)) == ["Ember ★ 9/12", "Tide", "Orchard", "Nocturne", "Carnival"]
+  expect not tab.is_visible("Look closer")
+  tab.click("Set it in the lantern")
+  expect tab.is_visible("Ember is lit") and tab.is_visible("12 of 12 stars, from 1 block of mica.")
+  tab.click("Go on to Tide")
+  expect tab.texts(css(".panes .name")) == ["cobalt", "aqua", "cerulean", "mint", "indigo"]
+
+  tab.reload()
+  expect tab.texts(css(".wanted strong")) == ["cobalt, 8 layers"]
+  tab.click(role(:tab, "Ember ★ 12/12"))
+  tab.click("Look closer")
+  expect tab.is_visible("Ember is lit")
+}
+
+test "a pane of a finished lantern can be peeled again, and a worse leaf isn't the default" {
+  tab = open_nearly_done(:ember)
+  tab.click("Set it in the lantern")
+  tab.click("Back to the bench")
+  tab.click("Fresh block")
+  tab.click(css(".panes button", showing: "honey"))
+  push(tab, 6s)
+  expect tab.is_visible("The leaf that's there now is 100%.") and tab.is_focused("Peel another")
+  tab.click("Set it in the lantern")
+  expect not tab.is_visible("Ember is lit")
+  tab.click("Look closer")
+  expect tab.is_visible("9 of 12 stars, from 2 blocks of mica.")
+}
+
+test "the last lantern has none after it, and its picture can be saved" {
+  tab = open_nearly_done(:carnival)
+  tab.click("Set it in the lantern")
+  expect tab.texts(css(".placard button")) == ["Save a picture", "Back to the bench"]
+  tab.click("Save a picture")
+  expect test_tabs.becomes_true(20s, () => not tab.downloads().is_empty())
+  expect tab.downloads().map(file => file.name) == ["carnival-lantern.png"]
+}
+
+test "the other lanterns have to wait for a leaf that's under way" {
+  tab = open_bench()
+  expect tab.is_enabled(role(:tab, "Tide"))
+  push(tab, 200ms)
+  expect tab.is_disabled(role(:tab, "Tide"))
+}
