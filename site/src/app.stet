@@ -1,4 +1,5 @@
 // Leaves of Mica: peel sheets of just the right thickness, and make a lantern of them.
+import icons { Icon }
 import widgets/dialog
 import widgets/tabs
 import ./bench
@@ -8,11 +9,12 @@ import ./lantern_view { Lantern }
 import ./panes { Panes, Stock }
 import ./shelf { Shelf }
 import ./stage { Stage }
+import ./title { Title }
 import ./workshop
 
-type Overlay = finale
+type Overlay = title | finale
 
-var overlay: Overlay? = none
+var overlay: Overlay? = if workshop.is_new { :title } else { none }
 
 view Page() {
   <div
@@ -23,6 +25,14 @@ view Page() {
     <header>
       <h1>"Leaves of Mica"</h1>
       <Shelf/>
+      <button
+        class="ghost icon"
+        aria-label="How to play"
+        title="How to play"
+        on.click={show(:title)}
+      >
+        <Icon name={icons.circle_question_mark}/>
+      </button>
     </header>
     <main>
       <tabs.Panel id="lanterns" class="bench">
@@ -41,6 +51,7 @@ view Page() {
       <Panes/>
       <Stock/>
     </aside>
+    if @overlay == :title { <Title on.close={@overlay = none}/> }
     if @overlay == :finale { <Finale job={workshop.job} on.close={@overlay = none}/> }
     <dialog.ConfirmDialog/>
   </div>

@@ -1,7 +1,34 @@
 import test_tabs { css, wait }
-import ./playing { apricot, leaf_color, lemon, mint, open_bench, push }
+import ./playing { apricot, leaf_color, lemon, mint, open_bench, open_page, push }
 
 with test_tabs
+
+test "a newcomer sees the rules first, and closing them with Space doesn't push the blade" {
+  tab = open_page()
+  expect tab.is_focused("Pick up the blade")
+  tab.press("space")
+  expect not tab.is_visible("Pick up the blade")
+  expect tab.is_visible("Hold Space, or press on the block, to ease the blade in.")
+  push(tab, 500ms)
+  expect leaf_color(tab, 3) == apricot
+}
+
+test "someone who has been here goes straight to the bench" {
+  tab = open_bench()
+  tab.click("honey")
+  tab.reload()
+  expect tab.is_enabled("Push the blade") and not tab.is_visible("Pick up the blade")
+}
+
+test "opening the rules in the middle of a push lets go of the blade" {
+  tab = open_bench()
+  tab.key_down("space")
+  wait(1s)
+  tab.click("How to play")
+  wait(1s)
+  tab.press("escape")
+  expect leaf_color(tab, 10) == apricot and leaf_color(tab, 20) != apricot
+}
 
 test "holding Space runs the crack, and the leaf behind it shows the color of its thickness" {
   tab = open_bench()

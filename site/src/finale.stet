@@ -10,7 +10,8 @@ import ./rules/grade { most_stars }
 import ./rules/job { Job }
 import ./workshop
 
-const picture_size = 1400.0
+const picture_width = 1920.0
+const picture_height = 1200.0
 
 pub view Finale(job: Job, on.close) {
   live stars = job.stars()
@@ -50,10 +51,10 @@ pub view Finale(job: Job, on.close) {
 }
 
 fn save_picture(job: Job) {
-  pen = blank_picture(picture_size, picture_size)
+  pen = blank_picture(picture_width, picture_height)
   pen.fill_style = "#08060c"
-  pen.fill_rect(0, 0, picture_size, picture_size)
-  easel = Easel { pen, width: picture_size, height: picture_size }
+  pen.fill_rect(0, 0, picture_width, picture_height)
+  easel = Easel { pen, width: picture_width, height: picture_height }
   draw_lantern(easel, paint_panes(job.design, job.panes), -0.5, 0.0)
   picture = await pen.canvas.blob("image/png") else return
   Files.download(File([picture], "{job.design.name}-lantern.png", type: "image/png"))

@@ -10,10 +10,16 @@ pub const apricot = Rgb { red: 255, green: 149, blue: 89 }
 pub const magenta = Rgb { red: 228, green: 39, blue: 204 }
 pub const honey = Rgb { red: 234, green: 179, blue: 54 }
 
-pub fn open_bench() -> BrowserTab {
+pub fn open_page() -> BrowserTab {
   tab = open_blank_tab()
   tab.set_frame_rate(10)
   tab.visit("/")
+  tab
+}
+
+pub fn open_bench() -> BrowserTab {
+  tab = open_page()
+  tab.click("Pick up the blade")
   tab
 }
 

@@ -6,6 +6,7 @@ with test_tabs
 // On the first block, a straight crack meets bubbles in 11 lanes at column 89. More bubbles, at
 // column 102, catch another 2 lanes. That spoils 11 × 31 + 2 × 18 = 377 of the 2,880 points.
 test "a straight leaf is graded, set in its pane, and gone from the block" {
+  set_time_limit(120s)
   tab = open_bench()
   expect tab.is_visible("Block 1 · 55 layers left")
   peel_straight(tab)

@@ -21,6 +21,8 @@ fn Workshop.work(edit self, change: pure fn(edit Job)) {
 
 live saved = storage.slot("workshop", Workshop {})
 
+pub live is_new = @saved.found is none
+
 // The lantern that's on the bench.
 pub live job = @saved.value.job_for(@saved.value.design)
 

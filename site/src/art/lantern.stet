@@ -35,6 +35,7 @@ fn Stand.radius(self) -> F64 { min(0.64 / (pi / F64(@sides)).sin(), 1.15) }
 pub fn draw_lantern(easel: Easel, panes: [PaneArt], turn: F64, seconds: F64) {
   pen = easel.pen
   pen.image_smoothing_quality = :medium
+  pen.line_join = :round
   unit = min(easel.width / 3.3, easel.height / 5.7)
   origin = Point { x: easel.width / 2.0, y: easel.height / 2.0 + unit * 1.3 }
   stand = Stand { origin, unit, sides: panes.size, turn }
@@ -70,7 +71,7 @@ fn draw_cast_light(pen: CanvasRenderingContext2D, stand: Stand, panes: [PaneArt]
     glow(pen, stand.at(F64(side), 1.1, 1.5), stand.unit * 2.3, tint.channels(), 0.2 * flicker)
   }
 
-  pen.global_alpha = 0.62 * flicker
+  pen.global_alpha = 0.78 * flicker
   for side, art in panes {
     light = art.light else continue
     (left, right) = (F64(side) - 0.5, F64(side) + 0.5)
@@ -143,6 +144,7 @@ fn draw_candle(pen: CanvasRenderingContext2D, stand: Stand, flicker: F64) {
 fn draw_roof(pen: CanvasRenderingContext2D, stand: Stand, back_to_front: [Int]) {
   draw_tier(pen, stand, back_to_front, (1.18, eaves - 0.02), (1.18, eaves + 0.06))
   draw_tier(pen, stand, back_to_front, (1.18, eaves + 0.06), (0.55, eaves + 0.38))
+  draw_vents(pen, stand)
   draw_tier(pen, stand, back_to_front, (0.55, eaves + 0.38), (0.0, crown + 0.1))
   ring = stand.at(0.0, 0.0, crown + 0.32)
   pen.begin_path()
@@ -151,6 +153,24 @@ fn draw_roof(pen: CanvasRenderingContext2D, stand: Stand, back_to_front: [Int]) 
   pen.line_width = stand.unit * 0.045
   pen.stroke()
   fill_disc(pen, stand.at(0.0, 0.0, crown + 0.06), stand.unit * 0.08, "#d9aa5c")
+}
+
+// The roof is pierced with small holes, through which the flame shows.
+fn draw_vents(pen: CanvasRenderingContext2D, stand: Stand) {
+  for side in 0..stand.sides {
+    if stand.facing(side) < -0.2 { continue }
+    for (across, up) in [
+      (0.2, 0.25), (0.35, 0.5), (0.5, 0.75), (0.5, 0.25), (0.65, 0.5), (0.8, 0.25),
+    ] {
+      (radius, height) = (mix(1.18, 0.55, up) * stand.radius(), eaves + mix(0.06, 0.38, up))
+      left = stand.at(F64(side) - 0.5, radius, height)
+      right = stand.at(F64(side) + 0.5, radius, height)
+      hole = Point { x: mix(left.x, right.x, across), y: mix(left.y, right.y, across) }
+      opacity = min((stand.facing(side) + 0.2) * 2.0, 1.0)
+      fill_disc(pen, hole, stand.unit * 0.055, "rgb(255 170 70 / {(opacity * 0.2).to_fixed(2)})")
+      fill_disc(pen, hole, stand.unit * 0.024, "rgb(255 226 160 / {opacity.to_fixed(2)})")
+    }
+  }
 }
 
 // A band of metal all round the lantern. Each rim is a share of the lantern's radius, and a height.
