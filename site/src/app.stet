@@ -8,6 +8,7 @@ import ./gauges { Chart, Controls }
 import ./lantern_view { Lantern }
 import ./panes { Panes, Stock }
 import ./shelf { Shelf }
+import ./sounds
 import ./stage { Stage }
 import ./title { Title }
 import ./workshop
@@ -20,11 +21,22 @@ view Page() {
   <div
     class="workshop dark"
     on.keydown={press_key(event)}
+    on.pointerdown={sounds.wake()}
+    on.pointerup={sounds.wake()}
     on.keyup={bench.let_go(:key(event.code))}
   >
     <header>
       <h1>"Leaves of Mica"</h1>
       <Shelf/>
+      <button
+        class="ghost icon"
+        aria-label="Mute"
+        title="Mute"
+        aria-pressed={sounds.is_muted}
+        on.click={sounds.toggle_mute()}
+      >
+        <Icon name={if sounds.is_muted { icons.volume_x } else { icons.volume_2 }}/>
+      </button>
       <button
         class="ghost icon"
         aria-label="How to play"
@@ -66,12 +78,15 @@ fn show(next: Overlay) {
 fn set_leaf() {
   was_complete = workshop.job.is_complete()
   workshop.set_leaf()
-  if workshop.job.is_complete() and not was_complete { show(:finale) }
+  if was_complete or not workshop.job.is_complete() { return sounds.chime([5, 10]) }
+  sounds.chime([0, 3, 5, 7, 8, 10, 12, 15])
+  show(:finale)
 }
 
 // Space pushes the blade wherever the focus is, except while there's no blade to push. Even then, a
 // Space that's still held from the last push mustn't press the button that has just appeared.
 fn press_key(event: KeyEvent) {
+  sounds.wake()
   if event.key != " " { return }
   if bench.can_push or event.repeat { event.prevent_default() }
   if not event.repeat { bench.hold(:key(event.code)) }

@@ -55,6 +55,18 @@ test "a finger pushes the blade too, and stops if the touch is interrupted" {
   expect leaf_color(tab, 10) == apricot and leaf_color(tab, 20) != apricot
 }
 
+test "the sound can be muted, and stays so" {
+  tab = open_bench()
+  expect tab.attribute("Mute", "aria-pressed") == "false"
+  tab.click("Mute")
+
+  // The focus is still on that button, but Space is the blade's.
+  push(tab, 500ms)
+  expect leaf_color(tab, 3) == apricot
+  tab.reload()
+  expect tab.attribute("Mute", "aria-pressed") == "true"
+}
+
 test "leaving the tab lets go of the blade" {
   tab = open_bench()
   tab.key_down("space")

@@ -13,7 +13,7 @@ const sample_design = Design.carnival
 fn sample_leaves() -> List<Sheet?> {
   var job = Job(sample_design)
   while not job.is_complete() {
-    job.lift(peel_leaf(job.block, job.wanted(), 0))
+    job.lift(peel_leaf(copy job.block, job.wanted(), 0))
     job.set_leaf()
   }
 
