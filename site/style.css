@@ -124,6 +124,11 @@ dialog.showcase {
   color: var(--paper);
 }
 
+/* A canvas that has no room isn't drawn, so the bench costs nothing while it's covered. */
+.workshop:has(.showcase) :is(main, aside) canvas {
+  display: none;
+}
+
 .display {
   position: relative;
   margin: 0;

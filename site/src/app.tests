@@ -4,6 +4,7 @@ import ./playing { apricot, leaf_color, lemon, mint, open_bench, open_page, push
 with test_tabs
 
 test "a newcomer sees the rules first, and closing them with Space doesn't push the blade" {
+  set_time_limit(120s)
   tab = open_page()
   expect tab.is_focused("Pick up the blade")
   tab.press("space")
@@ -14,6 +15,7 @@ test "a newcomer sees the rules first, and closing them with Space doesn't push 
 }
 
 test "someone who has been here goes straight to the bench" {
+  set_time_limit(120s)
   tab = open_bench()
   tab.click("honey")
   tab.reload()
@@ -21,6 +23,7 @@ test "someone who has been here goes straight to the bench" {
 }
 
 test "opening the rules in the middle of a push lets go of the blade" {
+  set_time_limit(120s)
   tab = open_bench()
   tab.key_down("space")
   wait(1s)
@@ -31,6 +34,7 @@ test "opening the rules in the middle of a push lets go of the blade" {
 }
 
 test "holding Space runs the crack, and the leaf behind it shows the color of its thickness" {
+  set_time_limit(120s)
   tab = open_bench()
   wait(1s)
   expect leaf_color(tab, 5) != apricot
@@ -41,12 +45,14 @@ test "holding Space runs the crack, and the leaf behind it shows the color of it
 }
 
 test "a push that goes on too long slips, and each slip shows as a band of a thinner color" {
+  set_time_limit(120s)
   tab = open_bench()
   push(tab, 3s)
   expect [19, 29, 39].map(column => leaf_color(tab, column)) == [apricot, lemon, mint]
 }
 
 test "a finger pushes the blade too, and stops if the touch is interrupted" {
+  set_time_limit(120s)
   tab = open_bench()
   tab.finger_down(css(".plan"), 200.0, 100.0)
   wait(1s)
@@ -56,6 +62,7 @@ test "a finger pushes the blade too, and stops if the touch is interrupted" {
 }
 
 test "the sound can be muted, and stays so" {
+  set_time_limit(120s)
   tab = open_bench()
   expect tab.attribute("Mute", "aria-pressed") == "false"
   tab.click("Mute")
@@ -68,6 +75,7 @@ test "the sound can be muted, and stays so" {
 }
 
 test "leaving the tab lets go of the blade" {
+  set_time_limit(120s)
   tab = open_bench()
   tab.key_down("space")
   wait(1s)

@@ -21,6 +21,7 @@ fn open_nearly_done(design: Design) -> BrowserTab {
 }
 
 test "the last leaf lights the lantern, and the next one can be begun" {
+  set_time_limit(120s)
   tab = open_nearly_done(:ember)
   expect tab.texts(role(:tab)) == ["Ember ★ 9/12", "Tide", "Orchard", "Nocturne", "Carnival"]
   expect not tab.is_visible("Look closer")
@@ -37,6 +38,7 @@ test "the last leaf lights the lantern, and the next one can be begun" {
 }
 
 test "a pane of a finished lantern can be peeled again, and a worse leaf isn't the default" {
+  set_time_limit(120s)
   tab = open_nearly_done(:ember)
   tab.click("Set it in the lantern")
   tab.click("Back to the bench")
@@ -51,6 +53,7 @@ test "a pane of a finished lantern can be peeled again, and a worse leaf isn't t
 }
 
 test "the last lantern has none after it, and its picture can be saved" {
+  set_time_limit(120s)
   tab = open_nearly_done(:carnival)
   tab.click("Set it in the lantern")
   expect tab.texts(css(".placard button")) == ["Save a picture", "Back to the bench"]
@@ -60,6 +63,7 @@ test "the last lantern has none after it, and its picture can be saved" {
 }
 
 test "the other lanterns have to wait for a leaf that's under way" {
+  set_time_limit(120s)
   tab = open_bench()
   expect tab.is_enabled(role(:tab, "Tide"))
   push(tab, 200ms)

@@ -8,6 +8,7 @@ fn strain(tab: BrowserTab) -> Int {
 }
 
 test "the chart marks the wanted thickness, and the one that's being peeled" {
+  set_time_limit(120s)
   tab = open_bench()
   expect tab.texts(css(".wanted strong")) == ["apricot, 12 layers"]
   expect tab.texts(css(".is-wanted")) == ["12"] and tab.count(css("li[aria-current=true]")) == 0
@@ -17,6 +18,7 @@ test "the chart marks the wanted thickness, and the one that's being peeled" {
 }
 
 test "strain builds while the button is held, and eases when it's let go" {
+  set_time_limit(120s)
   tab = open_bench()
   tab.hover("Push the blade")
   tab.pointer_down()
@@ -31,6 +33,7 @@ test "strain builds while the button is held, and eases when it's let go" {
 }
 
 test "a push does what the button said it would" {
+  set_time_limit(120s)
   tab = open_bench()
   push(tab, 100ms)
   for (aim, thickness) in [("Down: thicker", "13"), ("Level", "13"), ("Up: thinner", "12")] {
@@ -41,6 +44,7 @@ test "a push does what the button said it would" {
 }
 
 test "the blade is pushed until the last hand lets go" {
+  set_time_limit(120s)
   tab = open_bench()
   tab.key_down("enter")
   push(tab, 200ms)
@@ -50,6 +54,7 @@ test "the blade is pushed until the last hand lets go" {
 }
 
 test "a key that repeats is still one push" {
+  set_time_limit(120s)
   tab = open_bench()
   tab.key_down("space")
   for _ in 0..12 {

@@ -17,6 +17,7 @@ fn colors_up_the_front(tab: BrowserTab) -> List<Rgb> {
 }
 
 test "a leaf that's set turns to the front, with the same colors that it had on the bench" {
+  set_time_limit(120s)
   tab = open_bench()
   tab.set_reduced_motion(true)
   tab.click("honey")

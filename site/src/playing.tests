@@ -13,6 +13,7 @@ pub const honey = Rgb { red: 234, green: 179, blue: 54 }
 pub fn open_page() -> BrowserTab {
   tab = open_blank_tab()
   tab.set_frame_rate(10)
+  tab.resize(960, 620)
   tab.visit("/")
   tab
 }

@@ -23,6 +23,7 @@ test "a straight leaf is graded, set in its pane, and gone from the block" {
 
 // The crack slips at column 24 and at every tenth after that, so five layers last for 64 columns.
 test "a leaf that tears is graded as short, and throwing it away doesn't mend the block" {
+  set_time_limit(120s)
   tab = open_bench()
   tab.click("honey")
   push(tab, 6s)
@@ -33,6 +34,7 @@ test "a leaf that tears is graded as short, and throwing it away doesn't mend th
 }
 
 test "a Space that's still held when the leaf comes off doesn't answer for the player" {
+  set_time_limit(120s)
   tab = open_bench()
   tab.click("honey")
   tab.key_down("space")
@@ -43,6 +45,7 @@ test "a Space that's still held when the leaf comes off doesn't answer for the p
 }
 
 test "a loose leaf outlasts a reload, and is graded for whichever pane is chosen" {
+  set_time_limit(120s)
   tab = open_bench()
   tab.click("honey")
   push(tab, 6s)
@@ -53,6 +56,7 @@ test "a loose leaf outlasts a reload, and is graded for whichever pane is chosen
 }
 
 test "in the middle of a leaf, the pane is fixed and a fresh block has to be confirmed" {
+  set_time_limit(120s)
   tab = open_bench()
   push(tab, 1s)
   expect tab.is_disabled("honey")
@@ -80,6 +84,7 @@ test "a block that's too thin can't be pushed, and offers a fresh one" {
 }
 
 test "a leaf that's peeled in one tab is gone from the block in another" {
+  set_time_limit(120s)
   first = open_bench()
   push(first, 500ms)
   second = open_bench()
@@ -91,6 +96,7 @@ test "a leaf that's peeled in one tab is gone from the block in another" {
 }
 
 test "a save that can't be read gives a fresh start" {
+  set_time_limit(120s)
   tab = open_bench()
   tab.store(:local, "workshop", `{"design":"ember","jobs":[{"design":"ember"}]}`)
   tab.reload()

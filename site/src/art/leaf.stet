@@ -10,7 +10,7 @@ data Run { lane: Lane, start: Int, end: Int }
 
 // Paints a leaf as it looks between the polarizers, where nothing but thickness sets its color.
 pub fn paint_leaf(pen: CanvasRenderingContext2D, frame: Frame, leaf: Sheet) {
-  paint_by_thickness(pen, frame, leaf, thickness => color_of(thickness).css())
+  paint_by_thickness(pen, frame, leaf, thickness => some(color_of(thickness).css()))
 }
 
 // All of one thickness is filled at once, so that no seams show between its lanes.
@@ -18,13 +18,14 @@ pub fn paint_by_thickness(
   pen: CanvasRenderingContext2D,
   frame: Frame,
   sheet: Sheet,
-  color_for: fn(Layers) -> Text,
+  color_for: fn(Layers) -> Text?,
 ) {
   for thickness, runs in runs_by_thickness(sheet) {
     if thickness == 0 { continue }
+    color = color_for(thickness) else continue
     pen.begin_path()
     for run in runs { add_run(pen, frame, run) }
-    pen.fill_style = color_for(thickness)
+    pen.fill_style = color
     pen.fill()
   }
 }

@@ -96,8 +96,9 @@ fn draw_block(pen: CanvasRenderingContext2D, frame: Frame, block: Block) {
   draw_glints(pen, frame)
   edge = surface_height(block, 0)
   paint_by_thickness(pen, frame, block.surface, height => {
+    if height == edge { return none }
     opacity = min(F64((height - edge).abs()) * 0.07, 0.35).to_fixed(2)
-    if height > edge { "rgb(255 240 215 / {opacity})" } else { "rgb(0 0 0 / {opacity})" }
+    some(if height > edge { "rgb(255 240 215 / {opacity})" } else { "rgb(0 0 0 / {opacity})" })
   })
 
   trace_steps(pen, frame, block.surface, "rgb(255 236 200 / 0.45)")
