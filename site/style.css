@@ -165,3 +165,76 @@ dialog.showcase {
   height: 44px;
   padding-inline: 18px;
 }
+
+/* On a narrow screen the bench fills the first screenful, and the lantern is under it. */
+@media (width < 860px) {
+  .workshop {
+    grid-template: "header" auto "main" max(calc(100svh - 200px), 440px) "lantern" auto / minmax(0, 1fr);
+    height: auto;
+    max-height: none;
+    padding: 8px 10px 16px;
+  }
+
+  .workshop > header {
+    flex-wrap: wrap;
+    gap: 0 4px;
+  }
+
+  .workshop > header h1 {
+    flex: 1;
+    font-size: 1.35rem;
+  }
+
+  .shelf {
+    order: 1;
+    width: 100%;
+    margin: 0;
+  }
+
+  .alcove {
+    flex: none;
+    order: 1;
+    height: 400px;
+  }
+}
+
+@media (width < 860px) and (orientation: portrait) {
+  dialog.showcase {
+    grid-template: minmax(170px, 1fr) minmax(0, auto) / minmax(0, 1fr);
+  }
+
+  .placard {
+    gap: 10px;
+    margin-inline: auto;
+    padding: 0 20px 20px;
+  }
+
+  .placard .lead {
+    font-size: 1.05rem;
+  }
+}
+
+/* A phone on its side has room for just one row over the bench. */
+@media (height < 500px) {
+  .workshop {
+    grid-template: "header" auto "main" max(calc(100svh - 62px), 300px) "lantern" auto / minmax(0, 1fr);
+    gap: 4px;
+    height: auto;
+    max-height: none;
+    padding-top: 2px;
+  }
+
+  .workshop > header {
+    flex-wrap: nowrap;
+  }
+
+  .shelf {
+    order: 0;
+    width: auto;
+    margin-inline: 16px auto;
+  }
+
+  .bench {
+    gap: 4px;
+  }
+}

@@ -84,3 +84,14 @@ test "leaving the tab lets go of the blade" {
   wait(1s)
   expect leaf_color(tab, 10) == apricot and leaf_color(tab, 20) != apricot
 }
+
+test "on a phone, the block and the button fit on the first screen, either way up" {
+  set_time_limit(120s)
+  tab = open_bench()
+  for (width, height) in [(360, 640), (844, 390)] {
+    tab.resize(width, height)
+    button = tab.bounding_box("Push the blade")
+    expect not tab.overflows_horizontally(css("html")) and button.y + button.height <= F64(height)
+    expect tab.bounding_box(css(".section")).height > 100.0
+  }
+}

@@ -140,3 +140,46 @@ li[aria-current="true"] {
 .is-urgent {
   color: #ff9184;
 }
+
+@media (width < 600px) {
+  .chart, .controls {
+    flex-wrap: wrap;
+  }
+
+  .wanted {
+    display: flex;
+    align-items: baseline;
+    gap: 8px;
+    width: 100%;
+  }
+
+  ol {
+    gap: 2px;
+  }
+
+  li {
+    font-size: 0.6rem;
+  }
+
+  .strain {
+    flex: 1;
+  }
+
+  /* It keeps room for two lines, so that the block doesn't jump as the words change. */
+  [role="status"] {
+    flex: 1 0 100%;
+    order: -1;
+    height: 2.5em;
+    font-size: 1rem;
+  }
+}
+
+@media (height < 500px) {
+  .wanted small {
+    display: none;
+  }
+
+  .push {
+    height: 44px;
+  }
+}

@@ -42,3 +42,21 @@ figcaption {
   border-top: 1px solid var(--rule);
   background: linear-gradient(#0f0c16, #1b1620);
 }
+
+@media (width < 860px) {
+  figcaption {
+    top: 4px;
+    width: auto;
+  }
+
+  .plan canvas {
+    top: 14px;
+    height: calc(100% - 14px);
+  }
+}
+
+@media (width < 600px) {
+  .stage {
+    grid-template-rows: minmax(0, 1fr) minmax(0, 2fr);
+  }
+}

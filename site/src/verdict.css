@@ -49,3 +49,14 @@ small {
 .is-earned {
   color: var(--brass);
 }
+
+@media (height < 660px) {
+  .verdict {
+    gap: 2px;
+    padding-block: 2px;
+  }
+
+  .row, .verdict > button {
+    margin-top: 2px;
+  }
+}

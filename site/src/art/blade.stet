@@ -5,7 +5,7 @@ import ../rules/colors { color_of }
 import ../rules/course { thickness_ahead, tip_height, warning_strain }
 import ../rules/peel { Cause, Peel, Tilt }
 import ../rules/sheet { Layers, columns }
-import ./easel { Point, fill_disc, fill_shape, glow, stroke_line }
+import ./easel { Point, fill_disc, fill_shape, glow, mix, stroke_line }
 import ./lens { Lens }
 import ./profile { Slice }
 
@@ -29,9 +29,8 @@ pub fn draw_blade(pen: CanvasRenderingContext2D, lens: Lens, peel: Peel, profile
   var shank = [heel].list()
   for back in 1..=80 {
     column = heel_column - F64(back * 2)
-    shank.push(
-      in_the_gap(lens, column, floor_near(profile[..peel.split.reached], column) else F64(tip))
-    )
+    floor = floor_near(profile[..peel.split.reached], column) else F64(tip)
+    shank.push(in_the_gap(lens, column, mix(F64(tip), floor, min(F64(back) / 8.0, 1.0))))
   }
 
   pen.line_join = :round
