@@ -1,53 +1,37 @@
 // Draws the grains that a flaw is made of.
 import browser
 import math { tau }
-import ../rules/block { Flaw, FlawKind }
-import ../rules/peel { Peel, Tilt }
+import ../rules/block { FlawKind }
+import ../rules/threat { Threat }
 import ./easel { Point, fill_disc, fill_shape, glow }
 
-// How much a flaw matters: the crack is headed for it, is one push from that, or is clear of it.
-pub table Threat | opacity: F64 {
-  in_the_way     | 1.0
-  near           | 0.6
-  clear          | 0.24
-}
-
-pub fn threat_of(flaw: Flaw, peel: Peel) -> Threat {
-  if flaw.columns.last < peel.split.reached { return :clear }
-  var threat = Threat.clear
-  for lane, front in peel.split.front {
-    height = front else continue
-    if not flaw.lanes.has(lane) { continue }
-    if flaw.heights.has(height) { return :in_the_way }
-    if Tilt.all.any(tilt => flaw.heights.has(height + tilt.rise)) { threat = :near }
-  }
-
-  threat
+table opacity_for(threat: Threat) -> F64 {
+  :in_the_way => 1.0
+  :near       => 0.65
+  :clear      => 0.33
 }
 
 // `size` is how far the grain reaches from its center, across and down.
-pub fn draw_grain(
-  pen: CanvasRenderingContext2D,
-  kind: FlawKind,
-  center: Point,
-  size: Point,
-  threat: Threat,
-) {
-  pen.save()
-  pen.global_alpha = threat.opacity
+pub data Grain { center: Point, size: Point }
+
+pub fn draw_grains(pen: CanvasRenderingContext2D, kind: FlawKind, grains: [Grain], threat: Threat) {
   if threat == :in_the_way {
     halo = if kind == :garnet { "255 60 80" } else { "150 220 255" }
-    glow(pen, center, max(size.x, size.y) * 2.4, halo, 0.6)
+    for grain in grains { glow(pen, grain.center, max(grain.size.x, grain.size.y) * 2.4, halo, 0.6) }
   }
 
-  pen.translate(center.x, center.y)
-  pen.scale(size.x, size.y)
-  match kind {
-    :garnet => draw_garnet(pen)
-    :bubble => draw_bubble(pen)
-  }
+  for grain in grains {
+    pen.save()
+    pen.global_alpha = opacity_for(threat)
+    pen.translate(grain.center.x, grain.center.y)
+    pen.scale(grain.size.x, grain.size.y)
+    match kind {
+      :garnet => draw_garnet(pen)
+      :bubble => draw_bubble(pen)
+    }
 
-  pen.restore()
+    pen.restore()
+  }
 }
 
 const facet_colors: [Str; 6] = ["#8f1230", "#5e0a22", "#a81636", "#e8425a", "#ff7b86", "#c92342"]

@@ -5,8 +5,9 @@ import ../rules/colors { color_of }
 import ../rules/course { surface_height }
 import ../rules/peel { Peel, breaking_strain }
 import ../rules/sheet { Sheet, columns, lanes }
+import ../rules/threat { Threat, threat_of }
 import ./easel { Easel, Frame, Point, add_line, fill_shape, glow, scatter, stroke_line }
-import ./flaws { Threat, draw_grain, threat_of }
+import ./flaws { Grain, draw_grains }
 import ./grain { corner, line_across, outline }
 import ./leaf { paint_by_thickness, paint_leaf, trace_steps }
 
@@ -16,7 +17,7 @@ pub fn draw_plan(easel: Easel, peel: Peel) {
   draw_blade(pen, frame, peel.tip())
   draw_block(pen, frame, peel.split.block)
   for flaw in peel.split.block.flaws {
-    threat = threat_of(flaw, peel)
+    threat = threat_of(flaw, peel.split)
     if threat != :clear { draw_flaw(pen, frame, flaw, threat) }
   }
 
@@ -118,10 +119,14 @@ fn draw_glints(pen: CanvasRenderingContext2D, frame: Frame) {
 // The grains are strung out over all of the lanes that the flaw blocks.
 fn draw_flaw(pen: CanvasRenderingContext2D, frame: Frame, flaw: Flaw, threat: Threat) {
   column = min((flaw.columns.first + flaw.columns.last + 1) / 2, columns)
-  for lane in flaw.lanes.first + 1..=min(flaw.lanes.last, lanes) by 2 {
+  var grains = List<Grain>()
+  for pair in flaw.lanes.first..=flaw.lanes.last by 2 {
+    lane = min(min(pair + 1, flaw.lanes.last), lanes)
     radius = frame.height / F64(lanes) * (0.95 + 0.45 * scatter(column, lane))
-    draw_grain(pen, flaw.kind, corner(frame, column, lane), Point { x: radius, y: radius }, threat)
+    grains.push(Grain { center: corner(frame, column, lane), size: Point { x: radius, y: radius } })
   }
+
+  draw_grains(pen, flaw.kind, grains, threat)
 }
 
 // The crack's front shines, and reddens as the strain builds.

@@ -4,9 +4,10 @@ import ../rules/block { Flaw }
 import ../rules/colors { color_of }
 import ../rules/peel { Peel }
 import ../rules/sheet { Layers, columns }
+import ../rules/threat { threat_of }
 import ./blade { draw_aim, draw_blade, draw_marks }
 import ./easel { Easel, Point, add_line, fill_shape, scatter, stroke_line }
-import ./flaws { draw_grain, threat_of }
+import ./flaws { Grain, draw_grains }
 import ./lens { Lens }
 import ./profile { Camera, Slice, profile_of }
 
@@ -72,7 +73,7 @@ fn draw_flaw(pen: CanvasRenderingContext2D, lens: Lens, flaw: Flaw, peel: Peel) 
   far = lens.at(F64(flaw.columns.last + 1), F64(flaw.heights.first) - 0.55)
   center = Point { x: (near.x + far.x) / 2.0, y: (near.y + far.y) / 2.0 }
   size = Point { x: far.x - center.x, y: far.y - center.y }
-  draw_grain(pen, flaw.kind, center, size, threat_of(flaw, peel))
+  draw_grains(pen, flaw.kind, [Grain { center, size }], threat_of(flaw, peel.split))
 }
 
 // The guide lies the wanted number of layers under the surface, so it copies every step in it.
