@@ -23,7 +23,7 @@ view Page() {
     on.keydown={press_key(event)}
     on.pointerdown={sounds.wake()}
     on.pointerup={sounds.wake()}
-    on.keyup={bench.let_go(:key(event.code))}
+    on.keyup={release_key(event)}
   >
     <header>
       <h1>"Leaves of Mica"</h1>
@@ -90,4 +90,10 @@ fn press_key(event: KeyEvent) {
   if event.key != " " { return }
   if bench.can_push or event.repeat { event.prevent_default() }
   if not event.repeat { bench.hold(:key(event.code)) }
+}
+
+// Some browsers click the focused button when Space comes up, even if its going down was prevented.
+fn release_key(event: KeyEvent) {
+  if bench.is_held_by(:key(event.code)) { event.prevent_default() }
+  bench.let_go(:key(event.code))
 }

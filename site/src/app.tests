@@ -95,3 +95,10 @@ test "on a phone, the block and the button fit on the first screen, either way u
     expect tab.bounding_box(css(".section")).height > 100.0
   }
 }
+
+test "the page survives someone who presses things at random" {
+  set_time_limit(180s)
+  tab = open_bench()
+  tab.set_frame_rate(2)
+  tab.run_random_steps(40)
+}

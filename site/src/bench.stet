@@ -22,6 +22,8 @@ pub fn hold(hand: Hand) {
   @peel.press()
 }
 
+pub fn is_held_by(hand: Hand) -> Bool { @hands.has(hand) }
+
 pub fn let_go(hand: Hand) {
   @hands.retain(other => other != hand)
   if @hands.is_empty() { @peel.release() }

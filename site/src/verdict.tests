@@ -102,3 +102,13 @@ test "a save that can't be read gives a fresh start" {
   tab.reload()
   expect tab.is_visible("Block 1 · 55 layers left")
 }
+
+test "the game goes on when the browser has no room to save it" {
+  set_time_limit(120s)
+  tab = open_bench()
+  tab.set_storage_full(true)
+  tab.click("honey")
+  push(tab, 6s)
+  tab.click("Set it in the lantern")
+  expect tab.is_visible("Block 1 · 50 layers left") and tab.count(css(".panes .stars")) == 1
+}

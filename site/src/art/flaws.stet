@@ -17,7 +17,9 @@ pub data Grain { center: Point, size: Point }
 pub fn draw_grains(pen: CanvasRenderingContext2D, kind: FlawKind, grains: [Grain], threat: Threat) {
   if threat == :in_the_way {
     halo = if kind == :garnet { "255 60 80" } else { "150 220 255" }
-    for grain in grains { glow(pen, grain.center, max(grain.size.x, grain.size.y) * 2.4, halo, 0.6) }
+    for grain in grains {
+      glow(pen, grain.center, max(grain.size.x, grain.size.y) * 2.4, halo, 0.6)
+    }
   }
 
   for grain in grains {
