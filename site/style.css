@@ -25,6 +25,11 @@ h1, h2 {
   letter-spacing: 0.01em;
 }
 
+dialog.confirm h2 {
+  margin-bottom: 16px;
+  font-size: 1.4rem;
+}
+
 .workshop {
   display: grid;
   grid-template: "header header" auto "main lantern" minmax(0, 1fr) / minmax(0, 1fr) clamp(250px, 25vw, 380px);

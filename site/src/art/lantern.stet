@@ -62,10 +62,12 @@ pub fn draw_lantern(easel: Easel, panes: [PaneArt], turn: F64, seconds: F64) {
   draw_roof(pen, stand, back_to_front)
 }
 
+// All of the light goes on before the panes do, so none of it changes the color of a leaf.
 fn draw_cast_light(pen: CanvasRenderingContext2D, stand: Stand, panes: [PaneArt], flicker: F64) {
   pen.save()
   pen.global_composite_operation = :lighter
   glow(pen, stand.at(0.0, 0.0, 1.2), stand.unit * 3.0, "255 170 90", 0.16 * flicker)
+  glow(pen, stand.at(0.0, 0.0, 1.25), stand.unit * 0.9, "255 190 100", 0.6 * flicker)
   for side, art in panes {
     tint = art.tint else continue
     glow(pen, stand.at(F64(side), 1.1, 1.5), stand.unit * 2.3, tint.channels(), 0.2 * flicker)
@@ -129,7 +131,6 @@ fn draw_side(pen: CanvasRenderingContext2D, stand: Stand, side: Int, art: PaneAr
 fn draw_candle(pen: CanvasRenderingContext2D, stand: Stand, flicker: F64) {
   (wick, unit) = (stand.at(0.0, 0.0, 1.05), stand.unit)
   stroke_line(pen, [stand.at(0.0, 0.0, foot), wick], "#e9cf9f", unit * 0.24)
-  glow(pen, stand.at(0.0, 0.0, 1.25), unit * 0.6, "255 190 100", 0.7 * flicker)
   for (size, color) in [(1.0, "#ffb347"), (0.62, "#fff6d8")] {
     (width, height) = (unit * 0.19 * size, unit * 0.48 * size * flicker)
     pen.begin_path()

@@ -49,8 +49,6 @@ fn draw_plate(pen: CanvasRenderingContext2D) {
 }
 
 fn draw_vacancy(pen: CanvasRenderingContext2D, wanted: Layers) {
-  pen.fill_style = color_of(wanted).css(opacity: 0.07)
-  fill_shape(pen, outline(opening))
   pen.set_line_dash([18.0, 12.0])
   stroke_line(pen, outline(opening), color_of(wanted).css(opacity: 0.85), 6.0)
 }

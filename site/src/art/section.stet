@@ -16,7 +16,7 @@ pub fn draw_section(easel: Easel, camera: Camera, peel: Peel, wanted: Layers, se
   profile = profile_of(peel.split)
   draw_block(pen, lens, camera, profile)
   for flaw in peel.split.block.flaws {
-    if is_in_view(flaw, camera, profile) { draw_flaw(pen, lens, flaw, peel) }
+    if F64(flaw.heights.last + 1) > camera.bottom { draw_flaw(pen, lens, flaw, peel, profile) }
   }
 
   draw_guide(pen, lens, profile, wanted)
@@ -62,17 +62,20 @@ fn draw_block(pen: CanvasRenderingContext2D, lens: Lens, camera: Camera, profile
   stroke_line(pen, top, "rgb(255 230 190 / 0.55)", 1.5)
 }
 
-fn is_in_view(flaw: Flaw, camera: Camera, profile: [Slice]) -> Bool {
-  slice = profile.get(flaw.columns.first) else return false
+// A flaw that's over the crack rises with the leaf.
+fn draw_flaw(pen: CanvasRenderingContext2D, lens: Lens, flaw: Flaw, peel: Peel, profile: [Slice]) {
+  slice = profile.get(flaw.columns.first) else return
   is_in_leaf = slice.leaf > 0 and flaw.heights.first > slice.floor
-  not is_in_leaf and F64(flaw.heights.last) + 0.5 > camera.bottom
-}
+  lift = if is_in_leaf {
+    lens.lift(F64(flaw.columns.first + flaw.columns.last + 1) / 2.0)
+  } else {
+    0.0
+  }
 
-fn draw_flaw(pen: CanvasRenderingContext2D, lens: Lens, flaw: Flaw, peel: Peel) {
   near = lens.at(F64(flaw.columns.first), F64(flaw.heights.last) + 0.55)
   far = lens.at(F64(flaw.columns.last + 1), F64(flaw.heights.first) - 0.55)
-  center = Point { x: (near.x + far.x) / 2.0, y: (near.y + far.y) / 2.0 }
-  size = Point { x: far.x - center.x, y: far.y - center.y }
+  size = Point { x: (far.x - near.x) / 2.0, y: (far.y - near.y) / 2.0 }
+  center = Point { x: near.x + size.x, y: near.y + size.y - lift }
   draw_grains(pen, flaw.kind, [Grain { center, size }], threat_of(flaw, peel.split))
 }
 
