@@ -17,6 +17,13 @@ pub data Flaw { kind: FlawKind, columns: Span, lanes: Span, heights: Span }
 Flaw is Json
 
 pub fn Flaw.blocks(self, column: Int, lane: Int, height: Int) -> Bool {
+  // The crack's claims let off whatever a flaw blocks, so that has to be its own extent and no
+  // more.
+  claim result
+    == (@columns.first <= column <= @columns.last
+      and @lanes.first <= lane <= @lanes.last
+      and @heights.first <= height <= @heights.last)
+
   @columns.has(column) and @lanes.has(lane) and @heights.has(height)
 }
 
