@@ -47,6 +47,15 @@ pub fn Block.flaw_at(self, column: Column, lane: Lane, height: Layers) -> Flaw? 
   @flaws.first_where(flaw => flaw.blocks(column, lane, height))
 }
 
+// Whether a crack could still meet the flaw, at some point under this surface.
+pub spec fn reaches_under(flaw: Flaw, surface: Sheet) -> Bool {
+  any column in 0..sheet.columns {
+    any lane in 0..sheet.lanes {
+      any height in 0..surface.at(column, lane) { flaw.blocks(column, lane, height) }
+    }
+  }
+}
+
 // What's left once a leaf has been lifted off.
 pub fn Block.without(self, leaf: Sheet) -> Block {
   proved require every at in 0..area { leaf.points[at] <= @surface.points[at] }
@@ -54,14 +63,20 @@ pub fn Block.without(self, leaf: Sheet) -> Block {
     result.surface.points[at] + leaf.points[at] == @surface.points[at]
   }
 
+  // A flaw stays for as long as any of it is in the block, and no new one appears.
+  claim result.flaws == @flaws.filter(flaw => reaches_under(flaw, result.surface))
+
   surface = Sheet { points: List.filled_by(area, at => @surface.points[at] - leaf.points[at]) }
   Block { surface, flaws: @flaws.filter(flaw => is_buried(flaw, surface)) }
 }
 
 // A flaw goes with the leaf, unless some of it is still under the surface.
 fn is_buried(flaw: Flaw, surface: Sheet) -> Bool {
+  claim result == reaches_under(flaw, surface)
+
   for column in flaw.columns.first..min(flaw.columns.last + 1, sheet.columns) {
     for lane in flaw.lanes.first..min(flaw.lanes.last + 1, sheet.lanes) {
+      prove flaw.blocks(column, lane, flaw.heights.first)
       if flaw.heights.first < surface.at(column, lane) { return true }
     }
   }

@@ -1,6 +1,6 @@
 // One lantern in the making: its panes, and the block that they're being peeled from.
 import json { Json }
-import ./block { Block }
+import ./block { Block, reaches_under }
 import ./course { surface_height }
 import ./designs { Design }
 import ./grade { Grade, grade }
@@ -66,7 +66,11 @@ pub fn Job.lift(edit self, split: Split) {
     }
   }
 
-  claim identical(@panes, old @panes)
+  claim if is_lifted {
+    @block.flaws == (old @block).flaws.filter(flaw => reaches_under(flaw, @block.surface))
+  }
+
+  claim identical(self, Job { ..old self, block: @block, loose: @loose })
 
   if split.block != @block or @loose is not none { return }
   @block = split.remainder()

@@ -1,6 +1,6 @@
 // A crack on its way through a block. It crosses a column at a time, and has a height of its own in
 // each lane, so a flaw can throw part of it and leave the rest alone.
-import ./block { Block, Flaw }
+import ./block { Block, Flaw, reaches_under }
 import ./sheet { Column, Lane, Layers, Sheet, area, columns, lanes, max_layers, point }
 
 // The block stays whole until the leaf is lifted off, and `leaf` is what lies over the crack so
@@ -92,6 +92,8 @@ pub fn Split.remainder(self) -> Block {
   claim every at in 0..area {
     result.surface.points[at] + @leaf.points[at] == @block.surface.points[at]
   }
+
+  claim result.flaws == @block.flaws.filter(flaw => reaches_under(flaw, result.surface))
 
   @block.without(@leaf)
 }

@@ -46,6 +46,12 @@ test "a flaw goes with the leaf that it's in, and one that's deeper stays" {
   expect run(block, 8, _ => 0).remainder().flaws == [flaw(:bubble, 40, 41)]
 }
 
+test "a flaw that's partly in the leaf stays in the block, and throws the next crack" {
+  block = flat_block(flaws: [flaw(:garnet, 41, 43)]).without(Sheet.even(8))
+  expect block.flaws == [flaw(:garnet, 41, 43)]
+  expect run(block, 1, _ => 0).leaf.across(30)[3..6] == [1, 0, 0]
+}
+
 test "a crack that comes out through the surface ends the leaf there" {
   split = run(stepped_block(42), 8, _ => 0)
   expect split.reached == 41
