@@ -27,9 +27,30 @@ pub fn Flaw.blocks(self, column: Int, lane: Int, height: Int) -> Bool {
   @columns.has(column) and @lanes.has(lane) and @heights.has(height)
 }
 
-// The height at which a crack leaves this flaw. Garnets throw it up and bubbles drop it, and either
-// sends it furthest in the middle lanes.
+// A flaw throws the crack one layer clear of itself in the two lanes at either edge, two in the
+// next two, and three in the middle. Garnets throw it up and bubbles drop it.
+pub spec fn thrown_to(flaw: Flaw, lane: Lane) -> Int {
+  clearance = if flaw.lanes.first + 4 <= lane <= flaw.lanes.last - 4 {
+    3
+  } else if flaw.lanes.first + 2 <= lane <= flaw.lanes.last - 2 {
+    2
+  } else {
+    1
+  }
+
+  match flaw.kind {
+    :garnet => min(flaw.heights.last + clearance, max_layers)
+    :bubble => max(flaw.heights.first - clearance, 0)
+  }
+}
+
+// The height at which a crack leaves this flaw.
 pub fn Flaw.deflect(self, lane: Lane) -> Layers {
+  claim result == thrown_to(self, lane)
+
+  // It's never left inside the flaw, unless there's no layer beyond it to go to.
+  claim not @heights.has(result) or result == 0 or result == max_layers
+
   from_edge = min(lane - @lanes.first, @lanes.last - lane)
   distance = 1 + from_edge.clamp(0, 4) / 2
   match @kind {

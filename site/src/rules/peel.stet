@@ -1,7 +1,7 @@
 // The blade at work on one leaf. Time passes in ticks, so a peel goes the same way on any screen.
 import ./block { Block, FlawKind }
-import ./sheet { Layers, lanes }
-import ./split { Split, moves_by }
+import ./sheet { Layers }
+import ./split { Split, opens_a_column }
 
 pub const tick_ms = 10
 pub const ticks_per_column = 7
@@ -68,9 +68,7 @@ pub fn Peel.press(edit self) {
   spec is_ignored = old (@is_pushing or @split.is_over())
   claim if is_ignored { identical(self, old self) }
   claim if not is_ignored {
-    @is_pushing
-      and @split.reached == old @split.reached + 1
-      and every lane in 0..lanes { moves_by((old @aim()).rise, old @split, @split, lane) }
+    @is_pushing and opens_a_column((old @aim()).rise, old @split, @split)
   }
 
   claim @split.block == old @split.block
@@ -97,8 +95,7 @@ pub fn Peel.tick(edit self) {
 
   // While it's pushed, the crack keeps its layer however the blade rocks, until the strain is full.
   spec rise = if old @strain + 1 >= breaking_strain { 1 } else { 0 }
-  claim identical(@split, old @split)
-    or every lane in 0..lanes { moves_by(rise, old @split, @split, lane) }
+  claim identical(@split, old @split) or opens_a_column(rise, old @split, @split)
   claim @split.block == old @split.block
 
   @clock += 1
@@ -121,7 +118,7 @@ pub fn Peel.tick(edit self) {
 }
 
 fn Peel.advance(edit self, rise: Int) {
-  require @split.reached < sheet.columns
+  proved require @split.reached < sheet.columns and -1 <= rise <= 1
 
   if @split.flaw_in_the_way(@split.reached, rise) is some(flaw) {
     is_marked =

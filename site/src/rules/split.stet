@@ -1,6 +1,6 @@
 // A crack on its way through a block. It crosses a column at a time, and has a height of its own in
 // each lane, so a flaw can throw part of it and leave the rest alone.
-import ./block { Block, Flaw, reaches_under }
+import ./block { Block, Flaw, reaches_under, thrown_to }
 import ./sheet { Column, Lane, Layers, Sheet, area, columns, lanes, max_layers, point }
 
 // The block stays whole until the leaf is lifted off, and `leaf` is what lies over the crack so
@@ -28,33 +28,44 @@ pub fn Split.new(take block: Block, depth: Layers) -> Split {
 
 pub fn Split.is_over(self) -> Bool { @reached == columns or @front.all(height => height is none) }
 
-// Whether the crack moved by just `rise` layers in a lane. It's let off only if that took it out
-// through the surface, or into one of the block's flaws, and it can't go under the bottom.
+// Whether the crack went just where it should in a lane, when it was moved up by `rise` layers. It
+// can't go under the bottom, a flaw that it meets throws it, and at the surface it's out for good.
 pub spec fn moves_by(rise: Int, before: Split, after: Split, lane: Lane) -> Bool {
   height = before.front[lane] else return after.front[lane] is none
   if before.reached == columns { return after.front[lane] == height }
+  surface = before.block.surface.at(before.reached, lane)
   aimed = max(height + rise, 0)
-  if aimed >= before.block.surface.at(before.reached, lane) { return after.front[lane] is none }
-  (after.front[lane] is some(now) and now == aimed)
-    or any flaw in before.block.flaws { flaw.blocks(before.reached, lane, aimed) }
+  if aimed >= surface { return after.front[lane] is none }
+  landed = match before.block.flaws.first_where(flaw => flaw.blocks(before.reached, lane, aimed)) {
+    some(flaw) => thrown_to(flaw, lane)
+    none => aimed
+  }
+
+  match after.front[lane] {
+    some(now) => now == landed and landed < surface
+    none => landed >= surface
+  }
+}
+
+// Whether the crack opened just one more column, after it was moved up by `rise` layers. The leaf
+// gains just what's over the crack, and the part that was already open stays as it was.
+pub spec fn opens_a_column(rise: Int, before: Split, after: Split) -> Bool {
+  column = before.reached
+  if after.reached != column + 1 or after.block != before.block { return false }
+  (every lane in 0..lanes { moves_by(rise, before, after, lane) })
+    and (every lane in 0..lanes {
+      match after.front[lane] {
+        some(height) => height + after.leaf.at(column, lane) == after.block.surface.at(column, lane)
+        none => after.leaf.at(column, lane) == 0
+      }
+    })
+    and every at in 0..column * lanes { after.leaf.points[at] == before.leaf.points[at] }
 }
 
 // Opens the next column, after moving the whole crack up by `rise` layers.
 pub fn Split.advance(edit self, rise: Int) {
-  require @reached < columns and -1 <= rise <= 1
-  spec column = old @reached
-  claim @reached == column + 1 and @block == old @block
-  claim every lane in 0..lanes { moves_by(rise, old self, self, lane) }
-
-  // The leaf gains just what's over the crack, and the part that was already open stays as it was.
-  claim every lane in 0..lanes {
-    match @front[lane] {
-      some(height) => height + @leaf.at(column, lane) == @block.surface.at(column, lane)
-      none => @leaf.at(column, lane) == 0
-    }
-  }
-
-  claim every at in 0..column * lanes { @leaf.points[at] == (old @leaf).points[at] }
+  proved require @reached < columns and -1 <= rise <= 1
+  claim opens_a_column(rise, old self, self)
 
   for lane in 0..lanes {
     height = next_height(@block, @reached, lane, @front[lane], rise)
