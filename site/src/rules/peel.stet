@@ -54,7 +54,11 @@ pub fn Peel.tip(self) -> F64 {
   F64(@split.reached - 1) + F64(@travel + 1) / F64(ticks_per_column)
 }
 
-pub fn Peel.tilt(self) -> Tilt { rocking[@clock / @beat % 4] }
+pub fn Peel.tilt(self) -> Tilt {
+  claim result.rise == [0, 1, 0, -1][@clock / @beat % 4]
+
+  rocking[@clock / @beat % 4]
+}
 
 // Where a push would send the crack now. The first one only seats the blade, so it's always true.
 pub fn Peel.aim(self) -> Tilt {
@@ -71,7 +75,12 @@ pub fn Peel.press(edit self) {
     @is_pushing and opens_a_column((old @aim()).rise, old @split, @split)
   }
 
-  claim @split.block == old @split.block
+  // That column costs as much strain as one that's pushed through, and the next is a whole way off.
+  claim if not is_ignored {
+    @strain == min(old @strain + ticks_per_column, breaking_strain) and @travel == 0
+  }
+
+  claim @clock == old @clock and @beat == old @beat
 
   if @is_pushing or @split.is_over() { return }
   aim = @aim()
@@ -88,15 +97,33 @@ pub fn Peel.release(edit self) {
 }
 
 pub fn Peel.tick(edit self) {
+  spec is_working = old (@is_pushing and not @split.is_over())
+  spec is_column_due = is_working and old @travel + 1 == ticks_per_column
+  spec is_full = old @strain + 1 >= breaking_strain
+  claim @clock == old @clock + 1 and @beat == old @beat and @is_pushing == old @is_pushing
+
   // While the blade rests, the crack stays where it is and the strain eases.
-  claim if not old @is_pushing {
-    identical(@split, old @split) and (@strain < old @strain or @strain == 0)
+  claim if not is_working {
+    identical(@split, old @split)
+      and @travel == old @travel
+      and @strain == max(old @strain - easing_per_tick, 0)
   }
 
-  // While it's pushed, the crack keeps its layer however the blade rocks, until the strain is full.
-  spec rise = if old @strain + 1 >= breaking_strain { 1 } else { 0 }
-  claim identical(@split, old @split) or opens_a_column(rise, old @split, @split)
-  claim @split.block == old @split.block
+  // While it's pushed, each tick brings the next column nearer and adds to the strain.
+  claim if is_working and not is_column_due {
+    identical(@split, old @split)
+      and @travel == old @travel + 1
+      and @strain == min(old @strain + 1, breaking_strain)
+  }
+
+  // The crack keeps its layer however the blade rocks, until the strain is full.
+  claim if is_column_due and not is_full {
+    opens_a_column(0, old @split, @split) and @travel == 0 and @strain == old @strain + 1
+  }
+
+  claim if is_column_due and is_full {
+    opens_a_column(1, old @split, @split) and @travel == 0 and @strain == strain_after_a_slip
+  }
 
   @clock += 1
   if not @is_pushing or @split.is_over() {

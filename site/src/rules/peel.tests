@@ -64,6 +64,31 @@ test "a push that never pauses slips a layer at a time, until the leaf tears off
   expect peel.split.is_over() and peel.split.reached == 45
 }
 
+test "a press costs 7 of strain and a tick of pushing 1, and a tick of rest eases 2" {
+  var peel = Peel(flat_block(), 8, 60)
+  push(edit peel, 0)
+  expect peel.strain == 7
+  push(edit peel, 30)
+  expect peel.strain == 44
+  pass(edit peel, 10)
+  expect peel.strain == 24
+}
+
+test "full strain slips the crack at the next column, unless the blade is let go first" {
+  var peel = Peel(flat_block(), 8, 60)
+  peel.press()
+  pass(edit peel, 167)
+  expect peel.strain == breaking_strain and peel.marks.is_empty()
+
+  var rested = copy peel
+  rested.release()
+  pass(edit rested, 1)
+  expect rested.strain == 168 and rested.split == peel.split
+
+  pass(edit peel, 1)
+  expect peel.strain == 100 and peel.split.leaf.at(24, 0) == 7
+}
+
 test "a flaw is marked once, though it takes several columns to pass" {
   var peel = Peel(flat_block(flaws: [flaw(:garnet, 42, 42)]), 8, 60)
   for _ in 0..3 {

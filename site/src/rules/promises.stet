@@ -1,0 +1,44 @@
+// What a player can count on over a whole push or a whole pause. The page calls none of this: each
+// function plays a stretch of the game, so that its claim is proved for every block and every state
+// of the blade. The times are written out, so a change to the blade's constants has to meet them.
+import ./peel { Peel, tick_ms }
+import ./sheet { Lane }
+
+pub fn pause_for_850_ms(edit peel: Peel) {
+  // That eases any strain away, and doesn't move the crack.
+  claim peel.strain == 0 and identical(peel.split, old peel.split)
+
+  peel.release()
+  for tick in 0..850 / tick_ms {
+    invariant not peel.is_pushing and identical(peel.split, old peel.split)
+    invariant peel.strain <= 170 - 2 * tick
+
+    peel.tick()
+  }
+}
+
+// Returns the crack's height in one lane as the push begins.
+pub fn push_for_up_to_1600_ms(edit peel: Peel, ms: Int, lane: Lane) -> Int? {
+  require ms <= 1600 and peel.strain == 0 and peel.split.block.flaws.is_empty()
+
+  // A push from rest that's no longer than this never slips.
+  claim peel.split.front[lane] is none or peel.split.front[lane] == result
+
+  peel.press()
+  height = peel.split.front[lane]
+  for _ in 0..ms / tick_ms { peel.tick() }
+  height
+}
+
+pub fn push_for_8400_ms(edit peel: Peel) {
+  // A pushed crack never sticks, whatever is in its way.
+  claim peel.split.is_over()
+
+  peel.press()
+  for tick in 0..8400 / tick_ms {
+    invariant peel.split.is_over()
+      or (peel.is_pushing and peel.split.reached * 7 + peel.travel >= tick)
+
+    peel.tick()
+  }
+}
