@@ -7,7 +7,7 @@ import ./grade { Grade, grade }
 import ./peel { Peel }
 import ./quarry { cut_block }
 import ./sheet { Layers, Sheet, area }
-import ./split { Split }
+import ./split { Split, starts_level }
 
 // `loose` is a leaf that has come off the block, and has yet to be set or thrown away.
 pub type Job {
@@ -43,7 +43,8 @@ pub fn Job.stars(self) -> Int {
 }
 
 pub fn Job.start_peel(self) -> Peel {
-  claim result.split.block == @block
+  claim result.split.block == @block and starts_level(result.split, @design.panes()[@chosen])
+  claim result.beat == @design.beat and result.strain == 0 and not result.is_pushing
 
   Peel(@block, @wanted(), @design.beat)
 }

@@ -1,7 +1,7 @@
 // The blade at work on one leaf. Time passes in ticks, so a peel goes the same way on any screen.
 import ./block { Block, FlawKind }
 import ./sheet { Layers }
-import ./split { Split, opens_a_column }
+import ./split { Split, opens_a_column, starts_level }
 
 pub const tick_ms = 10
 pub const ticks_per_column = 7
@@ -41,7 +41,8 @@ pub type Peel {
   claim @clock >= 0 and 0 <= @travel < ticks_per_column
 
 pub fn Peel.new(take block: Block, depth: Layers, beat: Beat) -> Peel {
-  claim result.split.block == block and result.split.reached == 0
+  claim result.split.block == block and starts_level(result.split, depth)
+  claim result.beat == beat and result.strain == 0 and not result.is_pushing
 
   Peel { split: Split(block, depth), beat }
 }

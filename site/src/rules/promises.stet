@@ -1,8 +1,23 @@
 // What a player can count on over a whole push or a whole pause. The page calls none of this: each
 // function plays a stretch of the game, so that its claim is proved for every block and every state
 // of the blade. The times are written out, so a change to the blade's constants has to meet them.
+import ./job { Job }
 import ./peel { Peel, tick_ms }
-import ./sheet { Lane }
+import ./sheet { Lane, Layers, lanes }
+
+// The block's near edge is `edge` layers high all the way across, and has no flaw.
+pub fn begin_a_leaf(job: Job, edge: Layers, ticks_of_waiting: Int) -> Peel {
+  proved require every lane in 0..lanes { job.block.surface.at(0, lane) == edge }
+  proved require job.block.flaws.all(flaw => flaw.columns.first > 0) and not job.is_block_spent()
+
+  // The leaf begins at just the thickness that its pane wants, however the blade was tilted.
+  claim every lane in 0..lanes { result.split.leaf.at(0, lane) == job.wanted() }
+
+  var peel = job.start_peel()
+  for _ in 0..ticks_of_waiting { peel.tick() }
+  peel.press()
+  peel
+}
 
 pub fn pause_for_850_ms(edit peel: Peel) {
   // That eases any strain away, and doesn't move the crack.

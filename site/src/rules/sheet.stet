@@ -29,10 +29,25 @@ pub fn Sheet.across(self, column: Column) -> [Layers] {
   @points[column * lanes..(column + 1) * lanes]
 }
 
+pub spec fn is_commonest(number: Layers, numbers: [Layers]) -> Bool {
+  numbers.has(number) and every rival in numbers {
+    numbers.count(other => other == rival) <= numbers.count(other => other == number)
+  }
+}
+
 // The number that comes up most often, and the first of them if there's a tie.
 pub fn commonest(numbers: [Layers]) -> Layers? {
+  claim if result is some(number) { is_commonest(number, numbers) } else { numbers.is_empty() }
+
   var best: Layers? = none, best_count = 0
-  for number in numbers {
+  for at, number in numbers {
+    invariant match best {
+      some(leader) => numbers.has(leader) and best_count == numbers.count(other => other == leader)
+      none => at == 0 and best_count == 0
+    }
+
+    invariant every rival in numbers[..at] { numbers.count(other => other == rival) <= best_count }
+
     if best == number { continue }
     count = numbers.count(other => other == number)
     if count > best_count {

@@ -1,7 +1,9 @@
 // A crack on its way through a block. It crosses a column at a time, and has a height of its own in
 // each lane, so a flaw can throw part of it and leave the rest alone.
 import ./block { Block, Flaw, reaches_under, thrown_to }
-import ./sheet { Column, Lane, Layers, Sheet, area, columns, lanes, max_layers, point }
+import ./sheet {
+  Column, Lane, Layers, Sheet, area, columns, is_commonest, lanes, max_layers, point,
+}
 
 // The block stays whole until the leaf is lifted off, and `leaf` is what lies over the crack so
 // far. `front` has the crack's height in each lane, or none where it has come out through the
@@ -17,9 +19,19 @@ pub type Split {
   claim every at in 0..area { @leaf.points[at] <= @block.surface.points[at] }
   claim every at in @reached * lanes..area { @leaf.points[at] == 0 }
 
-// Starts a level crack, `depth` layers under the block's near edge.
+// Whether the crack has yet to open anything, and lies at one height in every lane. That's `depth`
+// layers under most of the block's near edge, or at the bottom of a block that's thinner.
+pub spec fn starts_level(split: Split, depth: Layers) -> Bool {
+  near_edge = split.block.surface.across(0)
+  split.reached == 0 and any edge in near_edge {
+    is_commonest(edge, near_edge) and every lane in 0..lanes {
+      split.front[lane] is some(height) and height == max(edge - depth, 0)
+    }
+  }
+}
+
 pub fn Split.new(take block: Block, depth: Layers) -> Split {
-  claim result.block == block and result.reached == 0
+  claim result.block == block and starts_level(result, depth)
 
   edge = sheet.commonest(block.surface.across(0)) else panic("a sheet has lanes")
   height: Layers = max(edge - depth, 0)

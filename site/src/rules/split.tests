@@ -12,6 +12,11 @@ test "a level crack in a flat block peels an even leaf, which is then gone from 
   expect split.remainder().surface == Sheet.even(42)
 }
 
+test "a crack starts level under most of an uneven edge, and misses the lanes that are too low" {
+  surface = Sheet.of((_, lane) => if lane < 3 { 60 } else if lane < 5 { 42 } else { 50 })
+  expect run(Block { surface }, 8, _ => 0).leaf.across(0)[2..7] == [18, 0, 0, 8, 8]
+}
+
 test "a leaf is thinner past a step in the surface, unless the crack follows it" {
   straight = run(stepped_block(49), 8, _ => 0)
   expect straight.leaf.at(39, 0) == 8 and straight.leaf.at(40, 0) == 7
