@@ -62,7 +62,7 @@ fn show_section(canvas: HTMLCanvasElement) {
     seconds = (now - last_frame) / 1000.0
     last_frame = now
     wanted = workshop.job.wanted()
-    camera = camera.toward(framing(bench.peel.split, wanted), min(seconds * 6.0, 1.0))
+    camera = camera.follow(bench.peel.split, wanted, min(seconds * 6.0, 1.0))
     seconds_free = if bench.is_over { seconds_free + seconds } else { 0.0 }
     easel = prepare(canvas) else continue
     draw_section(easel, camera, bench.peel, wanted, seconds_free)

@@ -1,7 +1,9 @@
 // The shape of the block and the leaf as the side view shows them, and the camera that frames them.
-import ../rules/course { surface_height, tip_height }
-import ../rules/sheet { Column, Layers, columns, commonest }
+import ../rules/block { Flaw }
+import ../rules/course { surface_height }
+import ../rules/sheet { Column, Layers, columns, commonest, lanes }
 import ../rules/split { Split }
+import ../rules/threat { could_meet, threat_of }
 import ./easel { mix }
 
 // One column, as most of its lanes have it. Scars in the other lanes may stand as high as `ridge`.
@@ -21,16 +23,56 @@ fn slice_of(split: Split, column: Column) -> Slice {
 // The heights, in layers, at the bottom and the top of the picture.
 pub data Camera { bottom: F64, top: F64 }
 
-// This keeps the surface, the crack and the guide in view, with room above for the leaf to rise.
-pub fn framing(split: Split, wanted: Layers) -> Camera {
-  edge = surface_height(split.block, 0)
-  surface = surface_height(split.block, min(split.reached, columns - 1))
-  tip = tip_height(split) else surface
-  bottom = F64(min(edge - wanted - 4, tip - 3)) - 0.5
-  top = F64(max(edge + 1, surface))
-  Camera { bottom, top: top + max((top - bottom) * 0.25, 3.0) }
+// Whether all of a flaw is in the picture, with a layer to spare over and under it.
+pub spec fn has_in_frame(camera: Camera, flaw: Flaw) -> Bool {
+  camera.bottom <= F64(flaw.heights.first - 1) and F64(flaw.heights.last + 1) <= camera.top
 }
 
-pub fn Camera.toward(self, goal: Camera, share: F64) -> Camera {
+// This keeps the surface, the crack and the guide in view, with room above for the leaf to rise.
+pub fn framing(split: Split, wanted: Layers) -> Camera {
+  // That's all of the crack, since a part that has been thrown can still meet another flaw.
+  claim every lane in 0..lanes {
+    if split.front[lane] is some(height) {
+      result.bottom <= F64(height - 3) and F64(height + 3) <= result.top
+    }
+  }
+
+  edge = surface_height(split.block, 0)
+  surface = surface_height(split.block, min(split.reached, columns - 1))
+  heights = split.front.filter_map(height => height)
+  (lowest, highest) = (heights.min() else surface, heights.max() else surface)
+  bottom = F64(min(edge - wanted - 4, lowest - 3)) - 0.5
+  top = max(edge + 1, max(surface, highest))
+  Camera { bottom, top: F64(top) + (F64(top) - bottom) * 0.25 }.widened(lowest - 3, top + 3)
+}
+
+// A flaw this few columns ahead can't wait for the camera to glide to it.
+const notice_distance = 16
+
+// Glides this share of the way to the framing.
+pub fn Camera.follow(self, split: Split, wanted: Layers, share: F64) -> Camera {
+  // However far the camera has fallen behind, the crack never comes to a flaw that's out of frame.
+  claim every flaw in split.block.flaws {
+    if could_meet(flaw, split, 16) { has_in_frame(result, flaw) }
+  }
+
+  var camera = @toward(framing(split, wanted), share)
+  for flaw in split.block.flaws {
+    if flaw.columns.first >= split.reached + notice_distance { continue }
+    if threat_of(flaw, split) == :clear { continue }
+    camera = camera.widened(flaw.heights.first - 1, flaw.heights.last + 1)
+  }
+
+  camera
+}
+
+fn Camera.toward(self, goal: Camera, share: F64) -> Camera {
   Camera { bottom: mix(@bottom, goal.bottom, share), top: mix(@top, goal.top, share) }
+}
+
+fn Camera.widened(self, lowest: Int, highest: Int) -> Camera {
+  Camera {
+    bottom: if @bottom <= F64(lowest) { @bottom } else { F64(lowest) },
+    top: if @top >= F64(highest) { @top } else { F64(highest) },
+  }
 }

@@ -1,3 +1,5 @@
+import ../rules/designs { Design }
+import ../rules/quarry { cut_block }
 import ../rules/samples { flat_block, flaw, stepped_block }
 
 fn opened(take split: Split, count: Int, rise: Int) -> Split {
@@ -14,4 +16,33 @@ test "the side view follows the part of the crack that a flaw left alone" {
 test "the camera keeps a diving crack and a high cliff in view" {
   camera = framing(opened(Split(stepped_block(70), 8), 41, -1), 8)
   expect camera.bottom < 1.0 and camera.top > 70.0
+}
+
+// Bubbles drop some lanes far under the rest. On the first blocks of Orchard, Nocturne and
+// Carnival, those lanes used to meet flaws that were under the bottom of the picture.
+test "a straight crack meets no flaw that's outside the framing" {
+  for design in Design.all {
+    var block = cut_block(design, 1)
+    for wanted in design.panes() {
+      var split = Split(block, wanted)
+      while not split.is_over() {
+        if split.flaw_in_the_way(split.reached, 0) is some(met) {
+          camera = framing(split, wanted)
+          expect camera.bottom < F64(met.heights.first) and F64(met.heights.last) < camera.top
+        }
+
+        split.advance(0)
+      }
+
+      block = split.remainder()
+    }
+  }
+}
+
+test "the camera glides to its framing, but widens at once for a flaw that's 16 columns ahead" {
+  split = opened(Split(flat_block(flaws: [flaw(:garnet, 40, 41)]), 8), 14, 0)
+  behind = Camera { bottom: 57.5, top: 74.375 }
+  expect framing(split, 8) == Camera { bottom: 37.5, top: 54.375 }
+  expect behind.follow(split, 8, 0.25) == Camera { bottom: 52.5, top: 69.375 }
+  expect behind.follow(opened(split, 1, 0), 8, 0.25) == Camera { bottom: 39.0, top: 69.375 }
 }
