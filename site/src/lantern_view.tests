@@ -1,16 +1,17 @@
 import test_tabs { BrowserTab, css, role, wait }
-import ./playing { Rgb, apricot, honey, open_bench, push }
+import ./playing { Rgb, apricot, honey, magenta, mint, open_bench, pixel, push, put_on_bench }
+import ./rules/samples { flat_block }
+import ./rules/sheet { Sheet }
 
 with test_tabs
 
-// The colors on a line up the lantern, a little to the right of its middle.
-fn colors_up_the_front(tab: BrowserTab) -> List<Rgb> {
+// The colors on a line up the lantern, this share of the way across its picture.
+fn colors_up_the_front(tab: BrowserTab, across: F64 = 0.56) -> List<Rgb> {
   size = tab.bounding_box(css("canvas.lantern"))
   var colors = List<Rgb>()
   for step in reverse 20..50 {
     y = size.height * F64(step) / 60.0
-    color = tab.color_at(css("canvas.lantern"), size.width * 0.56, y)
-    colors.push(Rgb { red: color.r, green: color.g, blue: color.b })
+    colors.push(pixel(tab, "canvas.lantern", size.width * across, y))
   }
 
   colors
@@ -32,4 +33,24 @@ test "a leaf that's set turns to the front, with the same colors that it had on 
   foot = colors.find(honey) else panic("the pane shows no honey")
   gap = colors.find(Rgb { red: 0, green: 0, blue: 0 }) else panic("the pane shows no gap")
   expect foot < gap and not colors.has(apricot)
+}
+
+// A leaf stands on its near end, with its first lanes on the left.
+test "each quarter of a leaf keeps its own color in the lantern" {
+  set_time_limit(120s)
+  quarters = [12, 5, 10, 13]
+  tab = open_bench()
+  tab.set_reduced_motion(true)
+  put_on_bench(
+    tab,
+    flat_block(),
+    loose: Sheet.of((column, lane) => quarters[column / 60 * 2 + lane / 12]),
+  )
+  tab.click("Set it in the lantern")
+  wait(300ms)
+  for (across, foot, top) in [(0.44, apricot, mint), (0.56, honey, magenta)] {
+    colors = colors_up_the_front(tab, across: across)
+      .filter(color => [apricot, honey, mint, magenta].has(color))
+    expect colors.first() == foot and colors.last() == top and Set.of(colors).size == 2
+  }
 }

@@ -1,5 +1,10 @@
 // What the page tests share: a player's hands and eyes.
+import json
 import test_tabs { BrowserTab, css, open_blank_tab, wait }
+import ./art/easel { Frame }
+import ./art/grain { corner }
+import ./rules/block { Block }
+import ./rules/sheet { Column, Lane, Sheet }
 
 pub data Rgb { red: Int, green: Int, blue: Int }
 
@@ -24,6 +29,20 @@ pub fn open_bench() -> BrowserTab {
   tab
 }
 
+// Starts the page again with this block on the bench, for Ember's first pane, which wants 12
+// layers.
+pub fn put_on_bench(tab: BrowserTab, block: Block, loose: Sheet? = none) {
+  parts = [
+    `"design":"ember","blocks_used":1,"panes":[null,null,null,null],"chosen":0`,
+    "\"block\":{json.encode(block)}",
+    "\"loose\":{json.encode(loose)}",
+  ]
+
+  tab.store(:local, "workshop", "\{\"design\":\"ember\",\"jobs\":[\{{parts.join(",")}}]}")
+  tab.reload()
+  wait(300ms)
+}
+
 pub fn push(tab: BrowserTab, time: Duration) {
   tab.key_down("space")
   wait(time)
@@ -43,10 +62,33 @@ pub fn peel_straight(tab: BrowserTab) {
   }
 }
 
+pub fn pixel(tab: BrowserTab, canvas: Str, x: F64, y: F64) -> Rgb {
+  color = tab.color_at(css(canvas), x, y)
+  Rgb { red: color.r, green: color.g, blue: color.b }
+}
+
 // The color halfway across the view from above, in this column of the block.
 pub fn leaf_color(tab: BrowserTab, column: Int) -> Rgb {
   size = tab.bounding_box(css(".plan canvas"))
   along = 0.12 + 0.85 * (F64(column) + 0.5) / 120.0
-  color = tab.color_at(css(".plan canvas"), size.width * along, size.height / 2.0)
-  Rgb { red: color.r, green: color.g, blue: color.b }
+  pixel(tab, ".plan canvas", size.width * along, size.height / 2.0)
+}
+
+// The colors from above, in the middle of each of these points of the bent grid.
+pub fn plan_colors(tab: BrowserTab, points: [(Column, Lane)]) -> List<Rgb> {
+  size = tab.bounding_box(css(".plan canvas"))
+  frame = Frame {
+    left: size.width * 0.12,
+    top: size.height * 0.09,
+    width: size.width * 0.85,
+    height: size.height * 0.82,
+  }
+
+  var colors = List<Rgb>()
+  for (column, lane) in points {
+    (near, far) = (corner(frame, column, lane), corner(frame, column + 1, lane + 1))
+    colors.push(pixel(tab, ".plan canvas", (near.x + far.x) / 2.0, (near.y + far.y) / 2.0))
+  }
+
+  colors
 }

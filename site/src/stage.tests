@@ -1,5 +1,11 @@
 import test_tabs { BrowserTab, css, wait }
-import ./playing { Rgb, apricot, honey, leaf_color, open_bench }
+import ./playing {
+  Rgb, apricot, honey, leaf_color, lemon, mint, open_bench, plan_colors, push, put_on_bench,
+}
+import ./rules/block { Flaw, Span }
+import ./rules/colors { color_of }
+import ./rules/samples { flat_block }
+import ./rules/sheet { Column, Lane, Layers, Sheet }
 
 with test_tabs
 
@@ -41,4 +47,59 @@ test "bubbles that are in the way show in both views, and not from above once th
   tab.click("honey")
   wait(300ms)
   expect not [89, 90, 91, 92].map(column => leaf_color(tab, column)).has(bubble)
+}
+
+fn rgb_of(thickness: Layers) -> Rgb {
+  color = color_of(thickness)
+  Rgb { red: color.red, green: color.green, blue: color.blue }
+}
+
+test "a loose leaf shows each of the 120 thicknesses in its own place, and in its own color" {
+  set_time_limit(120s)
+  leaf = Sheet.of((column, lane) => 1 + column / 6 * 6 + lane / 4)
+  tab = open_bench()
+  tab.resize(1600, 1200)
+  put_on_bench(tab, flat_block(), loose: leaf)
+  middles: List<(Column, Lane)> =
+    List.filled_by(120, patch => (patch / 6 * 6 + 3, patch % 6 * 4 + 2))
+  expect plan_colors(tab, middles) == List.filled_by(120, patch => rgb_of(patch + 1))
+}
+
+test "a streak of one lane, a gap and the ends of a loose leaf are drawn just where they are" {
+  set_time_limit(120s)
+  leaf = Sheet.of((column, lane) => match lane {
+    0 | 5 if 40 <= column < 60 => 5
+    20 if column >= 40 => 0
+    else => 12
+  })
+
+  tab = open_bench()
+  tab.resize(1600, 1200)
+  put_on_bench(tab, flat_block(), loose: leaf)
+  gap = Rgb { red: 21, green: 19, blue: 28 }
+  expect plan_colors(tab, [(39, 5), (40, 5), (59, 5), (60, 5)]) == [apricot, honey, honey, apricot]
+  expect plan_colors(tab, [(50, 0), (50, 1), (50, 4), (50, 6)])
+    == [honey, apricot, apricot, apricot]
+  expect plan_colors(tab, [(50, 19), (50, 20), (50, 23)]) == [apricot, gap, apricot]
+  expect plan_colors(tab, [(0, 12), (119, 12)]) == [apricot, apricot]
+}
+
+test "while a leaf is peeled, its streak shows behind the flaw that made it" {
+  set_time_limit(120s)
+  garnets = Flaw {
+    kind: :garnet,
+    columns: Span { first: 12, last: 13 },
+    lanes: Span { first: 2, last: 8 },
+    heights: Span { first: 38, last: 38 },
+  }
+
+  tab = open_bench()
+  tab.resize(1600, 1200)
+  put_on_bench(tab, flat_block(flaws: [garnets]))
+  push(tab, 1500ms)
+  across = plan_colors(tab, [(17, 1), (17, 2), (17, 5), (17, 8), (17, 9), (17, 18)])
+  expect across == [apricot, lemon, mint, lemon, apricot, apricot]
+
+  // Neither the garnets nor their glow show through the leaf.
+  expect plan_colors(tab, [(11, 5), (12, 5), (13, 5)]) == [apricot, mint, mint]
 }
