@@ -1,7 +1,7 @@
 // Draws a sheet from above.
 import browser
 import ../rules/colors { color_of }
-import ../rules/sheet { Lane, Layers, Sheet, columns, lanes }
+import ../rules/sheet { Column, Lane, Layers, Sheet, columns, lanes }
 import ./easel { Frame, add_line }
 import ./grain { corner }
 
@@ -30,11 +30,52 @@ pub fn paint_by_thickness(
   }
 }
 
+spec fn covers(run: Run, column: Column, lane: Lane) -> Bool {
+  run.lane == lane and run.start <= column < run.end
+}
+
+// Whether every run lies within the sheet, and is listed under the thickness of all its points.
+spec fn are_true_to(sheet: Sheet, runs: Map<Layers, List<Run>>) -> Bool {
+  every thickness, listed in runs {
+    every run in listed {
+      0 <= run.start < run.end <= columns
+        and every column in run.start..run.end { sheet.at(column, run.lane) == thickness }
+    }
+  }
+}
+
+spec fn is_listed(sheet: Sheet, runs: Map<Layers, List<Run>>, column: Column, lane: Lane) -> Bool {
+  runs.get(sheet.at(column, lane)) is some(listed)
+    and any run in listed { covers(run, column, lane) }
+}
+
 fn runs_by_thickness(sheet: Sheet) -> Map<Layers, List<Run>> {
+  // Each point is painted with the others of its thickness, and never with those of another.
+  claim are_true_to(sheet, result)
+  claim every lane in 0..lanes {
+    every column in 0..columns { is_listed(sheet, result, column, lane) }
+  }
+
   var runs = Map<Layers, List<Run>>()
   for lane in 0..lanes {
+    invariant are_true_to(sheet, runs)
+    invariant every done in 0..lane {
+      every column in 0..columns { is_listed(sheet, runs, column, done) }
+    }
+
     var start = 0
-    for end in 1..=columns {
+    for end in 1..columns + 1 {
+      invariant are_true_to(sheet, runs)
+      invariant every done in 0..lane {
+        every column in 0..columns { is_listed(sheet, runs, column, done) }
+      }
+
+      invariant 0 <= start < end and (start == columns) == (end > columns)
+      invariant every column in 0..start { is_listed(sheet, runs, column, lane) }
+      invariant every column in start..min(end, columns) {
+        sheet.at(column, lane) == sheet.at(start, lane)
+      }
+
       thickness = sheet.at(start, lane)
       if end < columns and sheet.at(end, lane) == thickness { continue }
       runs.get_or_insert(thickness, []).push(Run { lane, start, end })
