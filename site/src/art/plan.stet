@@ -5,13 +5,17 @@ import ../rules/colors { color_of }
 import ../rules/course { surface_height }
 import ../rules/peel { Peel, breaking_strain }
 import ../rules/sheet { Sheet, columns, lanes }
-import ../rules/threat { Threat, threat_of }
+import ../rules/threat { Threat, could_meet, threat_of }
 import ./easel { Easel, Frame, Point, add_line, fill_shape, glow, scatter, stroke_line }
 import ./flaws { Grain, draw_grains }
 import ./grain { corner, line_across, outline }
 import ./leaf { paint_by_thickness, paint_leaf, trace_steps }
 
 pub fn draw_plan(easel: Easel, peel: Peel) {
+  claim every flaw in peel.split.block.flaws {
+    if could_meet(flaw, peel.split, columns) { draw_flaw(flaw: flaw) called }
+  }
+
   (pen, frame) = (easel.pen, easel.block_frame())
   draw_halo(pen, frame, peel.split.leaf)
   draw_blade(pen, frame, peel.tip())

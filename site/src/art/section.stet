@@ -9,9 +9,13 @@ import ./blade { draw_aim, draw_blade, draw_marks }
 import ./easel { Easel, Point, add_line, fill_shape, scatter, stroke_line }
 import ./flaws { Grain, draw_grains }
 import ./lens { Lens }
-import ./profile { Camera, Slice, profile_of }
+import ./profile { Camera, Slice, has_in_frame, profile_of }
 
 pub fn draw_section(easel: Easel, camera: Camera, peel: Peel, wanted: Layers, seconds_free: F64) {
+  claim every flaw in peel.split.block.flaws {
+    if has_in_frame(camera, flaw) { draw_flaw(flaw: flaw) called }
+  }
+
   (pen, lens) = (easel.pen, Lens(easel, camera, peel, seconds_free))
   profile = profile_of(peel.split)
   draw_block(pen, lens, camera, profile)

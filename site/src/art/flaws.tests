@@ -1,0 +1,127 @@
+// A flaw may throw the crack only if it can be seen, so these read each kind back from both views.
+import test_tabs { BrowserTab, css, wait }
+import ../playing { Rgb, open_bench, pixel, plan_colors, push, put_on_bench }
+import ../rules/block { Flaw, Span }
+import ../rules/samples { flat_block }
+import ../rules/sheet { Column, Lane, Layers, lanes }
+
+with test_tabs
+
+// It's four columns long and two layers high, and lies in lanes 3 to 13.
+fn flaw_at(kind: FlawKind, column: Column, lowest: Layers) -> Flaw {
+  Flaw {
+    kind,
+    columns: Span { first: column, last: column + 3 },
+    lanes: Span { first: 3, last: 13 },
+    heights: Span { first: lowest, last: lowest + 1 },
+  }
+}
+
+// The crack is at height 38. So the first of these is in its way, the next two are one layer over
+// and under it, and the last two are clear of it.
+fn flaws_round_the_crack(kind: FlawKind) -> List<Flaw> {
+  [(20, 38), (36, 39), (52, 36), (68, 40), (84, 35)].map(
+    ((column, lowest)) => flaw_at(kind, column, lowest)
+  )
+}
+
+fn open_large_bench() -> BrowserTab {
+  tab = open_bench()
+  tab.resize(1280, 900)
+  tab
+}
+
+// Which kind of flaw a pixel shows, going by how it differs from the same pixel of a flawless
+// block. A faint glow doesn't count.
+fn kind_shown(color: Rgb, bare: Rgb) -> FlawKind? {
+  redder = (color.red - color.blue) - (bare.red - bare.blue)
+  if redder >= 25 { :garnet } else if redder <= -20 { :bubble } else { none }
+}
+
+// Each lane's color, halfway along each flaw.
+fn colors_from_above(tab: BrowserTab, flaws: [Flaw]) -> List<List<Rgb>> {
+  var colors = List<List<Rgb>>()
+  for flaw in flaws {
+    colors.push(plan_colors(tab, List.filled_by(lanes, lane => (flaw.columns.first + 2, lane))))
+  }
+
+  colors
+}
+
+test "from above, a flaw within a layer of the crack shows in every lane that it blocks" {
+  set_time_limit(120s)
+  kind = each(FlawKind.garnet, FlawKind.bubble)
+  flaws = flaws_round_the_crack(kind)
+  tab = open_large_bench()
+  put_on_bench(tab, flat_block())
+  bare = colors_from_above(tab, flaws)
+  put_on_bench(tab, flat_block(flaws: flaws))
+  for has_begun in [false, true] {
+    if has_begun { push(tab, 200ms) }
+    seen = colors_from_above(tab, flaws)
+    for flaw in 0..3 {
+      for lane in 3..=13 {
+        expect kind_shown(seen[flaw][lane], bare[flaw][lane]) == kind
+      }
+
+      expect seen[flaw][18..] == bare[flaw][18..]
+    }
+
+    expect seen[3..] == bare[3..]
+  }
+}
+
+// The block is 50 layers high, so the side view spans heights 33.5 to 55.375.
+fn colors_from_the_side(tab: BrowserTab, flaws: [Flaw]) -> List<Rgb> {
+  size = tab.bounding_box(css(".section canvas"))
+  var colors = List<Rgb>()
+  for flaw in flaws {
+    x = size.width * (0.12 + 0.85 * F64(flaw.columns.first + 2) / 120.0)
+    y = size.height * (55.375 - (F64(flaw.heights.first) + 0.5)) / 21.875
+    colors.push(pixel(tab, ".section canvas", x, y))
+  }
+
+  colors
+}
+
+const garnet_heart = Rgb { red: 214, green: 44, blue: 75 }
+const bubble_heart = Rgb { red: 36, green: 80, blue: 110 }
+
+test "from the side, every flaw shows at its own height, and is solid if it's in the way" {
+  set_time_limit(120s)
+  (kind, heart) = each((FlawKind.garnet, garnet_heart), (FlawKind.bubble, bubble_heart))
+  flaws = flaws_round_the_crack(kind)
+  tab = open_large_bench()
+  put_on_bench(tab, flat_block())
+  bare = colors_from_the_side(tab, flaws)
+  put_on_bench(tab, flat_block(flaws: flaws))
+  for has_begun in [false, true] {
+    if has_begun { push(tab, 200ms) }
+    seen = colors_from_the_side(tab, flaws)
+    expect seen.map(color => color == heart) == [true, false, false, false, false]
+    for flaw in 0..5 { expect kind_shown(seen[flaw], bare[flaw]) == kind }
+  }
+}
+
+// Two rows of bubbles drop the middle lanes from 38 to 34 and then to 30, far under the guide.
+test "garnets that only a dropped part of the crack will meet come into both views" {
+  set_time_limit(120s)
+  garnets = flaw_at(:garnet, 40, 30)
+  tab = open_large_bench()
+  put_on_bench(tab, flat_block(flaws: [flaw_at(:bubble, 2, 37), flaw_at(:bubble, 8, 33), garnets]))
+  expect not shows_garnets_in(tab, ".plan canvas", 42)
+    and not shows_garnets_in(tab, ".section canvas", 42)
+  push(tab, 1s)
+  wait(1s)
+  expect shows_garnets_in(tab, ".plan canvas", 42) and shows_garnets_in(tab, ".section canvas", 42)
+}
+
+fn shows_garnets_in(tab: BrowserTab, canvas: Str, column: Column) -> Bool {
+  size = tab.bounding_box(css(canvas))
+  x = size.width * (0.12 + 0.85 * F64(column) / 120.0)
+  for step in 1..60 {
+    if pixel(tab, canvas, x, size.height * F64(step) / 60.0) == garnet_heart { return true }
+  }
+
+  false
+}
