@@ -8,15 +8,32 @@ import ./rules/split { Split }
 data Workshop { design: Design = :ember, jobs: List<Job> = [] }
 Workshop is Json
 
+fn Workshop.started(self, design: Design) -> Job? {
+  @jobs.first_where(kept => kept.design == design)
+}
+
 fn Workshop.job_for(self, design: Design) -> Job {
-  @jobs.first_where(started => started.design == design) else Job(design)
+  claim result.design == design
+  claim if @started(design) is some(kept) { result == kept }
+
+  @started(design) else Job(design)
 }
 
 fn Workshop.work(edit self, change: pure fn(edit Job)) {
   var current = @job_for(@design)
   change(edit current)
-  @jobs.retain(other => other.design != current.design)
-  @jobs.push(current)
+  @keep(current)
+}
+
+fn Workshop.keep(edit self, take latest: Job) {
+  // No lantern goes back to an older block or to a new one, which would undo what was peeled.
+  claim @started(latest.design) == latest and @design == old @design
+  claim every design: Design {
+    design == latest.design or @started(design) == (old self).started(design)
+  }
+
+  @jobs.retain(other => other.design != latest.design)
+  @jobs.push(latest)
 }
 
 live saved = storage.slot("workshop", Workshop {})
@@ -48,6 +65,4 @@ pub fn replace_block() {
 
 pub fn take_up(design: Design) { @saved.change(it => it.design = design) }
 
-pub fn stars_for(design: Design) -> Int {
-  @saved.value.jobs.first_where(started => started.design == design)?.stars() else 0
-}
+pub fn stars_for(design: Design) -> Int { @saved.value.started(design)?.stars() else 0 }

@@ -113,7 +113,9 @@ pub fn Job.discard_leaf(edit self) {
 }
 
 pub fn Job.replace_block(edit self) {
-  claim identical(@panes, old @panes) and identical(@loose, old @loose)
+  // It's the quarry's next block that comes, and not this one over again.
+  claim @blocks_used == old @blocks_used + 1 and @block == cut_block(@design, @blocks_used)
+  claim identical(self, Job { ..old self, block: @block, blocks_used: @blocks_used })
 
   @blocks_used += 1
   @block = cut_block(@design, @blocks_used)

@@ -1,0 +1,60 @@
+import test_tabs { BrowserTab, css, role, wait }
+import ./playing { open_bench, push }
+
+with test_tabs
+
+fn throw_away_a_leaf(tab: BrowserTab, pane: Str, time: Duration) {
+  tab.click(pane)
+  push(tab, time)
+  tab.click("Peel another")
+}
+
+test "what was peeled for one lantern stays gone while another is worked on" {
+  set_time_limit(120s)
+  tab = open_bench()
+  throw_away_a_leaf(tab, "honey", 6s)
+  tab.click(role(:tab, "Tide"))
+  expect tab.is_visible("Block 1 · 63 layers left")
+  throw_away_a_leaf(tab, "indigo", 8s)
+  tab.reload()
+  expect tab.is_visible("Block 1 · 56 layers left")
+  tab.click(role(:tab, "Ember"))
+  expect tab.is_visible("Block 1 · 50 layers left")
+}
+
+test "two tabs that peel the same layers at once get one leaf between them" {
+  set_time_limit(120s)
+  first = open_bench()
+  second = open_bench()
+  first.click("honey")
+  wait(200ms)
+  first.key_down("space")
+  second.key_down("space")
+  wait(1s)
+  expect first.is_visible("Pushing") and second.is_visible("Pushing")
+  wait(5s)
+  first.key_up("space")
+  second.key_up("space")
+  first.click("Set it in the lantern")
+  wait(2s)
+  for tab in [first, second] {
+    expect tab.is_visible("Block 1 · 50 layers left") and tab.count(css(".verdict")) == 0
+    expect tab.count(css(".panes .stars")) == 1
+  }
+}
+
+test "a tab that missed another's leaf can't put those layers back by peeling its own" {
+  set_time_limit(120s)
+  tab = open_bench()
+  tab.click("honey")
+  whole = tab.stored(:local, "workshop")
+  throw_away_a_leaf(tab, "apricot", 10s)
+  peeled = tab.stored(:local, "workshop")
+  tab.store(:local, "workshop", whole)
+  wait(200ms)
+  expect tab.is_visible("Block 1 · 55 layers left")
+
+  tab.store(:local, "workshop", peeled, is_heard: false)
+  push(tab, 6s)
+  expect tab.is_visible("Block 1 · 43 layers left") and tab.count(css(".verdict")) == 0
+}
