@@ -1,9 +1,47 @@
-// What a player can count on over a whole push or a whole pause. The page calls none of this: each
-// function plays a stretch of the game, so that its claim is proved for every block and every state
-// of the blade. The times are written out, so a change to the blade's constants has to meet them.
+// What a player can count on, said without the rules' own arithmetic. The page calls none of this:
+// each function plays a stretch of the game, so that its claim is proved for every block and every
+// state of the blade. The times are written out, so a change to the blade's constants has to meet
+// them.
 import ./job { Job }
-import ./peel { Peel, tick_ms }
+import ./peel { Peel, breaking_strain, tick_ms }
 import ./sheet { Lane, Layers, lanes }
+import ./threat { could_meet }
+
+pub type Move = press | release | tick
+
+pub fn make_any_move(edit peel: Peel, move: Move, lane: Lane) {
+  spec before = old peel.split
+  spec is_steered = move == :press and not old peel.is_pushing and old peel.tilt() != :level
+  spec is_strained =
+    move == :tick and old peel.is_pushing and old peel.strain + 1 >= breaking_strain
+
+  // Both views claim to draw every flaw that the crack could meet.
+  spec meets_a_shown_flaw = any flaw in before.block.flaws {
+    flaw.lanes.has(lane) and could_meet(flaw, before, 1)
+  }
+
+  // The crack changes layers only because of blade angle, strain or a visible flaw. Without a flaw,
+  // it's by one layer at most.
+  claim if before.front[lane] is some(from) and peel.split.front[lane] is some(to) {
+    to == from or meets_a_shown_flaw or ((is_steered or is_strained) and (to - from).abs() == 1)
+  }
+
+  prove every flaw in before.block.flaws {
+    every rise in -1..=1 {
+      if not before.is_over()
+          and before.front[lane] is some(from)
+          and flaw.blocks(before.reached, lane, max(from + rise, 0)) {
+        could_meet(flaw, before, 1)
+      }
+    }
+  }
+
+  match move {
+    :press => peel.press()
+    :release => peel.release()
+    :tick => peel.tick()
+  }
+}
 
 // The block's near edge is `edge` layers high all the way across, and has no flaw.
 pub fn begin_a_leaf(job: Job, edge: Layers, ticks_of_waiting: Int) -> Peel {
