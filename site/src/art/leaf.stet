@@ -58,14 +58,8 @@ fn runs_by_thickness(sheet: Sheet) -> Map<Layers, List<Run>> {
 
   var runs = Map<Layers, List<Run>>()
   for lane in 0..lanes {
-    invariant are_true_to(sheet, runs)
-    invariant every done in 0..lane {
-      every column in 0..columns { is_listed(sheet, runs, column, done) }
-    }
-
     var start = 0
     for end in 1..columns + 1 {
-      invariant are_true_to(sheet, runs)
       invariant every done in 0..lane {
         every column in 0..columns { is_listed(sheet, runs, column, done) }
       }

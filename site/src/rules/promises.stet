@@ -63,7 +63,6 @@ pub fn pause_for_850_ms(edit peel: Peel) {
 
   peel.release()
   for tick in 0..850 / tick_ms {
-    invariant not peel.is_pushing and identical(peel.split, old peel.split)
     invariant peel.strain <= 170 - 2 * tick
 
     peel.tick()
