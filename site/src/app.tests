@@ -102,3 +102,12 @@ test "the page survives someone who presses things at random" {
   tab.set_frame_rate(2)
   tab.run_random_steps(40)
 }
+
+test "a slow frame counts as a tenth of a second, so the crack can't run far unseen" {
+  set_time_limit(120s)
+  tab = open_bench()
+  tab.set_frame_rate(1)
+  push(tab, 5s)
+  wait(1s)
+  expect leaf_color(tab, 3) == apricot and leaf_color(tab, 12) != apricot
+}

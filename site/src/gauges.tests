@@ -1,5 +1,6 @@
 import test_tabs { BrowserTab, css, role, wait }
 import ./playing { open_bench, push, wait_for_aim }
+import ./rules/colors { color_of }
 
 with test_tabs
 
@@ -15,6 +16,24 @@ test "the chart marks the wanted thickness, and the one that's being peeled" {
   push(tab, 2s)
   expect tab.texts(css("li[aria-current=true]")) == ["11"]
   expect tab.texts(role(:status)) == ["Too thin. Pause, and push as the blade tips down."]
+}
+
+fn has_swatch(tab: BrowserTab, holder: Str, thickness: Layers) -> Bool {
+  color = color_of(thickness)
+  style = tab.attribute(css("{holder} .swatch"), "style") else return false
+  style.contains("rgb({color.red}, {color.green}, {color.blue})")
+}
+
+test "the chart and the panes show each thickness in the color that a leaf has" {
+  set_time_limit(120s)
+  tab = open_bench()
+  for layers in 1..=20 {
+    expect has_swatch(tab, ".chart li:nth-child({layers})", layers)
+  }
+
+  for pane, layers in [12, 5, 13, 11] {
+    expect has_swatch(tab, ".panes button:nth-child({pane + 1})", layers)
+  }
 }
 
 test "strain builds while the button is held, and eases when it's let go" {

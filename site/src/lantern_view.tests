@@ -53,4 +53,11 @@ test "each quarter of a leaf keeps its own color in the lantern" {
       .filter(color => [apricot, honey, mint, magenta].has(color))
     expect colors.first() == foot and colors.last() == top and Set.of(colors).size == 2
   }
+
+  // The next pane shows its own leaf, and not that one.
+  push(tab, 6s)
+  tab.click("Set it in the lantern")
+  wait(300ms)
+  left_side = colors_up_the_front(tab, across: 0.44)
+  expect left_side.has(honey) and not left_side.has(apricot)
 }

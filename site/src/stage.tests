@@ -103,3 +103,24 @@ test "while a leaf is peeled, its streak shows behind the flaw that made it" {
   // Neither the garnets nor their glow show through the leaf.
   expect plan_colors(tab, [(11, 5), (12, 5), (13, 5)]) == [apricot, mint, mint]
 }
+
+// The leaf is prized up behind the crack, so this looks all the way down the picture.
+fn leaf_colors_from_the_side(tab: BrowserTab, column: Int) -> List<Rgb> {
+  var colors = List<Rgb>()
+  for step in 0..120 {
+    colors.append(side_colors(tab, F64(step) / 120.0, column, column + 1))
+  }
+
+  colors.filter(color => color == lemon or color == mint)
+}
+
+test "from the side, each stretch of a leaf is edged with the color that it has from above" {
+  set_time_limit(120s)
+  tab = open_bench()
+  put_on_bench(tab, flat_block())
+  push(tab, 3s)
+  wait(1s)
+  for (column, color) in [(29, lemon), (37, mint)] {
+    expect Set.of(leaf_colors_from_the_side(tab, column)) == Set.of([color])
+  }
+}

@@ -7,22 +7,26 @@ import ../rules/sheet { Column, Lane, Layers, lanes }
 
 with test_tabs
 
-// It's four columns long and two layers high, and lies in lanes 3 to 13.
-fn flaw_at(kind: FlawKind, column: Column, lowest: Layers) -> Flaw {
+// It's four columns long, and lies in lanes 3 to 13.
+fn flaw_at(kind: FlawKind, column: Column, lowest: Layers, highest: Layers) -> Flaw {
   Flaw {
     kind,
     columns: Span { first: column, last: column + 3 },
     lanes: Span { first: 3, last: 13 },
-    heights: Span { first: lowest, last: lowest + 1 },
+    heights: Span { first: lowest, last: highest },
   }
 }
 
 // The crack is at height 38. So the first of these is in its way, the next two are one layer over
 // and under it, and the last two are clear of it.
 fn flaws_round_the_crack(kind: FlawKind) -> List<Flaw> {
-  [(20, 38), (36, 39), (52, 36), (68, 40), (84, 35)].map(
-    ((column, lowest)) => flaw_at(kind, column, lowest)
-  )
+  [
+    flaw_at(kind, 20, 38, 39),
+    flaw_at(kind, 36, 39, 39),
+    flaw_at(kind, 52, 36, 37),
+    flaw_at(kind, 68, 40, 41),
+    flaw_at(kind, 84, 36, 36),
+  ]
 }
 
 fn open_large_bench() -> BrowserTab {
@@ -77,7 +81,7 @@ fn colors_from_the_side(tab: BrowserTab, flaws: [Flaw]) -> List<Rgb> {
   var colors = List<Rgb>()
   for flaw in flaws {
     x = size.width * (0.12 + 0.85 * F64(flaw.columns.first + 2) / 120.0)
-    y = size.height * (55.375 - (F64(flaw.heights.first) + 0.5)) / 21.875
+    y = size.height * (55.375 - F64(flaw.heights.first + flaw.heights.last) / 2.0) / 21.875
     colors.push(pixel(tab, ".section canvas", x, y))
   }
 
@@ -103,12 +107,27 @@ test "from the side, every flaw shows at its own height, and is solid if it's in
   }
 }
 
+test "a flaw that the crack has passed over stays down in the block" {
+  set_time_limit(120s)
+  flaws = [flaw_at(:garnet, 2, 35, 36)].list()
+  tab = open_large_bench()
+  put_on_bench(tab, flat_block())
+  bare = colors_from_the_side(tab, flaws)
+  put_on_bench(tab, flat_block(flaws: flaws))
+  push(tab, 1s)
+  expect kind_shown(colors_from_the_side(tab, flaws)[0], bare[0]) == :garnet
+}
+
 // Two rows of bubbles drop the middle lanes from 38 to 34 and then to 30, far under the guide.
 test "garnets that only a dropped part of the crack will meet come into both views" {
   set_time_limit(120s)
-  garnets = flaw_at(:garnet, 40, 30)
+  garnets = flaw_at(:garnet, 40, 30, 31)
   tab = open_large_bench()
-  put_on_bench(tab, flat_block(flaws: [flaw_at(:bubble, 2, 37), flaw_at(:bubble, 8, 33), garnets]))
+  put_on_bench(tab, flat_block(flaws: [
+    flaw_at(:bubble, 2, 37, 38),
+    flaw_at(:bubble, 8, 33, 34),
+    garnets,
+  ]))
   expect not shows_garnets_in(tab, ".plan canvas", 42)
     and not shows_garnets_in(tab, ".section canvas", 42)
   push(tab, 1s)

@@ -1,0 +1,58 @@
+// The player steers by what's drawn, so the blade and its arrow have to point where a push will go.
+import test_tabs { BrowserTab, css, wait }
+import ../playing { Rgb, lemon, magenta, open_bench, pixel, put_on_bench, wait_for_aim }
+import ../rules/samples { flat_block }
+
+with test_tabs
+
+const steel = Rgb { red: 152, green: 164, blue: 179 }
+
+// The crack is at height 38, and the side view spans heights 33.5 to 55.375.
+fn color_at(tab: BrowserTab, column: F64, height: F64) -> Rgb {
+  size = tab.bounding_box(css(".section canvas"))
+  x = size.width * (0.12 + 0.85 * column / 120.0)
+  pixel(tab, ".section canvas", x, size.height * (55.375 - height) / 21.875)
+}
+
+// Each tap opens one column, so this leaves the crack's tip just past column 20.
+fn open_with_the_blade_in() -> BrowserTab {
+  tab = open_bench()
+  tab.resize(1280, 900)
+  put_on_bench(tab, flat_block())
+  wait_for_aim(tab, "Level")
+  for _ in 0..21 { tab.press("space") }
+  tab
+}
+
+fn wait_for_the_middle_of(tab: BrowserTab, aim: Str) {
+  wait_for_aim(tab, aim)
+  wait(300ms)
+}
+
+test "the arrow points to the layer that a push would take, in the color that it would give" {
+  set_time_limit(120s)
+  tab = open_with_the_blade_in()
+  for (aim, height, color) in [("Up: thinner", 39.0, lemon), ("Down: thicker", 37.0, magenta)] {
+    wait_for_the_middle_of(tab, aim)
+    expect color_at(tab, 27.3, height) == color
+  }
+}
+
+// The highest that the underside of the blade's point reaches, a little way behind the crack's tip.
+fn height_of_the_point(tab: BrowserTab) -> F64 {
+  for step in reverse 0..80 {
+    height = 36.0 + F64(step) * 0.075
+    if color_at(tab, 12.0, height) == steel { return height }
+  }
+
+  panic("the blade isn't drawn")
+}
+
+test "the blade's point is higher when a push would go up than when it would go down" {
+  set_time_limit(120s)
+  tab = open_with_the_blade_in()
+  wait_for_the_middle_of(tab, "Up: thinner")
+  raised = height_of_the_point(tab)
+  wait_for_the_middle_of(tab, "Down: thicker")
+  expect raised > height_of_the_point(tab) + 0.5
+}
