@@ -1,6 +1,7 @@
 import test_tabs { BrowserTab, css, wait }
 import ./playing {
   Rgb, apricot, honey, leaf_color, lemon, mint, open_bench, plan_colors, push, put_on_bench,
+  wait_for_aim,
 }
 import ./rules/block { Flaw, Span }
 import ./rules/colors { color_of }
@@ -123,4 +124,19 @@ test "from the side, each stretch of a leaf is edged with the color that it has 
   for (column, color) in [(29, lemon), (37, mint)] {
     expect Set.of(leaf_colors_from_the_side(tab, column)) == Set.of([color])
   }
+}
+
+// Each tap opens one column, and no time passes, so the blade stays as it was tilted.
+fn tap_level(tab: BrowserTab, count: Int) {
+  wait_for_aim(tab, "Level")
+  for _ in 0..count { tab.press("space") }
+  wait(100ms)
+}
+
+test "the sides of a leaf keep their color while the crack crosses the block's narrow end" {
+  set_time_limit(120s)
+  tab = open_bench()
+  put_on_bench(tab, flat_block())
+  tap_level(tab, 117)
+  expect plan_colors(tab, [(100, 2), (100, 12), (100, 21)]) == [apricot, apricot, apricot]
 }
