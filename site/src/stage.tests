@@ -140,3 +140,22 @@ test "the sides of a leaf keep their color while the crack crosses the block's n
   tap_level(tab, 117)
   expect plan_colors(tab, [(100, 2), (100, 12), (100, 21)]) == [apricot, apricot, apricot]
 }
+
+// The leaf's outermost lanes are where a picture that's cut to the crack's front would go wrong.
+test "wherever the crack stops, the leaf has its color all over, and the block ahead has none" {
+  set_time_limit(240s)
+  tab = open_bench()
+  put_on_bench(tab, flat_block())
+  var reached = 0
+  for stop in [6, 12, 30, 60, 90, 109, 113, 116, 119] {
+    tab.resize(480, 400)
+    tap_level(tab, stop - reached)
+    reached = stop
+    tab.resize(1600, 1200)
+    wait(200ms)
+    for column in [0, stop / 4, stop / 2, stop * 3 / 4, stop - 2, stop] {
+      colors = plan_colors(tab, [(column, 0), (column, 12), (column, 23)])
+      expect colors.map(color => color == apricot) == List.filled(3, column < stop)
+    }
+  }
+}
