@@ -32,12 +32,19 @@ pub fn draw_plan(easel: Easel, peel: Peel) {
   }
 
   pen.save()
-  pen.begin_path()
-  add_line(pen, [Point { x: 0.0, y: 0.0 }] + front + [Point { x: 0.0, y: easel.height }])
-  if not peel.split.is_over() { pen.clip() }
+  if not peel.split.is_over() { clip_behind(easel, front) }
   paint_leaf(pen, frame, peel.split.leaf)
   trace_steps(pen, frame, peel.split.leaf, "rgb(255 255 255 / 0.4)")
   pen.restore()
+}
+
+// The block narrows at its far end, so the leaf behind the front can be broader than the front is.
+fn clip_behind(easel: Easel, front: [Point]) {
+  over = [0.0, front[0].x].map(x => Point { x, y: 0.0 })
+  under = [front[lanes].x, 0.0].map(x => Point { x, y: easel.height })
+  easel.pen.begin_path()
+  add_line(easel.pen, over + front + under)
+  easel.pen.clip()
 }
 
 // A leaf that has come off the block, by itself.
