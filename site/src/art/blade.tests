@@ -1,7 +1,9 @@
 // The player steers by what's drawn, so the blade and its arrow have to point where a push will go.
 import test_tabs { BrowserTab, css, wait }
-import ../playing { Rgb, lemon, magenta, open_bench, pixel, put_on_bench, wait_for_aim }
+import ../playing { Rgb, apricot, lemon, magenta, open_bench, pixel, put_on_bench, wait_for_aim }
+import ../rules/block { Block }
 import ../rules/samples { flat_block }
+import ../rules/sheet { Sheet }
 
 with test_tabs
 
@@ -15,10 +17,10 @@ fn color_at(tab: BrowserTab, column: F64, height: F64) -> Rgb {
 }
 
 // Each tap opens one column, so this leaves the crack's tip just past column 20.
-fn open_with_the_blade_in() -> BrowserTab {
+fn open_with_the_blade_in(block: Block) -> BrowserTab {
   tab = open_bench()
   tab.resize(1280, 900)
-  put_on_bench(tab, flat_block())
+  put_on_bench(tab, block)
   wait_for_aim(tab, "Level")
   for _ in 0..21 { tab.press("space") }
   tab
@@ -31,11 +33,19 @@ fn wait_for_the_middle_of(tab: BrowserTab, aim: Str) {
 
 test "the arrow points to the layer that a push would take, in the color that it would give" {
   set_time_limit(120s)
-  tab = open_with_the_blade_in()
+  tab = open_with_the_blade_in(flat_block())
   for (aim, height, color) in [("Up: thinner", 39.0, lemon), ("Down: thicker", 37.0, magenta)] {
     wait_for_the_middle_of(tab, aim)
     expect color_at(tab, 27.3, height) == color
   }
+}
+
+// The view moves down with the crack, so the arrow is just where it is in a thicker block.
+test "at the bottom of the block, the arrow doesn't promise a thicker leaf" {
+  set_time_limit(120s)
+  tab = open_with_the_blade_in(Block { surface: Sheet.even(12) })
+  wait_for_the_middle_of(tab, "Down: thicker")
+  expect color_at(tab, 27.3, 37.0) == apricot
 }
 
 // The highest that the underside of the blade's point reaches, a little way behind the crack's tip.
@@ -50,7 +60,7 @@ fn height_of_the_point(tab: BrowserTab) -> F64 {
 
 test "the blade's point is higher when a push would go up than when it would go down" {
   set_time_limit(120s)
-  tab = open_with_the_blade_in()
+  tab = open_with_the_blade_in(flat_block())
   wait_for_the_middle_of(tab, "Up: thinner")
   raised = height_of_the_point(tab)
   wait_for_the_middle_of(tab, "Down: thicker")

@@ -46,3 +46,12 @@ test "the camera glides to its framing, but widens at once for a flaw that's 16 
   expect behind.follow(split, 8, 0.25) == Camera { bottom: 52.5, top: 69.375 }
   expect behind.follow(opened(split, 1, 0), 8, 0.25) == Camera { bottom: 39.0, top: 69.375 }
 }
+
+// Nocturne's fourth leaf is streaked by flaws, under a top that three leaves before it have
+// scarred.
+test "under a scarred top, the side view keeps a straight crack on its layer" {
+  var block = cut_block(:nocturne, 1)
+  for wanted in [7, 14, 4] { block = opened(Split(block, wanted), 120, 0).remainder() }
+  split = opened(Split(block, 13), 100, 0)
+  expect Set.of(profile_of(split)[..100].map(slice => slice.floor)) == Set.of([37])
+}

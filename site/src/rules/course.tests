@@ -42,3 +42,18 @@ test "the coach doesn't send the crack under the bottom of a block that's too th
   push_to(edit peel, 10)
   expect advise(peel, 8) == :keep_pushing
 }
+
+// The bubbles drop lanes 4 to 13, and then a trough in the surface follows just those lanes.
+test "the thickness ahead is the main crack's own, and not measured from a surface beside it" {
+  surface = sheet.Sheet.of((column, lane) => match lane {
+    4..=13 if column >= 40 => 48
+    17..=20 if column >= 40 => 51
+    21..=22 if column >= 40 => 52
+    else => 50
+  })
+
+  var peel = Peel(Block { surface, flaws: [flaw(:bubble, 42, 42)] }, 8, 60)
+  for column in [15, 30, 45] { push_to(edit peel, column) }
+  expect peel.split.leaf.across(44).count(thickness => thickness == 8) == 12
+  expect thickness_ahead(peel.split) == 8 and advise(peel, 8) == :keep_pushing
+}
