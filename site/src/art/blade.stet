@@ -78,7 +78,7 @@ pub fn draw_aim(pen: CanvasRenderingContext2D, lens: Lens, peel: Peel) {
 
     path = branch(lens, tip, peel.aim())
     stroke_line(pen, path, "white", 3.0)
-    thickness = Layers.of(thickness_ahead(peel.split) - peel.aim().rise) else 0
+    thickness = thickness_ahead(peel.split, tilt: peel.aim())
     draw_arrowhead(pen, path[2], 9.0 * lens.scale, color_of(thickness).css())
   }
 

@@ -14,6 +14,12 @@ pub fn profile_of(split: Split) -> List<Slice> {
 }
 
 fn slice_of(split: Split, column: Column) -> Slice {
+  // The top, the leaf and the crack are drawn just as they are in some one lane.
+  claim result.floor + result.leaf == result.surface and any lane in 0..lanes {
+    result.surface == split.block.surface.at(column, lane)
+      and result.leaf == split.leaf.at(column, lane)
+  }
+
   surface = surface_height(split.block, column)
   leaf = commonest(split.leaf.across(column).filter(thickness => thickness > 0)) else 0
   ridge = split.block.surface.across(column).max() else surface

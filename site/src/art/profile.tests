@@ -1,3 +1,4 @@
+import ../rules/course { tip_height }
 import ../rules/designs { Design }
 import ../rules/quarry { cut_block }
 import ../rules/samples { flat_block, flaw, stepped_block }
@@ -54,4 +55,18 @@ test "under a scarred top, the side view keeps a straight crack on its layer" {
   for wanted in [7, 14, 4] { block = opened(Split(block, wanted), 120, 0).remainder() }
   split = opened(Split(block, 13), 100, 0)
   expect Set.of(profile_of(split)[..100].map(slice => slice.floor)) == Set.of([37])
+}
+
+test "from the side, every column has the crack where its tip was" (design: Design, number: u8) {
+  var block = cut_block(design, number)
+  for wanted in design.panes() {
+    var split = Split(block, wanted)
+    while not split.is_over() {
+      split.advance(0)
+      slice = slice_of(split, split.reached - 1)
+      expect tip_height(split) == if slice.leaf > 0 { Layers.of(slice.floor) } else { none }
+    }
+
+    block = split.remainder()
+  }
 }

@@ -1,7 +1,7 @@
 // Works out where the crack ought to go, and what to tell the player about it.
 import ./block { Block, Flaw, FlawKind }
 import ./peel { Peel, Tilt, breaking_strain }
-import ./sheet { Column, Layers, columns, commonest }
+import ./sheet { Column, Layers, columns, commonest, lanes }
 import ./split { Split }
 
 // The coach warns of a flaw this many columns ahead, and says to steer when it's within the second.
@@ -18,10 +18,19 @@ pub fn surface_height(block: Block, column: Column) -> Layers {
 // The height of the crack's tip in most of the lanes that it's still in.
 pub fn tip_height(split: Split) -> Layers? { commonest(split.front.filter_map(height => height)) }
 
-// How thick the leaf will be in the next column, if the crack goes straight on.
-pub fn thickness_ahead(split: Split) -> Layers {
+// How thick the leaf will be in the next column, after a push at this tilt that meets no flaw.
+pub fn thickness_ahead(split: Split, tilt: Tilt = :level) -> Layers {
+  // It's a thickness that the leaf will really have, in a lane where the crack's tip is drawn.
+  claim if tip_height(split) is some(tip) {
+    any lane in 0..lanes {
+      surface = split.block.surface.at(min(split.reached, columns - 1), lane)
+      split.front[lane] == tip and result == max(surface - max(tip + tilt.rise, 0), 0)
+    }
+  }
+
   tip = tip_height(split) else return 0
-  max(surface_height(split.block, min(split.reached, columns - 1)) - tip, 0)
+  thickness = max(surface_height(split.block, min(split.reached, columns - 1)) - tip, 0)
+  Layers.of(thickness - tilt.rise) else 0
 }
 
 // The nearest flaw that the crack would meet in so many columns, after one push at this tilt.
