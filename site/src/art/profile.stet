@@ -1,12 +1,12 @@
 // The shape of the block and the leaf as the side view shows them, and the camera that frames them.
 import ../rules/block { Flaw }
-import ../rules/course { surface_height }
+import ../rules/course { main_lane, surface_height }
 import ../rules/sheet { Column, Layers, columns, commonest, lanes }
 import ../rules/split { Split }
 import ../rules/threat { could_meet, threat_of }
 import ./easel { mix }
 
-// One column, as most of its lanes have it. Scars in the other lanes may stand as high as `ridge`.
+// One column, as its main lane has it. Scars in the other lanes may stand as high as `ridge`.
 pub data Slice { surface: Layers, ridge: Layers, leaf: Layers, floor: Int }
 
 pub fn profile_of(split: Split) -> List<Slice> {
@@ -20,8 +20,8 @@ fn slice_of(split: Split, column: Column) -> Slice {
       and result.leaf == split.leaf.at(column, lane)
   }
 
-  surface = surface_height(split.block, column)
-  leaf = commonest(split.leaf.across(column).filter(thickness => thickness > 0)) else 0
+  lane = main_lane(split.block, column, split.heights_at(column))
+  (surface, leaf) = (split.block.surface.at(column, lane), split.leaf.at(column, lane))
   ridge = split.block.surface.across(column).max() else surface
   Slice { surface, ridge, leaf, floor: surface - leaf }
 }

@@ -1,7 +1,7 @@
 // Works out where the crack ought to go, and what to tell the player about it.
 import ./block { Block, Flaw, FlawKind }
 import ./peel { Peel, Tilt, breaking_strain }
-import ./sheet { Column, Layers, columns, commonest, lanes }
+import ./sheet { Column, Lane, Layers, columns, commonest, lanes }
 import ./split { Split }
 
 // The coach warns of a flaw this many columns ahead, and says to steer when it's within the second.
@@ -18,6 +18,20 @@ pub fn surface_height(block: Block, column: Column) -> Layers {
 // The height of the crack's tip in most of the lanes that it's still in.
 pub fn tip_height(split: Split) -> Layers? { commonest(split.front.filter_map(height => height)) }
 
+// The lane that stands for a whole column, given the crack's height in each. Of the lanes at its
+// commonest height, it's one with the commonest surface. A figure that's taken from one lane can't
+// mix this part of the crack with the surface over another.
+pub fn main_lane(block: Block, column: Column, heights: [Layers?]) -> Lane {
+  require heights.size == lanes
+  claim heights[result] == commonest(heights.filter_map(height => height))
+
+  main_height = commonest(heights.filter_map(height => height))
+  main_lanes = List.filled_by(lanes, lane => lane).filter(lane => heights[lane] == main_height)
+  surface = commonest(main_lanes.map(lane => block.surface.at(column, lane)))
+  main_lanes.first_where(lane => block.surface.at(column, lane) == surface)
+    else panic("some lane has the commonest height")
+}
+
 // How thick the leaf will be in the next column, after a push at this tilt that meets no flaw.
 pub fn thickness_ahead(split: Split, tilt: Tilt = :level) -> Layers {
   // It's a thickness that the leaf will really have, in a lane where the crack's tip is drawn.
@@ -29,8 +43,9 @@ pub fn thickness_ahead(split: Split, tilt: Tilt = :level) -> Layers {
   }
 
   tip = tip_height(split) else return 0
-  thickness = max(surface_height(split.block, min(split.reached, columns - 1)) - tip, 0)
-  Layers.of(thickness - tilt.rise) else 0
+  column = min(split.reached, columns - 1)
+  surface = split.block.surface.at(column, main_lane(split.block, column, split.front))
+  max(surface - max(tip + tilt.rise, 0), 0)
 }
 
 // The nearest flaw that the crack would meet in so many columns, after one push at this tilt.

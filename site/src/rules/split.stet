@@ -40,6 +40,15 @@ pub fn Split.new(take block: Block, depth: Layers) -> Split {
 
 pub fn Split.is_over(self) -> Bool { @reached == columns or @front.all(height => height is none) }
 
+// The crack's height in each lane as it crossed this column, or its height now if it has yet to.
+pub fn Split.heights_at(self, column: Column) -> List<Layers?> {
+  if column >= @reached { return @front }
+  List.filled_by(lanes, lane => {
+    thickness = @leaf.at(column, lane)
+    if thickness > 0 { some(@block.surface.at(column, lane) - thickness) } else { none }
+  })
+}
+
 // Whether the crack went just where it should in a lane, when it was moved up by `rise` layers. It
 // can't go under the bottom, a flaw that it meets throws it, and at the surface it's out for good.
 pub spec fn moves_by(rise: Int, before: Split, after: Split, lane: Lane) -> Bool {
