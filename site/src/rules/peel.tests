@@ -1,3 +1,4 @@
+import ./block { Flaw, Span }
 import ./samples { flat_block, flaw }
 import ./sheet { Sheet }
 
@@ -116,4 +117,20 @@ test "however it's played, every step in a leaf has its mark" (moves: List<Move>
     if leaf.across(column) == leaf.across(column - 1) { continue }
     expect peel.marks.any(mark => mark.column == column)
   }
+}
+
+// Bubbles drop lanes 4 and 5 to height 41. Then those and the rest each meet a flaw in one column.
+test "two kinds of flaw that throw the crack in one column are both marked" {
+  (later, all_lanes) = (Span { first: 50, last: 53 }, Span { first: 0, last: 23 })
+  flaws = [
+    Flaw { ..flaw(:bubble, 42, 42), lanes: Span { first: 4, last: 5 } },
+    Flaw { ..flaw(:garnet, 42, 42), columns: later, lanes: all_lanes },
+    Flaw { ..flaw(:bubble, 41, 41), columns: later },
+  ]
+
+  var peel = Peel(flat_block(flaws: flaws), 8, 60)
+  for _ in 0..51 { push(edit peel, 0) }
+  expect peel.split.leaf.across(50)[3..6] == [6, 10, 10]
+  expect peel.marks.filter(mark => mark.column == 50).map(mark => mark.cause)
+    == [:struck(:garnet), :struck(:bubble)]
 }
