@@ -1,6 +1,6 @@
 // The blade at work on one leaf. Time passes in ticks, so a peel goes the same way on any screen.
 import ./block { Block, FlawKind }
-import ./sheet { Layers }
+import ./sheet { Layers, lanes }
 import ./split { Split, opens_a_column, starts_level }
 
 pub const tick_ms = 10
@@ -147,6 +147,15 @@ pub fn Peel.tick(edit self) {
 
 fn Peel.advance(edit self, rise: Int) {
   proved require @split.reached < sheet.columns and -1 <= rise <= 1
+
+  // A lane that ends up over where it was aimed is put down to garnets, and under it to bubbles.
+  claim every lane in 0..lanes {
+    if (old @split).front[lane] is some(from) and @split.front[lane] is some(to) {
+      aimed = max(from + rise, 0)
+      kind = if to > aimed { FlawKind.garnet } else { :bubble }
+      to == aimed or @marks.has(Mark { column: (old @split).reached, cause: :struck(kind) })
+    }
+  }
 
   if @split.flaw_in_the_way(@split.reached, rise) is some(flaw) {
     is_marked =
