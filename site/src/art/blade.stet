@@ -3,7 +3,7 @@ import browser
 import math { pi, tau }
 import ../rules/colors { color_of }
 import ../rules/course { thickness_ahead, tip_height, warning_strain }
-import ../rules/peel { Cause, Peel, Tilt }
+import ../rules/peel { Cause, Mark, Peel, Tilt }
 import ../rules/sheet { Layers, columns }
 import ./easel { Point, fill_disc, fill_shape, glow, mix, stroke_line }
 import ./lens { Lens }
@@ -138,10 +138,20 @@ table label_for(cause: Cause) -> Str {
 pub fn draw_marks(pen: CanvasRenderingContext2D, lens: Lens, peel: Peel, profile: [Slice]) {
   pen.font = "600 {(13.0 * max(lens.scale, 0.8)).round()}px system-ui, sans-serif"
   pen.text_align = :center
-  for mark in peel.marks {
+  for i, mark in peel.marks {
+    if is_labeled_already(mark, peel.marks[..i]) { continue }
     depth = if mark.cause is :struck(_) { 2.4 } else { 1.0 }
+
+    // Bubbles are named a line lower than garnets, since both can be met in one column.
+    line = if mark.cause == :struck(:bubble) { 2.0 } else { 1.0 }
     at = lens.at(F64(mark.column), F64(profile[mark.column].floor) - depth)
     pen.fill_style = if mark.cause is :steered(_) { "#f3e9d8" } else { "#ff9184" }
-    pen.fill_text(label_for(mark.cause), at.x, at.y + 13.0)
+    pen.fill_text(label_for(mark.cause), at.x, at.y + 13.0 * line)
   }
+}
+
+// A flaw can be struck again within its own four columns, and one word has to do for both.
+fn is_labeled_already(mark: Mark, earlier: [Mark]) -> Bool {
+  mark.cause is :struck(_)
+    and earlier.any(other => other.cause == mark.cause and mark.column - other.column < 4)
 }

@@ -157,14 +157,22 @@ fn Peel.advance(edit self, rise: Int) {
     }
   }
 
-  if @split.flaw_in_the_way(@split.reached, rise) is some(flaw) {
-    is_marked =
-      @marks.any(mark => mark.cause == :struck(flaw.kind) and flaw.columns.has(mark.column))
-    if not is_marked { @mark(:struck(flaw.kind)) }
+  for lane in 0..lanes {
+    invariant every done in 0..lane {
+      if @split.flaw_in_lane(@split.reached, done, rise) is some(met) {
+        @marks.has(Mark { column: @split.reached, cause: :struck(met.kind) })
+      }
+    }
+
+    flaw = @split.flaw_in_lane(@split.reached, lane, rise) else continue
+    @mark(:struck(flaw.kind))
   }
 
   @travel = 0
   @split.advance(rise)
 }
 
-fn Peel.mark(edit self, cause: Cause) { @marks.push(Mark { column: @split.reached, cause }) }
+fn Peel.mark(edit self, cause: Cause) {
+  mark = Mark { column: @split.reached, cause }
+  if not @marks.has(mark) { @marks.push(mark) }
+}

@@ -107,13 +107,15 @@ fn next_height(block: Block, column: Column, lane: Lane, from: Layers?, rise: In
 
 fn over(surface: Layers, crack: Layers?) -> Layers { surface - (crack else surface) }
 
-// A flaw that the crack would meet in this column, if it went there from `rise` layers higher.
+// The flaw that a lane would meet in this column, if it went there from `rise` layers higher.
+pub fn Split.flaw_in_lane(self, column: Column, lane: Lane, rise: Int) -> Flaw? {
+  aimed = (try @front[lane] + rise).clamp(0, max_layers)
+  if aimed < @block.surface.at(column, lane) { @block.flaw_at(column, lane, aimed) } else { none }
+}
+
 pub fn Split.flaw_in_the_way(self, column: Column, rise: Int) -> Flaw? {
   for lane in 0..lanes {
-    height = @front[lane] else continue
-    aimed = (height + rise).clamp(0, max_layers)
-    if aimed >= @block.surface.at(column, lane) { continue }
-    if @block.flaw_at(column, lane, aimed) is some(flaw) { return flaw }
+    if @flaw_in_lane(column, lane, rise) is some(flaw) { return flaw }
   }
 
   none
