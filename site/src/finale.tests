@@ -1,6 +1,6 @@
 import json
 import test_tabs { BrowserTab, css, role, wait }
-import ./playing { open_bench, push }
+import ./playing { open_bench, open_page, push }
 import ./rules/apprentice { peel_leaf }
 import ./rules/designs { Design }
 
@@ -68,4 +68,13 @@ test "the other lanterns have to wait for a leaf that's under way" {
   expect tab.is_enabled(role(:tab, "Tide"))
   push(tab, 200ms)
   expect tab.is_disabled(role(:tab, "Tide"))
+}
+
+test "a lit lantern stays on show when another tab goes on to the next" {
+  set_time_limit(120s)
+  first = open_nearly_done(:ember)
+  first.click("Set it in the lantern")
+  open_page().click(role(:tab, "Tide"))
+  wait(200ms)
+  expect first.texts(css(".placard h2")) == ["Ember is lit"]
 }

@@ -1,5 +1,5 @@
 import test_tabs { BrowserTab, css, role, wait }
-import ./playing { open_bench, push }
+import ./playing { open_bench, open_page, push }
 
 with test_tabs
 
@@ -57,4 +57,45 @@ test "a tab that missed another's leaf can't put those layers back by peeling it
   tab.store(:local, "workshop", peeled, is_heard: false)
   push(tab, 6s)
   expect tab.is_visible("Block 1 · 43 layers left") and tab.count(css(".verdict")) == 0
+}
+
+test "a leaf that's given up doesn't take the block of a lantern that another tab has moved on to" {
+  set_time_limit(120s)
+  first = open_bench()
+  first.click("honey")
+  push(first, 300ms)
+  first.click("Fresh block")
+  second = open_page()
+  push(second, 6s)
+  second.click("Peel another")
+  second.click(role(:tab, "Tide"))
+  first.click("Give it up")
+  expect first.is_visible("Block 1 · 63 layers left")
+}
+
+test "a tab that missed a change of lantern doesn't throw away that lantern's leaf" {
+  set_time_limit(120s)
+  tab = open_bench()
+  tab.click(role(:tab, "Tide"))
+  tab.click("indigo")
+  push(tab, 10s)
+  tide_with_a_leaf = tab.stored(:local, "workshop")
+  tab.click(role(:tab, "Ember"))
+  tab.click("honey")
+  push(tab, 6s)
+
+  tab.store(:local, "workshop", tide_with_a_leaf, is_heard: false)
+  tab.click("Peel another")
+  expect tab.is_visible("Block 1 · 56 layers left") and tab.count(css(".verdict")) == 1
+}
+
+test "a tab that missed a change of lantern can't choose a pane that the other one hasn't got" {
+  set_time_limit(120s)
+  tab = open_bench()
+  tab.click("honey")
+  ember = tab.stored(:local, "workshop")
+  tab.click(role(:tab, "Carnival"))
+  tab.store(:local, "workshop", ember, is_heard: false)
+  tab.click("pink")
+  expect tab.texts(css(".wanted strong")) == ["honey, 5 layers"]
 }
