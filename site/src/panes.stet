@@ -34,11 +34,12 @@ pub view Stock() {
 
 fn replace_block() {
   bench.let_go_of_everything()
+  seen = workshop.job
   is_sure = not bench.is_busy
     or await dialog.confirm(
       "Give up this leaf?",
       detail: "It's still attached to the old block.",
       accept: "Give it up",
     )
-  if is_sure { workshop.replace_block() }
+  if is_sure { workshop.replace_block(seen) }
 }

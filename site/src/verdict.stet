@@ -11,7 +11,7 @@ pub view Verdict(on.set) {
     <section class="verdict" aria-label="A spent block">
       <h2>"This block is too thin for {name_of(workshop.job.wanted())}"</h2>
       <p>"Every leaf that you peeled took its layers with it."</p>
-      <button class="primary" autofocus on.click={workshop.replace_block()}>
+      <button class="primary" autofocus on.click={workshop.replace_block(workshop.job)}>
         "Take a fresh block"
       </button>
     </section>

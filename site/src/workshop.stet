@@ -25,6 +25,14 @@ fn Workshop.work(edit self, change: pure fn(edit Job)) {
   @keep(current)
 }
 
+// Carries out a decision that the player made while looking at `seen`.
+fn Workshop.decide(edit self, seen: Job, change: pure fn(edit Job)) {
+  // Another tab may have changed the bench since, and what's there now isn't what they meant.
+  claim if old @job_for(@design) != seen { identical(self, old self) }
+
+  @work(change)
+}
+
 fn Workshop.keep(edit self, take latest: Job) {
   // No lantern goes back to an older block or to a new one, which would undo what was peeled.
   claim @started(latest.design) == latest and @design == old @design
@@ -48,19 +56,23 @@ pub fn lift(split: Split) {
 }
 
 pub fn choose(pane: Int) {
-  @saved.change(it => it.work((edit current) => current.choose(pane)))
+  seen = @job
+  @saved.change(it => it.decide(seen, (edit current) => current.choose(pane)))
 }
 
 pub fn set_leaf() {
-  @saved.change(it => it.work((edit current) => current.set_leaf()))
+  seen = @job
+  @saved.change(it => it.decide(seen, (edit current) => current.set_leaf()))
 }
 
 pub fn discard_leaf() {
-  @saved.change(it => it.work((edit current) => current.discard_leaf()))
+  seen = @job
+  @saved.change(it => it.decide(seen, (edit current) => current.discard_leaf()))
 }
 
-pub fn replace_block() {
-  @saved.change(it => it.work((edit current) => current.replace_block()))
+// This may wait for the player to confirm it, so it's told what they were asked about.
+pub fn replace_block(seen: Job) {
+  @saved.change(it => it.decide(seen, (edit current) => current.replace_block()))
 }
 
 pub fn take_up(design: Design) { @saved.change(it => it.design = design) }
