@@ -7,13 +7,15 @@ import ./finale { Finale }
 import ./gauges { Chart, Controls }
 import ./lantern_view { Lantern }
 import ./panes { Panes, Stock }
+import ./rules/job { Job }
 import ./shelf { Shelf }
 import ./sounds
 import ./stage { Stage }
 import ./title { Title }
 import ./workshop
 
-type Overlay = title | finale
+// The finale keeps the lantern that it opened with, whatever another tab puts on the bench.
+type Overlay = title | finale(Job)
 
 var overlay: Overlay? = if workshop.is_new { :title } else { none }
 
@@ -57,14 +59,14 @@ view Page() {
       <div class="alcove">
         <Lantern design={workshop.job.design} leaves={workshop.job.panes}/>
         if workshop.job.is_complete() {
-          <button class="small" on.click={show(:finale)}>"Look closer"</button>
+          <button class="small" on.click={show(:finale(workshop.job))}>"Look closer"</button>
         }
       </div>
       <Panes/>
       <Stock/>
     </aside>
     if @overlay == :title { <Title on.close={@overlay = none}/> }
-    if @overlay == :finale { <Finale job={workshop.job} on.close={@overlay = none}/> }
+    if @overlay is some(:finale(job)) { <Finale job={job} on.close={@overlay = none}/> }
     <dialog.ConfirmDialog/>
   </div>
 }
@@ -80,7 +82,7 @@ fn set_leaf() {
   workshop.set_leaf()
   if was_complete or not workshop.job.is_complete() { return sounds.chime([5, 10]) }
   sounds.chime([0, 3, 5, 7, 8, 10, 12, 15])
-  show(:finale)
+  show(:finale(workshop.job))
 }
 
 // Space pushes the blade wherever the focus is, except while there's no blade to push. Even then, a

@@ -34,8 +34,10 @@ pub view Stock() {
 
 fn replace_block() {
   bench.let_go_of_everything()
+  is_attached = bench.is_busy and not bench.is_over
+  if bench.is_over { workshop.lift(bench.peel.split) }
   seen = workshop.job
-  is_sure = not bench.is_busy
+  is_sure = not is_attached
     or await dialog.confirm(
       "Give up this leaf?",
       detail: "It's still attached to the old block.",

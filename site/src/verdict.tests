@@ -70,6 +70,16 @@ test "in the middle of a leaf, the pane is fixed and a fresh block has to be con
   expect leaf_color(tab, 8) != apricot and tab.is_visible("Block 2 · 55 layers left")
 }
 
+test "a fresh block that's taken just as the leaf comes free leaves the player that leaf" {
+  set_time_limit(120s)
+  tab = open_bench()
+  tab.click("honey")
+  push(tab, 4800ms)
+  expect tab.is_visible("The leaf comes free.")
+  tab.click("Fresh block")
+  expect tab.is_visible("It tore off short") and tab.is_visible("Block 2 · 55 layers left")
+}
+
 test "a block that's too thin can't be pushed, and offers a fresh one" {
   set_time_limit(120s)
   tab = open_bench()

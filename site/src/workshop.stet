@@ -19,8 +19,8 @@ fn Workshop.job_for(self, design: Design) -> Job {
   @started(design) else Job(design)
 }
 
-fn Workshop.work(edit self, change: pure fn(edit Job)) {
-  var current = @job_for(@design)
+fn Workshop.work(edit self, design: Design, change: pure fn(edit Job)) {
+  var current = @job_for(design)
   change(edit current)
   @keep(current)
 }
@@ -30,7 +30,7 @@ fn Workshop.decide(edit self, seen: Job, change: pure fn(edit Job)) {
   // Another tab may have changed the bench since, and what's there now isn't what they meant.
   claim if old @job_for(@design) != seen { identical(self, old self) }
 
-  @work(change)
+  if @job_for(@design) == seen { @work(@design, change) }
 }
 
 fn Workshop.keep(edit self, take latest: Job) {
@@ -51,8 +51,10 @@ pub live is_new = @saved.found is none
 // The lantern that's on the bench.
 pub live job = @saved.value.job_for(@saved.value.design)
 
+// A leaf belongs to the lantern that it was peeled for, even if another tab has moved on.
 pub fn lift(split: Split) {
-  @saved.change(it => it.work((edit current) => current.lift(split)))
+  design = @job.design
+  @saved.change(it => it.work(design, (edit current) => current.lift(split)))
 }
 
 pub fn choose(pane: Int) {

@@ -99,3 +99,16 @@ test "a tab that missed a change of lantern can't choose a pane that the other o
   tab.click("pink")
   expect tab.texts(css(".wanted strong")) == ["honey, 5 layers"]
 }
+
+test "a tab that missed a change of lantern keeps its leaf with the lantern that it's for" {
+  set_time_limit(120s)
+  tab = open_bench()
+  tab.click("honey")
+  tab.click(role(:tab, "Tide"))
+  tide = tab.stored(:local, "workshop")
+  tab.click(role(:tab, "Ember"))
+  tab.store(:local, "workshop", tide, is_heard: false)
+  push(tab, 6s)
+  tab.click(role(:tab, "Ember"))
+  expect tab.is_visible("It tore off short") and tab.is_visible("Block 1 · 50 layers left")
+}
