@@ -26,18 +26,26 @@ pub fn is_held_by(hand: Hand) -> Bool { @hands.has(hand) }
 
 pub fn let_go(hand: Hand) {
   @hands.retain(other => other != hand)
-  if @hands.is_empty() { @peel.release() }
+  if @hands.is_empty() { rest() }
 }
 
 pub fn let_go_of_everything() {
   @hands = []
-  @peel.release()
+  rest()
 }
 
-// A key that's let go in another window is never reported.
+// The leaf is saved at each pause, and not as the crack runs, so that a save can't spoil a push.
+fn rest() {
+  if not @peel.is_pushing { return }
+  @peel.release()
+  workshop.keep_progress(@peel.progress())
+}
+
+// A key that's let go in another window is never reported. This also saves a push as the tab
+// closes.
 task let_go_when_away {
   loop {
-    await Window.wait_for(["blur", "visibilitychange"])
+    await Window.wait_for(["blur", "visibilitychange", "pagehide"])
     let_go_of_everything()
   }
 }
@@ -45,6 +53,8 @@ task let_go_when_away {
 task set_up_the_next_leaf {
   restart on workshop.job
 
+  // This tab's own saves change the job too, and mustn't reset the blade.
+  if @peel.has_begun() and workshop.job.accepts(@peel.split) { return }
   @hands = []
   @peel = workshop.job.start_peel()
 }
@@ -68,6 +78,7 @@ task keep_time {
 task lift_the_leaf {
   run while @is_over
 
+  workshop.keep_progress(@peel.progress())
   await sleep(900ms)
   workshop.lift(@peel.split)
 }

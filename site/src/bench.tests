@@ -1,5 +1,5 @@
 import test_tabs { BrowserTab, css, role, wait }
-import ./playing { apricot, honey, leaf_color, open_bench, open_page, push }
+import ./playing { apricot, honey, leaf_color, open_bench, open_page, push, wait_for_aim }
 
 with test_tabs
 
@@ -23,6 +23,17 @@ test "a leaf that's half peeled is taken up where it was left, slip and all" {
   wait(300ms)
   expect leaf_color(tab, 20) == apricot and leaf_color(tab, 40) != apricot
   expect tab.texts(css("li[aria-current=true]")) == ["11"] and tab.is_visible("Hold to push")
+}
+
+test "the save at a pause doesn't ease the strain or set the blade level" {
+  set_time_limit(120s)
+  tab = open_bench()
+  tab.press("space")
+  wait_for_aim(tab, "Up: thinner")
+  push(tab, 1400ms)
+  wait(100ms)
+  expect tab.is_visible("Down: thicker")
+  expect tab.attribute(css("[role=meter]"), "aria-valuenow") != "0"
 }
 
 type Moment = pushing | resting | free

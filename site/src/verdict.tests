@@ -1,5 +1,5 @@
 import test_tabs { css, wait }
-import ./playing { apricot, honey, leaf_color, open_bench, peel_straight, push }
+import ./playing { apricot, honey, leaf_color, open_bench, open_page, peel_straight, push }
 
 with test_tabs
 
@@ -96,13 +96,14 @@ test "a block that's too thin can't be pushed, and offers a fresh one" {
 test "a leaf that's peeled in one tab is gone from the block in another" {
   set_time_limit(120s)
   first = open_bench()
+  first.click("honey")
   push(first, 500ms)
-  second = open_bench()
-  second.click("honey")
+  second = open_page()
+  expect second.is_disabled("lemon")
   push(second, 6s)
   second.click("Peel another")
   wait(200ms)
-  expect first.is_visible("Block 1 · 50 layers left") and leaf_color(first, 3) != apricot
+  expect first.is_visible("Block 1 · 50 layers left") and leaf_color(first, 3) != honey
 }
 
 test "a save that can't be read gives a fresh start" {

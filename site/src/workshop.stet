@@ -3,6 +3,7 @@ import json { Json }
 import storage
 import ./rules/designs { Design }
 import ./rules/job { Job }
+import ./rules/peel { Progress }
 import ./rules/split { Split }
 
 data Workshop { design: Design = :ember, jobs: List<Job> = [] }
@@ -52,6 +53,11 @@ pub live is_new = @saved.found is none
 pub live job = @saved.value.job_for(@saved.value.design)
 
 // A leaf belongs to the lantern that it was peeled for, even if another tab has moved on.
+pub fn keep_progress(progress: Progress) {
+  design = @job.design
+  @saved.change(it => it.work(design, (edit current) => current.keep_progress(progress)))
+}
+
 pub fn lift(split: Split) {
   design = @job.design
   @saved.change(it => it.work(design, (edit current) => current.lift(split)))

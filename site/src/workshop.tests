@@ -110,5 +110,6 @@ test "a tab that missed a change of lantern keeps its leaf with the lantern that
   tab.store(:local, "workshop", tide, is_heard: false)
   push(tab, 6s)
   tab.click(role(:tab, "Ember"))
+  wait(1s)
   expect tab.is_visible("It tore off short") and tab.is_visible("Block 1 · 50 layers left")
 }

@@ -4,21 +4,24 @@ import ./block { Block, reaches_under }
 import ./course { surface_height }
 import ./designs { Design }
 import ./grade { Grade, grade }
-import ./peel { Peel }
+import ./peel { Peel, Progress }
 import ./quarry { cut_block }
 import ./sheet { Layers, Sheet, area }
 import ./split { Split, starts_level }
 
-// `loose` is a leaf that has come off the block, and has yet to be set or thrown away.
+// `progress` is a leaf that's under way, as it was at the last pause. `loose` is one that has come
+// off the block, and has yet to be set or thrown away.
 pub type Job {
   pub readonly design: Design,
   pub readonly block: Block,
   pub readonly blocks_used: u32 = 1,
   pub readonly panes: List<Sheet?>,
   pub readonly chosen: Int = 0,
+  pub readonly progress: Progress? = none,
   pub readonly loose: Sheet? = none,
 }
   claim @panes.size == @design.panes().size and 0 <= @chosen < @panes.size
+  claim if @progress is some(begun) { begun.split.block == @block and @loose is none }
 
 pub Job is Json
 
@@ -43,23 +46,55 @@ pub fn Job.stars(self) -> Int {
 }
 
 pub fn Job.start_peel(self) -> Peel {
-  claim result.split.block == @block and starts_level(result.split, @design.panes()[@chosen])
+  claim result.split.block == @block and match @progress {
+    some(begun) => result.split == begun.split and result.marks == begun.marks
+    none => starts_level(result.split, @design.panes()[@chosen])
+  }
+
   claim result.beat == @design.beat and result.strain == 0 and not result.is_pushing
 
+  if @progress is some(begun) { return Peel.resume(begun, @design.beat) }
   Peel(@block, @wanted(), @design.beat)
 }
 
+// A leaf that's under way has to be finished for the pane that it was begun for.
 pub fn Job.choose(edit self, pane: Int) {
   require 0 <= pane < @panes.size
-  claim identical(self, Job { ..old self, chosen: pane })
+  claim identical(
+    self,
+    if old @progress is none { Job { ..old self, chosen: pane } } else { old self },
+  )
 
-  @chosen = pane
+  if @progress is none { @chosen = pane }
 }
 
-// Takes a leaf off the block. A split of any other block is ignored, so the same layers can't be
-// lifted twice, even from two tabs.
+// Whether a crack is in this block, and carries on from any that's saved. No other is kept or
+// lifted, so the same layers can't be peeled twice, even from two tabs.
+pub fn Job.accepts(self, split: Split) -> Bool {
+  claim if result { split.block == @block and @loose is none }
+  claim if split.block == @block and @loose is none and @progress is none { result }
+  claim if @progress is some(begun) and begun.split == split { result }
+
+  // Mica that has been freed never goes back into the block.
+  claim if result and @progress is some(begun) {
+    every at in 0..area { split.leaf.points[at] >= begun.split.leaf.points[at] }
+  }
+
+  if split.block != @block or @loose is not none { return false }
+  begun = @progress else return true
+  split.continues(begun.split)
+}
+
+pub fn Job.keep_progress(edit self, take progress: Progress) {
+  spec is_kept = old @accepts(progress.split)
+  claim identical(self, if is_kept { Job { ..old self, progress } } else { old self })
+
+  if @accepts(progress.split) { @progress = progress }
+}
+
+// Takes a leaf off the block.
 pub fn Job.lift(edit self, split: Split) {
-  spec is_lifted = old (split.block == @block and @loose is none)
+  spec is_lifted = old @accepts(split)
   claim if is_lifted { @loose == split.leaf } else { identical(self, old self) }
   claim if is_lifted {
     every at in 0..area {
@@ -71,9 +106,10 @@ pub fn Job.lift(edit self, split: Split) {
     @block.flaws == (old @block).flaws.filter(flaw => reaches_under(flaw, @block.surface))
   }
 
-  claim identical(self, Job { ..old self, block: @block, loose: @loose })
+  claim identical(self, Job { ..old self, block: @block, progress: @progress, loose: @loose })
 
-  if split.block != @block or @loose is not none { return }
+  if not @accepts(split) { return }
+  @progress = none
   @block = split.remainder()
   @loose = split.leaf
 }
@@ -115,8 +151,14 @@ pub fn Job.discard_leaf(edit self) {
 pub fn Job.replace_block(edit self) {
   // It's the quarry's next block that comes, and not this one over again.
   claim @blocks_used == old @blocks_used + 1 and @block == cut_block(@design, @blocks_used)
-  claim identical(self, Job { ..old self, block: @block, blocks_used: @blocks_used })
+  claim identical(self, Job {
+    ..old self,
+    block: @block,
+    blocks_used: @blocks_used,
+    progress: none,
+  })
 
+  @progress = none
   @blocks_used += 1
   @block = cut_block(@design, @blocks_used)
 }

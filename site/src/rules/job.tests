@@ -55,3 +55,31 @@ test "a job reads back as it was saved, and one with a pane too few is refused" 
   expect json.try_decode<Job>(json.encode(job)) == job
   expect json.try_decode<Job>(json.encode(job).replace("ember", "tide")) is none
 }
+
+// Each tap opens one column. The second is made at this tilt, and the rest on the level.
+fn tapped(job: Job, columns: Int, second_tilt: peel.Tilt) -> Peel {
+  var tapping = job.start_peel()
+  for column in 0..columns {
+    while tapping.aim() != if column == 1 { second_tilt } else { :level } { tapping.tick() }
+    tapping.press()
+    tapping.release()
+  }
+
+  tapping
+}
+
+test "a saved leaf can be carried on, but not cut short or steered another way" {
+  var job = Job(:ember)
+  (short, saved, further) = (tapped(job, 4, :up), tapped(job, 5, :up), tapped(job, 6, :up))
+  (straight, deeper) = (tapped(job, 120, :level), tapped(job, 120, :down))
+  job.keep_progress(saved.progress())
+  for other in [short, straight, deeper] {
+    job.keep_progress(other.progress())
+    job.lift(other.split)
+    expect job.progress == saved.progress() and job.loose is none
+  }
+
+  job.keep_progress(further.progress())
+  expect job.start_peel().progress() == further.progress()
+  expect json.try_decode<Job>(json.encode(job)) == job
+}

@@ -1,6 +1,7 @@
 // The blade at work on one leaf. Time passes in ticks, so a peel goes the same way on any screen.
+import json { Json }
 import ./block { Block, FlawKind }
-import ./sheet { Layers, lanes }
+import ./sheet { Column, Layers, lanes }
 import ./split { Split, opens_a_column, starts_level }
 
 pub const tick_ms = 10
@@ -22,11 +23,20 @@ pub table Tilt | rise: Int {
   down         | -1
 }
 
+Tilt is Json
+
 const rocking: [Tilt; 4] = [:level, :up, :level, :down]
 
 // Why the crack changed layers.
 pub type Cause = steered(Tilt) | slipped | struck(FlawKind)
-pub data Mark { column: Int, cause: Cause }
+Cause is Json
+
+pub data Mark { column: Column, cause: Cause }
+Mark is Json
+
+// What's saved of a leaf that's under way. The blade isn't, since time away from it is a pause.
+pub data Progress { split: Split, marks: List<Mark> }
+Progress is Json
 
 pub type Peel {
   pub readonly split: Split,
@@ -46,6 +56,12 @@ pub fn Peel.new(take block: Block, depth: Layers, beat: Beat) -> Peel {
 
   Peel { split: Split(block, depth), beat }
 }
+
+pub fn Peel.resume(progress: Progress, beat: Beat) -> Peel {
+  Peel { split: progress.split, marks: progress.marks, beat }
+}
+
+pub fn Peel.progress(self) -> Progress { Progress { split: @split, marks: @marks } }
 
 pub fn Peel.has_begun(self) -> Bool { @split.reached > 0 }
 

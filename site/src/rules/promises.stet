@@ -47,6 +47,7 @@ pub fn make_any_move(edit peel: Peel, move: Move, lane: Lane) {
 pub fn begin_a_leaf(job: Job, edge: Layers, ticks_of_waiting: Int) -> Peel {
   proved require every lane in 0..lanes { job.block.surface.at(0, lane) == edge }
   proved require job.block.flaws.all(flaw => flaw.columns.first > 0) and not job.is_block_spent()
+  proved require job.progress is none
 
   // The leaf begins at just the thickness that its pane wants, however the blade was tilted.
   claim every lane in 0..lanes { result.split.leaf.at(0, lane) == job.wanted() }

@@ -1,5 +1,6 @@
 // A crack on its way through a block. It crosses a column at a time, and has a height of its own in
 // each lane, so a flaw can throw part of it and leave the rest alone.
+import json { Json }
 import ./block { Block, Flaw, reaches_under, thrown_to }
 import ./sheet {
   Column, Lane, Layers, Sheet, area, columns, is_commonest, lanes, max_layers, point,
@@ -18,6 +19,8 @@ pub type Split {
   // The leaf has only what the block had, and nothing that the crack has yet to reach.
   claim every at in 0..area { @leaf.points[at] <= @block.surface.points[at] }
   claim every at in @reached * lanes..area { @leaf.points[at] == 0 }
+
+pub Split is Json
 
 // Whether the crack has yet to open anything, and lies at one height in every lane. That's `depth`
 // layers under most of the block's near edge, or at the bottom of a block that's thinner.
@@ -39,6 +42,12 @@ pub fn Split.new(take block: Block, depth: Layers) -> Split {
 }
 
 pub fn Split.is_over(self) -> Bool { @reached == columns or @front.all(height => height is none) }
+
+// Whether this crack has come just the way that an earlier one did, and at least as far.
+pub fn Split.continues(self, earlier: Split) -> Bool {
+  opened = earlier.reached * lanes
+  @reached >= earlier.reached and @leaf.points[..opened] == earlier.leaf.points[..opened]
+}
 
 // The crack's height in each lane as it crossed this column, or its height now if it has yet to.
 pub fn Split.heights_at(self, column: Column) -> List<Layers?> {
