@@ -83,3 +83,12 @@ test "a key that repeats is still one push" {
 
   expect tab.texts(css("li[aria-current=true]")) == ["12"]
 }
+
+test "the keyboard can find out the name of each color on the chart" {
+  set_time_limit(120s)
+  tab = open_bench()
+  tab.press_in("How to play", "tab")
+  while tab.count(css(".chart :focus, .push:focus")) == 0 { tab.press("tab") }
+  wait(500ms)
+  expect tab.texts(role(:tooltip)) == ["slate, 1 layer"]
+}

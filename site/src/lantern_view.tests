@@ -61,3 +61,18 @@ test "each quarter of a leaf keeps its own color in the lantern" {
   left_side = colors_up_the_front(tab, across: 0.44)
   expect left_side.has(honey) and not left_side.has(apricot)
 }
+
+test "a lantern that doesn't turn by itself can be turned with the keyboard" {
+  set_time_limit(120s)
+  tab = open_bench()
+  tab.set_reduced_motion(true)
+  put_on_bench(tab, flat_block(), loose: Sheet.even(12))
+  tab.click("Set it in the lantern")
+  push(tab, 6s)
+  tab.click("Set it in the lantern")
+  wait(300ms)
+  expect not colors_up_the_front(tab).has(apricot)
+  for _ in 0..4 { tab.press_in(css("canvas.lantern"), "right") }
+  wait(300ms)
+  expect colors_up_the_front(tab).has(apricot)
+}
