@@ -111,3 +111,11 @@ test "a slow frame counts as a tenth of a second, so the crack can't run far uns
   wait(1s)
   expect leaf_color(tab, 3) == apricot and leaf_color(tab, 12) != apricot
 }
+
+// A browser shows a `title` only to a mouse.
+test "every hint is one that the keyboard can bring up" {
+  set_time_limit(120s)
+  tab = open_bench()
+  expect tab.count(css("[title]")) == 0
+  expect tab.count(css("[data-tip]:is(button, [tabindex])")) == tab.count(css("[data-tip]"))
+}

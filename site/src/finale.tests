@@ -1,6 +1,6 @@
 import json
 import test_tabs { BrowserTab, css, role, wait }
-import ./playing { open_bench, open_page, push }
+import ./playing { Rgb, open_bench, open_page, pixel, push }
 import ./rules/apprentice { peel_leaf }
 import ./rules/designs { Design }
 
@@ -77,4 +77,39 @@ test "a lit lantern stays on show when another tab goes on to the next" {
   open_page().click(role(:tab, "Tide"))
   wait(200ms)
   expect first.texts(css(".placard h2")) == ["Ember is lit"]
+}
+
+fn colors_across(tab: BrowserTab, lantern: Str) -> List<Rgb> {
+  wait(200ms)
+  size = tab.bounding_box(css(lantern))
+  var colors = List<Rgb>()
+  for step in 14..27 {
+    colors.push(pixel(tab, lantern, size.width * F64(step) / 40.0, size.height * 0.55))
+  }
+
+  colors
+}
+
+test "wherever a lantern shows, the keyboard can reach it and turn it both ways" {
+  set_time_limit(120s)
+  (opener, lantern) = each(
+    ("Mute", ".alcove canvas"),
+    ("How to play", "dialog canvas"),
+    ("Look closer", "dialog canvas"),
+  )
+
+  tab = open_nearly_done(:ember)
+  tab.set_reduced_motion(true)
+  tab.click("Set it in the lantern")
+  tab.click("Back to the bench")
+  tab.press_in(opener, "enter")
+  for _ in 0..12 {
+    if not tab.is_focused(css(lantern)) { tab.press("tab") }
+  }
+
+  before = colors_across(tab, lantern)
+  tab.press("right")
+  expect colors_across(tab, lantern) != before
+  tab.press("left")
+  expect colors_across(tab, lantern) == before
 }
