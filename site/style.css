@@ -93,6 +93,7 @@ canvas.lantern {
   height: 100%;
   cursor: grab;
   touch-action: pan-y;
+  outline-offset: -4px;
 }
 
 .alcove > button {

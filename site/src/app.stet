@@ -2,6 +2,7 @@
 import icons { Icon }
 import widgets/dialog
 import widgets/tabs
+import widgets/tooltips
 import ./bench
 import ./finale { Finale }
 import ./gauges { Chart, Controls }
@@ -33,7 +34,7 @@ view Page() {
       <button
         class="ghost icon"
         aria-label="Mute"
-        title="Mute"
+        data-tip="Mute"
         aria-pressed={sounds.is_muted}
         on.click={sounds.toggle_mute()}
       >
@@ -42,7 +43,7 @@ view Page() {
       <button
         class="ghost icon"
         aria-label="How to play"
-        title="How to play"
+        data-tip="How to play"
         on.click={show(:title)}
       >
         <Icon name={icons.circle_question_mark}/>
@@ -68,6 +69,7 @@ view Page() {
     if @overlay == :title { <Title on.close={@overlay = none}/> }
     if @overlay is some(:finale(job)) { <Finale job={job} on.close={@overlay = none}/> }
     <dialog.ConfirmDialog/>
+    <tooltips.Tooltips/>
   </div>
 }
 

@@ -25,7 +25,7 @@ pub view Finale(job: Job, on.close) {
         "{@stars} of {@possible} stars, from {Int(job.blocks_used).with_noun("block", "blocks")} of mica."
       </p>
       <p>
-        "Drag the lantern to turn it. "
+        "Drag the lantern, or tab to it and use the arrow keys, to turn it. "
         if @stars < @possible { "You can peel any pane again for a truer color." }
       </p>
       <div class="row">
@@ -41,7 +41,7 @@ pub view Finale(job: Job, on.close) {
             "Go on to {next.title}"
           </button>
         }
-        <button on.click={await save_picture(job)}>
+        <button autofocus={job.design.next() is none} on.click={await save_picture(job)}>
           <Icon name={icons.download}/>"Save a picture"
         </button>
         <button on.click={on.close()}>"Back to the bench"</button>

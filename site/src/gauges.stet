@@ -1,5 +1,6 @@
 // The color chart over the block, and the button and the gauges under it.
 import icons { Icon }
+import widgets/list_keys
 import ./bench
 import ./rules/colors { color_of }
 import ./rules/course { advise, thickness_ahead, warning_strain }
@@ -11,9 +12,18 @@ import ./workshop
 const charted_layers = 20
 
 pub view Chart() {
+  var tab_stop = 1
   live wanted = workshop.job.wanted()
   live thickness = thickness_ahead(bench.peel.split)
   live is_peeling = bench.is_busy and not bench.is_over
+
+  // The chart is one stop for Tab, and the arrow keys go along it.
+  fn go_along(event: KeyEvent, layers: Int) {
+    move = list_keys.move_for(event.key, :row) else return
+    next = list_keys.item_after(move, layers - 1, charted_layers, :stop, _ => true) else return
+    event.prevent_default()
+    Window.focus("layers-{next + 1}")
+  }
 
   <div class="chart">
     <p class="wanted">
@@ -25,7 +35,11 @@ pub view Chart() {
         <li
           class.is-wanted={layers == @wanted}
           aria-current={@is_peeling and layers == @thickness}
-          title={describe_thickness(layers)}
+          id="layers-{layers}"
+          data-tip={describe_thickness(layers)}
+          tabindex={if layers == @tab_stop { 0 } else { -1 }}
+          on.focus={@tab_stop = layers}
+          on.keydown={go_along(event, layers)}
         >
           <Swatch thickness={layers}/>
           "{layers}"

@@ -91,4 +91,12 @@ test "the keyboard can find out the name of each color on the chart" {
   while tab.count(css(".chart :focus, .push:focus")) == 0 { tab.press("tab") }
   wait(500ms)
   expect tab.texts(role(:tooltip)) == ["slate, 1 layer"]
+  for (key, name) in [("right", "frost, 2 layers"), ("end", "orchid, 20 layers")] {
+    tab.press(key)
+    wait(500ms)
+    expect tab.texts(role(:tooltip)) == [name]
+  }
+
+  tab.press("tab")
+  expect tab.is_focused("Push the blade")
 }

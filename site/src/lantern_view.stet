@@ -1,4 +1,4 @@
-// A lantern that turns slowly by itself, and can be turned by hand.
+// A lantern that turns slowly by itself, and can be turned by hand or with the arrow keys.
 import browser
 import math { pi, tau }
 import ./art/easel { prepare }
@@ -9,6 +9,7 @@ import ./rules/sheet { Sheet }
 
 const radians_per_second = 0.22
 const radians_per_pixel = 0.012
+const radians_per_key = pi / 8.0
 
 pub fn paint_panes(design: Design, leaves: [Sheet?]) -> List<PaneArt> {
   List.filled_by(leaves.size, pane => paint_pane(leaves[pane], design.panes()[pane]))
@@ -66,6 +67,9 @@ pub view Lantern(design: Design, leaves: List<Sheet?>, ...canvas) {
     class="lantern"
     role="img"
     aria-label="The {design.title} lantern, with {@glazed} of {leaves.size} panes set"
+    tabindex="0"
+    on.keydown.left={@turn -= radians_per_key}
+    on.keydown.right={@turn += radians_per_key}
     on.mount={await animate(element)}
     on.pointerdown={@is_held = true}
     on.pointermove={if @is_held { @turn += event.dx * radians_per_pixel }}
