@@ -116,7 +116,7 @@ pub fn Job.lift(edit self, split: Split) {
 
 // Sets the loose leaf in the chosen pane, and moves on to the pane that most needs work.
 pub fn Job.set_leaf(edit self) {
-  claim @loose is none and identical(@block, old @block)
+  claim identical(self, Job { ..old self, panes: @panes, chosen: @chosen, loose: none })
   claim every pane in 0..@panes.size {
     is_set = pane == old @chosen and old @loose is not none
     @panes[pane] == if is_set { old @loose } else { (old @panes)[pane] }
