@@ -1,7 +1,7 @@
 // The shape of the block and the leaf as the side view shows them, and the camera that frames them.
 import ../rules/block { Flaw }
 import ../rules/course { main_lane, surface_height }
-import ../rules/sheet { Column, Layers, columns, commonest, lanes }
+import ../rules/sheet { Column, Layers, columns, lanes }
 import ../rules/split { Split }
 import ../rules/threat { could_meet, threat_of }
 import ./easel { mix }
