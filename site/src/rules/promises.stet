@@ -54,6 +54,10 @@ pub fn begin_a_leaf(job: Job, edge: Layers, ticks_of_waiting: Int) -> Peel {
 
   var peel = job.start_peel()
   for _ in 0..ticks_of_waiting { peel.tick() }
+  prove every lane in 0..lanes {
+    peel.split.front[lane] is some(height) and height == edge - job.wanted()
+  }
+
   peel.press()
   peel
 }
