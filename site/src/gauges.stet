@@ -13,7 +13,7 @@ const charted_layers = 20
 
 pub view Chart() {
   var tab_stop = 1
-  live wanted = workshop.job.wanted()
+  live wanted = workshop.job.wanted().at(bench.peel.split.next_column())
   live thickness = thickness_ahead(bench.peel.split)
   live is_peeling = bench.is_busy and not bench.is_over
 

@@ -9,7 +9,7 @@ pub view Verdict(on.set) {
     <LooseLeaf leaf={leaf} on.set={on.set()}/>
   } else if workshop.job.is_block_spent() {
     <section class="verdict" aria-label="A spent block">
-      <h2>"This block is too thin for {name_of(workshop.job.wanted())}"</h2>
+      <h2>"This block is too thin for {name_of(workshop.job.wanted().thickest())}"</h2>
       <p>"Every leaf that you peeled took its layers with it."</p>
       <button class="primary" autofocus on.click={workshop.replace_block(workshop.job)}>
         "Take a fresh block"
@@ -27,7 +27,7 @@ view LooseLeaf(leaf: Sheet, on.set) {
     <Stars count={@earned.stars()}/>
     <h2>{headline(@earned)}</h2>
     <p class="figures">
-      "{@earned.true_color}% {name_of(workshop.job.wanted())} · covers {@earned.breadth}% of the pane"
+      "{@earned.true_color}% {name_of(workshop.job.wanted().thickest())} · covers {@earned.breadth}% of the pane"
     </p>
     if @rival is some(present) {
       <small>"The leaf that's there now is {present.true_color}%."</small>

@@ -1,4 +1,5 @@
 // Works out where the crack ought to go, and what to tell the player about it.
+import ./bands { Band, Bands }
 import ./block { Block, Flaw, FlawKind }
 import ./peel { Peel, Tilt, breaking_strain }
 import ./sheet { Column, Lane, Layers, columns, commonest, lanes }
@@ -7,6 +8,9 @@ import ./split { Split }
 // The coach warns of a flaw this many columns ahead, and says to steer when it's within the second.
 const warning_distance = 16
 const steering_distance = 7
+
+// It warns of a band this many columns ahead, which is half the length of the shortest.
+const band_warning_distance = 12
 
 pub const warning_strain = breaking_strain * 7 / 10
 
@@ -43,7 +47,7 @@ pub fn thickness_ahead(split: Split, tilt: Tilt = :level) -> Layers {
   }
 
   tip = tip_height(split) else return 0
-  column = min(split.reached, columns - 1)
+  column = split.next_column()
   surface = split.block.surface.at(column, main_lane(split.block, column, split.front))
   max(surface - max(tip + tilt.rise, 0), 0)
 }
@@ -70,27 +74,47 @@ pub fn best_tilt(split: Split, wanted: Layers, distance: Int) -> Tilt {
   best else :level
 }
 
+// The tilt that the coach would restart at, going by the band of the next column to open.
+pub fn advised_tilt(split: Split, wanted: Bands) -> Tilt {
+  best_tilt(split, wanted.at(split.next_column()), steering_distance)
+}
+
+// The column at which the next band begins, if that's soon and its color is a new one.
+fn band_ahead(split: Split, wanted: Bands) -> Column? {
+  here = split.next_column()
+  start = try Column.of((wanted.index_at(here) + 1) * wanted.length())
+  is_news = start - here <= band_warning_distance and wanted.at(start) != wanted.at(here)
+  if is_news { start } else { none }
+}
+
 pub type Advice =
   | begin
   | let_go
   | beware(FlawKind)
   | dodge(FlawKind, Tilt)
   | pass_by
+  | band_coming(Band, change: Int)
   | correct(Tilt)
   | keep_pushing
   | resume
 
-pub fn advise(peel: Peel, wanted: Layers) -> Advice {
+pub fn advise(peel: Peel, wanted: Bands) -> Advice {
   if not peel.has_begun() { return :begin }
   if peel.is_pushing and peel.strain >= warning_strain { return :let_go }
   split = peel.split
-  tilt = best_tilt(split, wanted, steering_distance)
+  tilt = advised_tilt(split, wanted)
   if tilt != :level {
     flaw = flaw_ahead(split, :level, steering_distance) else return :correct(tilt)
     return :dodge(flaw.kind, tilt)
   }
 
+  band = wanted.at(split.next_column())
+  if band_ahead(split, wanted) is some(start)
+      and flaw_ahead(split, :level, start - split.reached) is none {
+    return :band_coming(wanted.at(start), change: wanted.at(start) - band)
+  }
+
   if flaw_ahead(split, :level, warning_distance) is some(flaw) { return :beware(flaw.kind) }
-  if best_tilt(split, wanted, 0) != :level { return :pass_by }
+  if best_tilt(split, band, 0) != :level { return :pass_by }
   if peel.is_pushing { :keep_pushing } else { :resume }
 }

@@ -1,5 +1,6 @@
 // The lanterns that can be made, from the gentlest to the hardest.
 import json { Json }
+import ./bands { Bands }
 import ./peel { Beat }
 import ./sheet { Layers }
 
@@ -25,5 +26,7 @@ pub fn Design.panes(self) -> List<Layers> {
     :carnival => [13, 12, 11, 16, 9, 8, 14, 19]
   }
 }
+
+pub fn Design.bands(self) -> List<Bands> { @panes().map(thickness => Bands.even(thickness)) }
 
 pub fn Design.next(self) -> Design? { Design.all.get(Int(self) + 1) }

@@ -1,12 +1,13 @@
 // One lantern in the making: its panes, and the block that they're being peeled from.
 import json { Json }
+import ./bands { Bands }
 import ./block { Block, reaches_under }
 import ./course { surface_height }
 import ./designs { Design }
 import ./grade { Grade, grade }
 import ./peel { Peel, Progress }
 import ./quarry { cut_block }
-import ./sheet { Layers, Sheet, area }
+import ./sheet { Sheet, area }
 import ./split { Split, starts_level }
 
 // `progress` is a leaf that's under way, as it was at the last pause. `loose` is one that has come
@@ -29,14 +30,17 @@ pub fn Job.new(design: Design) -> Job {
   Job { design, block: cut_block(design, 1), panes: List.filled(design.panes().size, none) }
 }
 
-pub fn Job.wanted(self) -> Layers { @design.panes()[@chosen] }
+// What each pane wants.
+pub fn Job.bands(self) -> List<Bands> { @design.bands() }
 
-pub fn Job.is_block_spent(self) -> Bool { surface_height(@block, 0) < @wanted() }
+pub fn Job.wanted(self) -> Bands { @bands()[@chosen] }
+
+pub fn Job.is_block_spent(self) -> Bool { surface_height(@block, 0) < @wanted().thickest() }
 
 pub fn Job.is_complete(self) -> Bool { @panes.all(pane => pane is not none) }
 
 pub fn Job.grade_of(self, pane: Int) -> Grade? {
-  @panes[pane].map(leaf => grade(leaf, @design.panes()[pane]))
+  @panes[pane].map(leaf => grade(leaf, @bands()[pane]))
 }
 
 pub fn Job.stars(self) -> Int {
@@ -48,13 +52,13 @@ pub fn Job.stars(self) -> Int {
 pub fn Job.start_peel(self) -> Peel {
   claim result.split.block == @block and match @progress {
     some(begun) => result.split == begun.split and result.marks == begun.marks
-    none => starts_level(result.split, @design.panes()[@chosen])
+    none => starts_level(result.split, @bands()[@chosen].layers[0])
   }
 
   claim result.beat == @design.beat and result.strain == 0 and not result.is_pushing
 
   if @progress is some(begun) { return Peel.resume(begun, @design.beat) }
-  Peel(@block, @wanted(), @design.beat)
+  Peel(@block, @wanted().at(0), @design.beat)
 }
 
 // A leaf that's under way has to be finished for the pane that it was begun for.

@@ -19,7 +19,7 @@ test "four leaves fill the first lantern, and with the block they add up to what
 
 test "the same leaf can't be lifted twice" {
   var job = Job(:ember)
-  split = peel_leaf(job.block, 12, 1)
+  split = peel_leaf(job.block, Bands.even(12), 1)
   job.lift(split)
   job.discard_leaf()
   job.lift(split)

@@ -49,13 +49,13 @@ pub fn begin_a_leaf(job: Job, edge: Layers, ticks_of_waiting: Int) -> Peel {
   proved require job.block.flaws.all(flaw => flaw.columns.first > 0) and not job.is_block_spent()
   proved require job.progress is none
 
-  // The leaf begins at just the thickness that its pane wants, however the blade was tilted.
-  claim every lane in 0..lanes { result.split.leaf.at(0, lane) == job.wanted() }
+  // The leaf begins at just the thickness of its pane's first band, however the blade was tilted.
+  claim every lane in 0..lanes { result.split.leaf.at(0, lane) == job.wanted().layers[0] }
 
   var peel = job.start_peel()
   for _ in 0..ticks_of_waiting { peel.tick() }
   prove every lane in 0..lanes {
-    peel.split.front[lane] is some(height) and height == edge - job.wanted()
+    peel.split.front[lane] is some(height) and height == edge - job.wanted().layers[0]
   }
 
   peel.press()

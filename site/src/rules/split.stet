@@ -43,6 +43,9 @@ pub fn Split.new(take block: Block, depth: Layers) -> Split {
 
 pub fn Split.is_over(self) -> Bool { @reached == columns or @front.all(height => height is none) }
 
+// The column that opens next, or the last one once the crack has reached the end.
+pub fn Split.next_column(self) -> Column { min(@reached, columns - 1) }
+
 // Whether this crack has come just the way that an earlier one did, and at least as far.
 pub fn Split.continues(self, earlier: Split) -> Bool {
   opened = earlier.reached * lanes
