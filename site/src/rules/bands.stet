@@ -5,6 +5,7 @@ import ./sheet { Column, Layers, Sheet, columns }
 
 pub const most_bands = 5
 pub const thickest_band = 20
+pub const steepest_step = 3
 
 pub type Band = Layers where 1 <= it <= thickest_band
 
@@ -32,6 +33,21 @@ pub fn Bands.thickest(self) -> Band {
   claim @layers.has(result) and every band in @layers { band <= result }
 
   @layers.max() else panic("a pane has a band")
+}
+
+// Whether a band is too far from the one before it for a design to be saved.
+pub fn Bands.is_steep_at(self, band: Int) -> Bool {
+  1 <= band < @layers.size and (@layers[band] - @layers[band - 1]).abs() > steepest_step
+}
+
+pub fn Bands.is_gentle(self) -> Bool {
+  claim result == every band in 1..@layers.size { -3 <= @layers[band] - @layers[band - 1] <= 3 }
+
+  for band in 1..@layers.size {
+    if @is_steep_at(band) { return false }
+  }
+
+  true
 }
 
 pub fn Bands.perfect_leaf(self) -> Sheet { Sheet.of((column, _) => @at(column)) }

@@ -4,16 +4,19 @@ import ./bands { Bands }
 import ./block { Block, reaches_under }
 import ./course { surface_height }
 import ./designs { Design }
-import ./grade { Grade, grade }
+import ./grade { Grade, grade, share_matching }
+import ./own { Own }
 import ./peel { Peel, Progress }
-import ./quarry { cut_block }
+import ./quarry { cut_block, cut_own_block }
 import ./sheet { Sheet, area }
 import ./split { Split, starts_level }
 
-// `progress` is a leaf that's under way, as it was at the last pause. `loose` is one that has come
-// off the block, and has yet to be set or thrown away.
+// For a lantern of the player's `own`, `design` is just its difficulty. `progress` is a leaf that's
+// under way, as it was at the last pause. `loose` is one that has come off the block, and has yet
+// to be set or thrown away.
 pub type Job {
   pub readonly design: Design,
+  pub readonly own: Own? = none,
   pub readonly block: Block,
   pub readonly blocks_used: u32 = 1,
   pub readonly panes: List<Sheet?>,
@@ -21,7 +24,7 @@ pub type Job {
   pub readonly progress: Progress? = none,
   pub readonly loose: Sheet? = none,
 }
-  claim @panes.size == @design.panes().size and 0 <= @chosen < @panes.size
+  claim @panes.size == (@own?.panes.size else @design.panes().size) and 0 <= @chosen < @panes.size
   claim if @progress is some(begun) { begun.split.block == @block and @loose is none }
 
 pub Job is Json
@@ -30,16 +33,39 @@ pub fn Job.new(design: Design) -> Job {
   Job { design, block: cut_block(design, 1), panes: List.filled(design.panes().size, none) }
 }
 
+pub fn Job.of_own(own: Own, difficulty: Design) -> Job {
+  block = cut_own_block(own, difficulty, 1)
+  Job { design: difficulty, own, block, panes: List.filled(own.panes.size, none) }
+}
+
+pub fn Job.title(self) -> Text {
+  if @own is some(own) { own.name } else { @design.title }
+}
+
 // What each pane wants.
-pub fn Job.bands(self) -> List<Bands> { @design.bands() }
+pub fn Job.bands(self) -> List<Bands> {
+  if @own is some(own) { own.panes } else { @design.bands() }
+}
 
 pub fn Job.wanted(self) -> Bands { @bands()[@chosen] }
 
-pub fn Job.is_block_spent(self) -> Bool { surface_height(@block, 0) < @wanted().thickest() }
+pub fn Job.is_block_spent(self) -> Bool {
+  claim result == any band in @bands()[@chosen].layers { surface_height(@block, 0) < band }
+
+  surface_height(@block, 0) < @wanted().thickest()
+}
 
 pub fn Job.is_complete(self) -> Bool { @panes.all(pane => pane is not none) }
 
+// No grade is ever stored, so a pane's is always for its bands as they now stand.
 pub fn Job.grade_of(self, pane: Int) -> Grade? {
+  require 0 <= pane < @panes.size
+  claim match @panes[pane] {
+    some(leaf) =>
+      result is some(earned) and earned.true_color == share_matching(leaf, @bands()[pane])
+    none => result is none
+  }
+
   @panes[pane].map(leaf => grade(leaf, @bands()[pane]))
 }
 
@@ -154,7 +180,7 @@ pub fn Job.discard_leaf(edit self) {
 
 pub fn Job.replace_block(edit self) {
   // It's the quarry's next block that comes, and not this one over again.
-  claim @blocks_used == old @blocks_used + 1 and @block == cut_block(@design, @blocks_used)
+  claim @blocks_used == old @blocks_used + 1 and @block == @quarried(@blocks_used)
   claim identical(self, Job {
     ..old self,
     block: @block,
@@ -164,5 +190,9 @@ pub fn Job.replace_block(edit self) {
 
   @progress = none
   @blocks_used += 1
-  @block = cut_block(@design, @blocks_used)
+  @block = @quarried(@blocks_used)
+}
+
+fn Job.quarried(self, number: Int) -> Block {
+  if @own is some(own) { cut_own_block(own, @design, number) } else { cut_block(@design, number) }
 }

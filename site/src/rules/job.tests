@@ -1,4 +1,5 @@
 import ./apprentice { peel_leaf }
+import ./samples { dusk }
 
 fn peel_one(edit job: Job) { job.lift(peel_leaf(job.block, job.wanted(), 1)) }
 
@@ -82,4 +83,33 @@ test "a saved leaf can be carried on, but not cut short or steered another way" 
   job.keep_progress(further.progress())
   expect job.start_peel().progress() == further.progress()
   expect json.try_decode<Job>(json.encode(job)) == job
+}
+
+test "a design's leaf goes in at its first band, and rocks as its difficulty does" {
+  var job = Job.of_own(dusk, :nocturne)
+  job.choose(1)
+  begun = tapped(job, 1, :level)
+  expect begun.split.leaf.at(0, 0) == 8 and begun.beat == 45
+}
+
+test "a block is too thin for a pane whose thickest band is thicker than its near edge" {
+  var job = Job { ..Job.of_own(dusk, :ember), block: Block { surface: Sheet.even(12) } }
+  var spent = List<Bool>()
+  for pane in 0..4 {
+    job.choose(pane)
+    spent.push(job.is_block_spent())
+  }
+
+  expect spent == [true, false, false, false]
+  job.replace_block()
+  expect job.block == cut_own_block(dusk, :ember, 2)
+}
+
+test "a design reads back as it was saved, and one that's outside the limits is refused" {
+  job = Job.of_own(dusk, :tide)
+  text = json.encode(job)
+  expect json.try_decode<Job>(text) == job
+  for (fair, unfair) in [("[8,11]", "[8,12]"), ("[5]", "[21]"), ("[5]", "[]"), ("Dusk", "")] {
+    expect json.try_decode<Job>(text.replace(fair, unfair)) is none
+  }
 }

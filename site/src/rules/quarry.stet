@@ -2,10 +2,12 @@
 import random { Rng }
 import ./block { Block, Flaw, FlawKind, Span }
 import ./designs { Design }
+import ./own { Own }
 import ./sheet { Sheet, lanes }
 
 // A block has this many layers more than its lantern needs.
 const spare_layers = 14
+const thickest_own_block = 110
 
 // Flaws stand in stacks along the block, far enough apart that there's always a way between them.
 const stack_columns = [20, 36, 52, 68, 84, 100]
@@ -15,7 +17,17 @@ data Terrace { column: Int, rise: Int }
 
 pub fn cut_block(design: Design, number: Int) -> Block {
   var rng = random.stream(Int(design), number)
-  edge = design.panes().sum() + spare_layers
+  cut(edit rng, design, design.panes().sum() + spare_layers)
+}
+
+// Each design has a seam of its own in the quarry, after those of the five lanterns.
+pub fn cut_own_block(own: Own, difficulty: Design, number: Int) -> Block {
+  var rng = random.stream(Design.all.size + own.serial, number)
+  needed = own.panes.sum(bands => bands.thickest())
+  cut(edit rng, difficulty, min(needed + spare_layers, thickest_own_block))
+}
+
+fn cut(edit rng: Rng, design: Design, edge: Int) -> Block {
   terraces = lay_terraces(edit rng, design.terraces)
   surface = Sheet.of((column, _) => {
     edge + terraces.sum(terrace => if column >= terrace.column { terrace.rise } else { 0 })

@@ -1,5 +1,7 @@
-// Blocks for tests to peel.
+// Blocks for tests to peel, and designs to peel them for.
+import ./bands { Band, Bands }
 import ./block { Block, Flaw, FlawKind, Span }
+import ./own { Own }
 import ./sheet { Layers, Sheet }
 
 pub fn flat_block(flaws: List<Flaw> = []) -> Block { Block { surface: Sheet.even(50), flaws } }
@@ -18,3 +20,10 @@ pub fn flaw(kind: FlawKind, lowest: Layers, highest: Layers) -> Flaw {
     heights: Span { first: lowest, last: highest },
   }
 }
+
+pub fn own_design(panes: List<List<Band>>, serial: u32 = 1) -> Own {
+  Own { serial, name: "Dusk", panes: panes.map(layers => Bands { layers }) }
+}
+
+// Its thickest bands add up to 41 layers.
+pub const dusk = own_design([[11, 12, 13], [8, 11], [12, 11, 10, 9, 8], [5]])
