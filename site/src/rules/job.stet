@@ -196,3 +196,26 @@ pub fn Job.replace_block(edit self) {
 fn Job.quarried(self, number: Int) -> Block {
   if @own is some(own) { cut_own_block(own, @design, number) } else { cut_block(@design, number) }
 }
+
+// Whether a leaf is under way or awaits its verdict.
+pub fn Job.is_at_work(self) -> Bool { @progress is not none or @loose is not none }
+
+// Changes the design. `origins` says which pane each one was before, or none if it's new.
+pub fn Job.redesign(edit self, take own: Own, origins: [Int?]) {
+  proved require not @is_at_work() and origins.size == own.panes.size
+  proved require every origin in origins {
+    if origin is some(was) { 0 <= was < @panes.size }
+  }
+
+  // The block and the difficulty stay as they are, and each leaf stays whole in its own pane.
+  claim identical(self, Job { ..old self, own, panes: @panes, chosen: @chosen })
+  claim every pane, origin in origins {
+    @panes[pane] == if origin is some(was) { (old @panes)[was] } else { none }
+  }
+
+  still_chosen = origins.find(@chosen)
+  @panes = origins.map(origin => @panes[try origin])
+  @own = own
+  @chosen = 0
+  @chosen = still_chosen else @neediest_pane()
+}
