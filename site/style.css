@@ -107,12 +107,6 @@ canvas.lantern {
   margin: 0 auto 0 24px;
 }
 
-.shelf small {
-  color: var(--brass);
-  font-size: 0.75rem;
-  white-space: nowrap;
-}
-
 /* The title and the finale each fill the window, with a lantern beside some words. */
 dialog.showcase {
   display: grid;
@@ -155,6 +149,7 @@ dialog.showcase {
 .placard h2 {
   font-size: clamp(2.2rem, 4.6vw, 4rem);
   line-height: 1.05;
+  overflow-wrap: anywhere;
 }
 
 .placard p {

@@ -6,10 +6,11 @@ import widgets/tooltips
 import ./bench
 import ./finale { Finale }
 import ./gauges { Chart, Controls }
-import ./lantern_view { Lantern }
+import ./lantern_view { Lantern, Preview }
 import ./panes { Panes, Stock }
+import ./rules/draft { Draft }
 import ./rules/job { Job }
-import ./shelf { Shelf }
+import ./shelf { BareBench, OwnShelf, Shelf }
 import ./sounds
 import ./stage { Stage }
 import ./title { Title }
@@ -51,20 +52,29 @@ view Page() {
     </header>
     <main>
       <tabs.Panel id="lanterns" class="bench">
-        <Chart/>
-        <Stage on.set={set_leaf()}/>
-        <Controls/>
+        if workshop.is_bare {
+          <BareBench/>
+        } else {
+          <Chart/>
+          <Stage on.set={set_leaf()}/>
+          <Controls/>
+        }
       </tabs.Panel>
     </main>
     <aside aria-label="Your lantern">
-      <div class="alcove">
-        <Lantern design={workshop.job.design} leaves={workshop.job.panes}/>
-        if workshop.job.is_complete() {
-          <button class="small" on.click={show(:finale(workshop.job))}>"Look closer"</button>
-        }
-      </div>
-      <Panes/>
-      <Stock/>
+      if workshop.is_bare {
+        <div class="alcove"><Preview bands={Draft().bands()}/></div>
+      } else {
+        if workshop.is_on_own { <OwnShelf/> }
+        <div class="alcove">
+          <Lantern job={workshop.job}/>
+          if workshop.job.is_complete() {
+            <button class="small" on.click={show(:finale(workshop.job))}>"Look closer"</button>
+          }
+        </div>
+        <Panes/>
+        <Stock/>
+      }
     </aside>
     if @overlay == :title { <Title on.close={@overlay = none}/> }
     if @overlay is some(:finale(job)) { <Finale job={job} on.close={@overlay = none}/> }

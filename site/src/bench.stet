@@ -12,8 +12,10 @@ pub var peel = workshop.job.start_peel()
 // The blade is pushed for as long as any key or finger is holding it.
 var hands: List<Hand> = []
 
-pub live can_push = workshop.job.loose is none and not workshop.job.is_block_spent()
-pub live is_busy = @peel.has_begun()
+pub live can_push =
+  not workshop.is_bare and workshop.job.loose is none and not workshop.job.is_block_spent()
+
+pub live is_busy = @peel.has_begun() and not workshop.is_bare
 pub live is_over = @peel.split.is_over()
 
 pub fn hold(hand: Hand) {

@@ -16,11 +16,12 @@ const picture_height = 1200.0
 pub view Finale(job: Job, on.close) {
   live stars = job.stars()
   live possible = job.panes.size * most_stars
+  live following = if job.own is none { job.design.next() } else { none }
 
   <dialog.Dialog class="showcase" aria-label="Your finished lantern" on.close={on.close()}>
-    <div class="display"><Lantern design={job.design} leaves={job.panes}/></div>
+    <div class="display"><Lantern job={job}/></div>
     <div class="placard">
-      <h2>"{job.design.title} is lit"</h2>
+      <h2>"{job.title()} is lit"</h2>
       <p class="lead">
         "{@stars} of {@possible} stars, from {Int(job.blocks_used).with_noun("block", "blocks")} of mica."
       </p>
@@ -29,19 +30,19 @@ pub view Finale(job: Job, on.close) {
         if @stars < @possible { "You can peel any pane again for a truer color." }
       </p>
       <div class="row">
-        if job.design.next() is some(next) {
+        if @following is some(next) {
           <button
             class="primary"
             autofocus
             on.click={
-              workshop.take_up(next)
+              workshop.take_up(:given(next))
               on.close()
             }
           >
             "Go on to {next.title}"
           </button>
         }
-        <button autofocus={job.design.next() is none} on.click={await save_picture(job)}>
+        <button autofocus={@following is none} on.click={await save_picture(job)}>
           <Icon name={icons.download}/>"Save a picture"
         </button>
         <button on.click={on.close()}>"Back to the bench"</button>
@@ -55,7 +56,8 @@ fn save_picture(job: Job) {
   pen.fill_style = "#08060c"
   pen.fill_rect(0, 0, picture_width, picture_height)
   easel = Easel { pen, width: picture_width, height: picture_height }
-  draw_lantern(easel, paint_panes(job.design, job.panes), -0.5, 0.0)
+  draw_lantern(easel, paint_panes(job.bands(), job.panes), -0.5, 0.0)
   picture = await pen.canvas.blob("image/png") else return
-  Files.download(File([picture], "{job.design.name}-lantern.png", type: "image/png"))
+  name = if job.own is none { job.design.name } else { job.title() }
+  Files.download(File([picture], "{name}-lantern.png", type: "image/png"))
 }

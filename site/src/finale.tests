@@ -1,8 +1,9 @@
 import json
 import test_tabs { BrowserTab, css, role, wait }
-import ./playing { Rgb, open_bench, open_page, pixel, push }
+import ./playing { Rgb, open_bench, open_designs, open_page, pixel, push }
 import ./rules/apprentice { peel_leaf }
 import ./rules/designs { Design }
+import ./rules/samples { dusk, own_job }
 
 with test_tabs
 
@@ -23,7 +24,8 @@ fn open_nearly_done(design: Design) -> BrowserTab {
 test "the last leaf lights the lantern, and the next one can be begun" {
   set_time_limit(120s)
   tab = open_nearly_done(:ember)
-  expect tab.texts(role(:tab)) == ["Ember ★ 9/12", "Tide", "Orchard", "Nocturne", "Carnival"]
+  expect tab.texts(role(:tab))
+    == ["Ember ★ 9/12", "Tide", "Orchard", "Nocturne", "Carnival", "Your own"]
   expect not tab.is_visible("Look closer")
   tab.click("Set it in the lantern")
   expect tab.is_visible("Ember is lit") and tab.is_visible("12 of 12 stars, from 1 block of mica.")
@@ -112,4 +114,18 @@ test "wherever a lantern shows, the keyboard can reach it and turn it both ways"
   expect colors_across(tab, lantern) != before
   tab.press("left")
   expect colors_across(tab, lantern) == before
+}
+
+test "a design's finale and picture have the player's name for it, and no lantern after it" {
+  set_time_limit(120s)
+  var job = own_job(dusk, leaves: dusk.panes[..3].map(bands => some(bands.perfect_leaf())))
+  job.choose(3)
+  job.lift(peel_leaf(job.block, job.wanted(), 1))
+  tab = open_designs([job])
+  tab.click("Set it in the lantern")
+  expect tab.is_visible("Dusk is lit") and tab.is_visible("12 of 12 stars, from 1 block of mica.")
+  expect tab.texts(css(".placard button")) == ["Save a picture", "Back to the bench"]
+  tab.click("Save a picture")
+  expect test_tabs.becomes_true(20s, () => not tab.downloads().is_empty())
+  expect tab.downloads().map(file => file.name) == ["Dusk-lantern.png"]
 }

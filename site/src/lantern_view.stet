@@ -4,15 +4,16 @@ import math { pi, tau }
 import ./art/easel { prepare }
 import ./art/lantern { draw_lantern }
 import ./art/pane { PaneArt, paint_pane }
-import ./rules/designs { Design }
+import ./rules/bands { Bands }
+import ./rules/job { Job }
 import ./rules/sheet { Sheet }
 
 const radians_per_second = 0.22
 const radians_per_pixel = 0.012
 const radians_per_key = pi / 8.0
 
-pub fn paint_panes(design: Design, leaves: [Sheet?]) -> List<PaneArt> {
-  List.filled_by(leaves.size, pane => paint_pane(leaves[pane], design.panes()[pane]))
+pub fn paint_panes(bands: [Bands], leaves: [Sheet?]) -> List<PaneArt> {
+  List.filled_by(leaves.size, pane => paint_pane(leaves[pane], bands[pane].at(0)))
 }
 
 fn newest_pane(before: [Sheet?], after: [Sheet?]) -> Int? {
@@ -24,7 +25,26 @@ fn newest_pane(before: [Sheet?], after: [Sheet?]) -> Int? {
   none
 }
 
-pub view Lantern(design: Design, leaves: List<Sheet?>, ...canvas) {
+pub view Lantern(job: Job) {
+  glazed = job.panes.count(leaf => leaf is not none)
+
+  <Turntable
+    bands={job.bands()}
+    leaves={job.panes}
+    aria-label="The {job.title()} lantern, with {glazed} of {job.panes.size} panes set"
+  />
+}
+
+// A design as it would be with a perfect leaf in every pane.
+pub view Preview(bands: List<Bands>) {
+  <Turntable
+    bands={bands}
+    leaves={bands.map(wanted => some(wanted.perfect_leaf()))}
+    aria-label="A preview of the design, with {bands.size} panes"
+  />
+}
+
+view Turntable(bands: List<Bands>, leaves: List<Sheet?>, ...canvas) {
   var art: List<PaneArt> = []
   var painted: List<Sheet?> = []
   var turn = 0.0
@@ -32,13 +52,12 @@ pub view Lantern(design: Design, leaves: List<Sheet?>, ...canvas) {
   // How much further it has to swing to show the newest leaf.
   var swing = 0.0
   var is_held = false
-  live glazing = (design, leaves)
-  live glazed = leaves.count(leaf => leaf is not none)
+  live glazing = (bands, leaves)
 
   task paint {
     restart on @glazing
 
-    @art = paint_panes(design, leaves)
+    @art = paint_panes(bands, leaves)
     if newest_pane(@painted, leaves) is some(pane) {
       facing = -tau * F64(pane) / F64(leaves.size)
       @swing = (facing - @turn + pi).floor_mod(tau) - pi
@@ -66,7 +85,6 @@ pub view Lantern(design: Design, leaves: List<Sheet?>, ...canvas) {
     ...
     class="lantern"
     role="img"
-    aria-label="The {design.title} lantern, with {@glazed} of {leaves.size} panes set"
     tabindex="0"
     on.keydown.left={@turn -= radians_per_key}
     on.keydown.right={@turn += radians_per_key}

@@ -9,7 +9,8 @@ import ./workshop
 
 pub view Panes() {
   <div class="panes" role="group" aria-label="Panes">
-    for pane, thickness in workshop.job.design.panes() key pane {
+    for pane, wanted in workshop.job.bands() key pane {
+      thickness = wanted.at(0)
       <button
         aria-pressed={pane == workshop.job.chosen}
         disabled={bench.is_busy}

@@ -4,6 +4,7 @@ import test_tabs { BrowserTab, css, open_blank_tab, wait }
 import ./art/easel { Frame }
 import ./art/grain { corner }
 import ./rules/block { Block }
+import ./rules/job { Job }
 import ./rules/sheet { Column, Lane, Sheet }
 
 pub data Rgb { red: Int, green: Int, blue: Int }
@@ -41,6 +42,24 @@ pub fn put_on_bench(tab: BrowserTab, block: Block, loose: Sheet? = none) {
   tab.store(:local, "workshop", "\{\"design\":\"ember\",\"jobs\":[\{{parts.join(",")}}]}")
   tab.reload()
   wait(300ms)
+}
+
+// Opens the page with these designs saved, numbered from 1, and the first of them on the bench.
+pub fn open_designs(jobs: [Job]) -> BrowserTab {
+  numbered = List.filled_by(jobs.size, at => (at + 1, jobs[at]))
+  tab = open_bench()
+  tab.store(
+    :local,
+    "workshop",
+    json.fill(
+      `{"own_jobs":?,"designs_made":?,"is_on_own":true,"own_serial":1}`,
+      numbered,
+      jobs.size,
+    ),
+  )
+  tab.reload()
+  wait(300ms)
+  tab
 }
 
 pub fn push(tab: BrowserTab, time: Duration) {

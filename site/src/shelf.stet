@@ -5,26 +5,72 @@ import ./rules/designs { Design }
 import ./rules/grade { most_stars }
 import ./workshop
 
+type Place = given(Design) | own
+
+const places: List<Place> = Design.all.map(design => Place.given(design)) + [Place.own]
+
 pub view Shelf() {
+  live selected: Place = if workshop.is_on_own { :own } else { :given(workshop.job.design) }
+
   // A leaf that's under way has to be finished before another lantern takes the bench.
-  live others =
-    Design.all.filter(design => design != workshop.job.design).map(design => Int(design))
+  live others = List.filled_by(places.size, at => at).filter(at => places[at] != @selected)
 
   <tabs.Tabs
     id="lanterns"
     class="shelf"
     aria-label="Lanterns"
-    items={Design.all}
-    selected={workshop.job.design}
+    items={places}
+    selected={@selected}
     disabled={if bench.is_busy { @others } else { [] }}
-    on.select={workshop.take_up(value)}
+    on.select={go_to(value)}
   >
-    view label(design) {
-      stars = workshop.stars_for(design)
-      {design.title}
-      if stars > 0 {
-        <small>" ★ {stars}/{design.panes().size * most_stars}"</small>
+    view label(place) {
+      match place {
+        :given(design) => {
+          {design.title}
+          <Tally stars={workshop.stars_for(design)} panes={design.panes().size}/>
+        }
+        :own => "Your own"
       }
     }
   </tabs.Tabs>
+}
+
+fn go_to(place: Place) {
+  match place {
+    :given(design) => workshop.take_up(:given(design))
+    :own => workshop.take_up_own()
+  }
+}
+
+view Tally(stars: Int, panes: Int) {
+  if stars > 0 {
+    <small class="tally">" ★ {stars}/{panes * most_stars}"</small>
+  }
+}
+
+// The player's designs, to choose among.
+pub view OwnShelf() {
+  <div class="designs" role="group" aria-label="Your designs">
+    for job in workshop.own_jobs key job.own?.serial {
+      <button
+        aria-pressed={job.key() == workshop.job.key()}
+        disabled={bench.is_busy}
+        on.click={workshop.take_up(job.key())}
+      >
+        <span>{job.title()}</span>
+        <Tally stars={job.stars()} panes={job.panes.size}/>
+      </button>
+    }
+  </div>
+}
+
+pub view BareBench() {
+  <section class="bare">
+    <h2>"Lanterns of your own"</h2>
+    <p>
+      "Give each pane bands of color, and steer the crack from one to the next. "
+      "There's room here for {workshop.most_designs} designs."
+    </p>
+  </section>
 }

@@ -3,28 +3,24 @@ import icons { Icon }
 import widgets/dialog
 import ./lantern_view { Lantern }
 import ./rules/apprentice { peel_leaf }
-import ./rules/designs { Design }
 import ./rules/job { Job }
-import ./rules/sheet { Sheet }
 
-const sample_design = Design.carnival
-
-// These are really peeled, by an apprentice who dodges no flaws, since streaks make a better show.
-fn sample_leaves() -> List<Sheet?> {
-  var job = Job(sample_design)
+// It's really peeled, by an apprentice who dodges no flaws, since streaks make a better show.
+fn sample_lantern() -> Job {
+  var job = Job(:carnival)
   while not job.is_complete() {
     job.lift(peel_leaf(copy job.block, job.wanted(), 0))
     job.set_leaf()
   }
 
-  job.panes
+  job
 }
 
 pub view Title(on.close) {
-  var leaves = sample_leaves()
+  var sample = sample_lantern()
 
   <dialog.Dialog class="showcase" aria-label="How to play" on.close={on.close()}>
-    <div class="display"><Lantern design={sample_design} leaves={@leaves}/></div>
+    <div class="display"><Lantern job={@sample}/></div>
     <div class="placard">
       <h2>"Leaves of Mica"</h2>
       <p class="lead">

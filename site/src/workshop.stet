@@ -2,26 +2,50 @@
 import json { Json }
 import storage
 import ./rules/designs { Design }
-import ./rules/job { Job }
+import ./rules/job { Job, Key }
 import ./rules/peel { Progress }
 import ./rules/split { Split }
 
-data Workshop { design: Design = :ember, jobs: List<Job> = [] }
+pub const most_designs = 4
+
+// The player's designs are kept by serial number. The bench has `design`, unless `is_on_own`. Then
+// it has design number `own_serial`, or is bare if there are none.
+type Workshop {
+  design: Design = :ember,
+  jobs: List<Job> = [],
+  own_jobs: Map<u32, Job> = Map(),
+  designs_made: u32 = 0,
+  is_on_own: Bool = false,
+  own_serial: u32 = 0,
+}
+  claim every kept in @jobs { kept.own is none }
+  claim every serial, kept in @own_jobs { kept.key() == :own(serial) and serial <= @designs_made }
+  claim @own_jobs.size <= most_designs
+
 Workshop is Json
 
-fn Workshop.started(self, design: Design) -> Job? {
-  @jobs.first_where(kept => kept.design == design)
+fn Workshop.started(self, key: Key) -> Job? {
+  match key {
+    :given(design) => @jobs.first_where(kept => kept.design == design)
+    :own(serial) => @own_jobs.get(serial)
+  }
 }
 
-fn Workshop.job_for(self, design: Design) -> Job {
-  claim result.design == design
-  claim if @started(design) is some(kept) { result == kept }
+// It's none for a design that has been deleted.
+fn Workshop.job_for(self, key: Key) -> Job? {
+  claim if result is some(found) { found.key() == key } else { key is :own(_) }
+  claim if @started(key) is some(kept) { result == kept }
 
-  @started(design) else Job(design)
+  if @started(key) is some(kept) { return kept }
+  if key is :given(design) { Job(design) } else { none }
 }
 
-fn Workshop.work(edit self, design: Design, change: pure fn(edit Job)) {
-  var current = @job_for(design)
+fn Workshop.on_bench(self) -> Job? {
+  @job_for(if @is_on_own { :own(@own_serial) } else { :given(@design) })
+}
+
+fn Workshop.work(edit self, key: Key, change: pure fn(edit Job)) {
+  var current = @job_for(key) else return
   change(edit current)
   @keep(current)
 }
@@ -29,38 +53,58 @@ fn Workshop.work(edit self, design: Design, change: pure fn(edit Job)) {
 // Carries out a decision that the player made while looking at `seen`.
 fn Workshop.decide(edit self, seen: Job, change: pure fn(edit Job)) {
   // Another tab may have changed the bench since, and what's there now isn't what they meant.
-  claim if old @job_for(@design) != seen { identical(self, old self) }
+  claim if old @on_bench() != seen { identical(self, old self) }
 
-  if @job_for(@design) == seen { @work(@design, change) }
+  if @on_bench() == seen { @work(seen.key(), change) }
 }
 
 fn Workshop.keep(edit self, take latest: Job) {
+  require latest.own is none or @started(latest.key()) is not none
+
   // No lantern goes back to an older block or to a new one, which would undo what was peeled.
-  claim @started(latest.design) == latest and @design == old @design
-  claim every design: Design {
-    design == latest.design or @started(design) == (old self).started(design)
+  claim @started(latest.key()) == latest
+  claim every key: Key {
+    key == latest.key() or @started(key) == (old self).started(key)
   }
 
-  @jobs.retain(other => other.design != latest.design)
-  @jobs.push(latest)
+  claim identical(self, Workshop { ..old self, jobs: @jobs, own_jobs: @own_jobs })
+
+  match latest.key() {
+    :given(design) => {
+      @jobs.retain(other => other.design != design)
+      @jobs.push(latest)
+    }
+    :own(serial) => @own_jobs[serial] = latest
+  }
+}
+
+fn Workshop.take_up(edit self, key: Key) {
+  @is_on_own = key is :own(_)
+  match key {
+    :given(design) => @design = design
+    :own(serial) => if @own_jobs.has(serial) { @own_serial = serial }
+  }
 }
 
 live saved = storage.slot("workshop", Workshop {})
 
 pub live is_new = @saved.found is none
+pub live is_on_own = @saved.value.is_on_own
+pub live own_jobs = @saved.value.own_jobs.values()
+pub live is_bare = @is_on_own and @own_jobs.is_empty()
 
-// The lantern that's on the bench.
-pub live job = @saved.value.job_for(@saved.value.design)
+// The lantern that's on the bench. Nothing shows it while the bench is bare.
+pub live job = @saved.value.on_bench() else Job(@saved.value.design)
 
 // A leaf belongs to the lantern that it was peeled for, even if another tab has moved on.
 pub fn keep_progress(progress: Progress) {
-  design = @job.design
-  @saved.change(it => it.work(design, (edit current) => current.keep_progress(progress)))
+  key = @job.key()
+  @saved.change(it => it.work(key, (edit current) => current.keep_progress(progress)))
 }
 
 pub fn lift(split: Split) {
-  design = @job.design
-  @saved.change(it => it.work(design, (edit current) => current.lift(split)))
+  key = @job.key()
+  @saved.change(it => it.work(key, (edit current) => current.lift(split)))
 }
 
 pub fn choose(pane: Int) {
@@ -83,6 +127,9 @@ pub fn replace_block(seen: Job) {
   @saved.change(it => it.decide(seen, (edit current) => current.replace_block()))
 }
 
-pub fn take_up(design: Design) { @saved.change(it => it.design = design) }
+pub fn take_up(key: Key) { @saved.change(it => it.take_up(key)) }
 
-pub fn stars_for(design: Design) -> Int { @saved.value.started(design)?.stars() else 0 }
+// Goes back to the design that was last on the bench.
+pub fn take_up_own() { @saved.change(it => it.is_on_own = true) }
+
+pub fn stars_for(design: Design) -> Int { @saved.value.started(:given(design))?.stars() else 0 }

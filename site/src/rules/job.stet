@@ -38,6 +38,13 @@ pub fn Job.of_own(own: Own, difficulty: Design) -> Job {
   Job { design: difficulty, own, block, panes: List.filled(own.panes.size, none) }
 }
 
+// Which lantern a job is for: one of the five, or the player's design with this serial number.
+pub type Key = given(Design) | own(u32)
+
+pub fn Job.key(self) -> Key {
+  if @own is some(own) { :own(own.serial) } else { :given(@design) }
+}
+
 pub fn Job.title(self) -> Text {
   if @own is some(own) { own.name } else { @design.title }
 }

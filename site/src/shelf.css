@@ -1,0 +1,53 @@
+.tally {
+  color: var(--brass);
+  font-size: 0.75rem;
+  white-space: pre;
+}
+
+.designs {
+  display: grid;
+  grid-template-columns: repeat(2, minmax(0, 1fr));
+  gap: 6px;
+}
+
+.designs button {
+  gap: 0;
+  padding: 0 8px;
+  border: 1px solid var(--rule);
+  background: none;
+  color: inherit;
+  font: 1rem var(--font-heading);
+}
+
+.designs button[aria-pressed="true"] {
+  border-color: var(--brass);
+  opacity: 1;
+}
+
+.designs span {
+  overflow: hidden;
+  text-overflow: ellipsis;
+}
+
+.bare {
+  flex: 1;
+  display: flex;
+  flex-direction: column;
+  align-items: center;
+  justify-content: center;
+  gap: 16px;
+  padding: 16px;
+  border: 1px solid var(--rule);
+  border-radius: 14px;
+  text-align: center;
+}
+
+.bare h2 {
+  font-size: clamp(1.6rem, 4vw, 2.6rem);
+}
+
+.bare p {
+  max-width: 26rem;
+  margin: 0;
+  color: var(--faint);
+}

@@ -1,0 +1,54 @@
+import test_tabs { css, role, wait }
+import ./playing { open_bench, open_designs, push }
+import ./rules/own { Own }
+import ./rules/samples { dusk, own_design, own_job }
+
+with test_tabs
+
+const dawn = Own { ..own_design([[5], [6], [7], [8], [9]], serial: 2), name: "Dawn" }
+
+test "with no designs, the sixth tab has nothing to peel, and the others are as they were" {
+  set_time_limit(120s)
+  tab = open_bench()
+  tab.click("honey")
+  tab.click(role(:tab, "Your own"))
+  tab.reload()
+  expect tab.is_visible("Lanterns of your own") and not tab.is_visible("Push the blade")
+  push(tab, 1s)
+  tab.click(role(:tab, "Ember"))
+  expect tab.texts(css(".wanted strong")) == ["honey, 5 layers"] and tab.is_enabled("lemon")
+}
+
+test "each design has its own block and leaves, apart from the lantern that gives its difficulty" {
+  set_time_limit(120s)
+  tab = open_designs([own_job(dusk, leaves: [dusk.panes[0].perfect_leaf()]), own_job(dawn)])
+  expect tab.texts(css(".designs [aria-pressed]")) == ["Dusk ★ 3/12", "Dawn"]
+  tab.click("Dawn")
+  push(tab, 1s)
+  expect tab.is_disabled("Dusk ★ 3/12") and tab.is_disabled(role(:tab, "Ember"))
+  push(tab, 6s)
+  tab.click("Set it in the lantern")
+  tab.click(role(:tab, "Ember"))
+  expect tab.is_visible("Block 1 · 55 layers left") and tab.count(css(".panes .stars")) == 0
+
+  tab.reload()
+  tab.click(role(:tab, "Your own"))
+  expect tab.is_visible(role(:img, "The Dawn lantern, with 1 of 5 panes set"))
+  expect tab.is_visible("Block 1 · 50 layers left")
+  tab.click("Dusk ★ 3/12")
+  expect tab.is_visible("Block 1 · 55 layers left")
+}
+
+test "a leaf that's under way doesn't strand a tab that's taken to a bare bench" {
+  set_time_limit(120s)
+  tab = open_bench()
+  tab.click(role(:tab, "Your own"))
+  bare = tab.stored(:local, "workshop")
+  tab.click(role(:tab, "Ember"))
+  tab.key_down("space")
+  wait(500ms)
+  tab.store(:local, "workshop", bare)
+  wait(200ms)
+  tab.key_up("space")
+  expect tab.is_visible("Lanterns of your own") and tab.is_enabled(role(:tab, "Ember"))
+}
