@@ -2,6 +2,7 @@
 import icons { Icon }
 import widgets/list_keys
 import ./bench
+import ./rules/bands { thickest_band }
 import ./rules/colors { color_of }
 import ./rules/course { advise, thickness_ahead, warning_strain }
 import ./rules/peel { breaking_strain }
@@ -9,29 +10,33 @@ import ./rules/sheet { Layers }
 import ./words { describe_aim, describe_thickness, say }
 import ./workshop
 
-const charted_layers = 20
-
 pub view Chart() {
   var tab_stop = 1
-  live wanted = workshop.job.wanted().at(bench.peel.split.next_column())
+  live bands = workshop.job.wanted()
+  live band = @bands.index_at(bench.peel.split.next_column())
+  live wanted = @bands.layers[@band]
   live thickness = thickness_ahead(bench.peel.split)
   live is_peeling = bench.is_busy and not bench.is_over
 
   // The chart is one stop for Tab, and the arrow keys go along it.
   fn go_along(event: KeyEvent, layers: Int) {
     move = list_keys.move_for(event.key, :row) else return
-    next = list_keys.item_after(move, layers - 1, charted_layers, :stop, _ => true) else return
+    next = list_keys.item_after(move, layers - 1, thickest_band, :stop, _ => true) else return
     event.prevent_default()
     Window.focus("layers-{next + 1}")
   }
 
   <div class="chart">
     <p class="wanted">
-      <small>"Pane {workshop.job.chosen + 1} wants"</small>
+      <small>
+        "Pane {workshop.job.chosen + 1}"
+        if @bands.is_banded() { ", band {@band + 1} of {@bands.layers.size}," }
+        " wants"
+      </small>
       <strong>{describe_thickness(@wanted)}</strong>
     </p>
     <ol aria-label="The color of each thickness">
-      for layers in 1..=charted_layers {
+      for layers in 1..=thickest_band {
         <li
           class.is-wanted={layers == @wanted}
           aria-current={@is_peeling and layers == @thickness}

@@ -1,6 +1,7 @@
 import test_tabs { BrowserTab, css, role, wait }
-import ./playing { open_bench, push, wait_for_aim }
+import ./playing { open_bench, open_designs, push, tap, wait_for_aim }
 import ./rules/colors { color_of }
+import ./rules/samples { dusk, own_job }
 
 with test_tabs
 
@@ -18,9 +19,9 @@ test "the chart marks the wanted thickness, and the one that's being peeled" {
   expect tab.texts(role(:status)) == ["Too thin. Pause, and push as the blade tips down."]
 }
 
-fn has_swatch(tab: BrowserTab, holder: Str, thickness: Layers) -> Bool {
+fn has_swatch(tab: BrowserTab, holder: Str, thickness: Layers, place: Int = 1) -> Bool {
   color = color_of(thickness)
-  style = tab.attribute(css("{holder} .swatch"), "style") else return false
+  style = tab.attribute(css("{holder} .swatch:nth-child({place})"), "style") else return false
   style.contains("rgb({color.red}, {color.green}, {color.blue})")
 }
 
@@ -99,4 +100,34 @@ test "the keyboard can find out the name of each color on the chart" {
 
   tab.press("tab")
   expect tab.is_focused("Push the blade")
+}
+
+test "the chart and the coach go by the band of the next column, and the verdict by every band" {
+  set_time_limit(120s)
+  tab = open_designs([own_job(dusk)])
+  tab.click("cobalt, lemon")
+  tap(tab, "Level", 59)
+  expect tab.texts(css(".wanted > *")) == ["Pane 2, band 1 of 2, wants", "cobalt, 8 layers"]
+  expect tab.texts(role(:status)) == ["Next is lemon: 3 layers down. Stop at the step."]
+  tap(tab, "Level", 1)
+  expect tab.texts(css(".wanted > *")) == ["Pane 2, band 2 of 2, wants", "lemon, 11 layers"]
+  expect tab.texts(css(".is-wanted")) == ["11"] and tab.texts(css("li[aria-current=true]")) == ["8"]
+  expect tab.texts(role(:status)) == ["Too thin. Pause, and push as the blade tips down."]
+
+  tap(tab, "Down: thicker", 3)
+  tap(tab, "Level", 57)
+  wait(1s)
+  expect tab.texts(css(".figures")) == ["98% true to its bands · covers 100% of the pane"]
+  tab.click("Set it in the lantern")
+  expect tab.texts(css(".panes small")) == ["98%"] and tab.count(css(".panes .is-earned")) == 3
+}
+
+test "a pane's button shows its bands in order" {
+  set_time_limit(120s)
+  tab = open_designs([own_job(dusk)])
+  for pane, bands in [[11, 12, 13].list(), [8, 11], [12, 11, 10, 9, 8], [5]] {
+    button = ".panes button:nth-child({pane + 1})"
+    expect tab.count(css("{button} .swatch")) == bands.size
+    for band, layers in bands { expect has_swatch(tab, button, layers, place: band + 1) }
+  }
 }

@@ -13,7 +13,7 @@ const radians_per_pixel = 0.012
 const radians_per_key = pi / 8.0
 
 pub fn paint_panes(bands: [Bands], leaves: [Sheet?]) -> List<PaneArt> {
-  List.filled_by(leaves.size, pane => paint_pane(leaves[pane], bands[pane].at(0)))
+  List.filled_by(leaves.size, pane => paint_pane(leaves[pane], bands[pane]))
 }
 
 fn newest_pane(before: [Sheet?], after: [Sheet?]) -> Int? {

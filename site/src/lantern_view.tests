@@ -1,6 +1,8 @@
 import test_tabs { BrowserTab, css, role, wait }
-import ./playing { Rgb, apricot, honey, magenta, mint, open_bench, pixel, push, put_on_bench }
-import ./rules/samples { flat_block }
+import ./playing {
+  Rgb, apricot, honey, magenta, mint, open_bench, open_designs, pixel, push, put_on_bench,
+}
+import ./rules/samples { flat_block, own_design, own_job }
 import ./rules/sheet { Sheet }
 
 with test_tabs
@@ -75,4 +77,25 @@ test "a lantern that doesn't turn by itself can be turned with the keyboard" {
   for _ in 0..4 { tab.press_in(css("canvas.lantern"), "right") }
   wait(300ms)
   expect colors_up_the_front(tab).has(apricot)
+}
+
+// The dashes are a little faint, so this goes by which of their three lights are bright.
+test "an empty pane shows its bands, with the first at its foot" {
+  set_time_limit(120s)
+  tab = open_designs([own_job(own_design(List.filled(4, [13, 16])))])
+  tab.set_reduced_motion(true)
+  tab.resize(1600, 1200)
+  tab.reload()
+  wait(300ms)
+  size = tab.bounding_box(css("canvas.lantern"))
+  var seen = List<Text>()
+  for y in reverse 440..540 {
+    for across in [0.48, 0.5, 0.52] {
+      color = pixel(tab, "canvas.lantern", size.width * across, size.height * F64(y) / 1000.0)
+      if color.red > 180 and color.green < 110 and color.blue > 150 { seen.push("magenta") }
+      if color.red < 90 and color.green > 180 { seen.push("emerald") }
+    }
+  }
+
+  expect seen.first() == "magenta" and seen.last() == "emerald"
 }

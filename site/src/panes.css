@@ -20,10 +20,32 @@
   opacity: 1;
 }
 
-.panes :global(.swatch) {
-  flex: none;
-  width: 10px;
+.bands {
+  flex: 0 0 10px;
+  display: flex;
+  overflow: hidden;
+  border-radius: 3px;
+}
+
+.is-banded .bands {
+  flex-grow: 1;
+}
+
+.panes .bands :global(.swatch) {
+  flex: 1;
   height: 18px;
+  margin: 0;
+  border-radius: 0;
+}
+
+.earned {
+  display: grid;
+  line-height: 1;
+}
+
+small {
+  color: var(--faint);
+  font-size: 0.72rem;
 }
 
 .name {

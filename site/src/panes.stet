@@ -2,23 +2,32 @@
 import widgets/dialog
 import ./bench
 import ./gauges { Swatch }
-import ./rules/colors { name_of }
 import ./rules/course { surface_height }
 import ./verdict { Stars }
+import ./words { name_bands }
 import ./workshop
 
 pub view Panes() {
   <div class="panes" role="group" aria-label="Panes">
     for pane, wanted in workshop.job.bands() key pane {
-      thickness = wanted.at(0)
       <button
+        class.is-banded={wanted.is_banded()}
+        data-tip={if wanted.is_banded() { name_bands(wanted) } else { none }}
         aria-pressed={pane == workshop.job.chosen}
         disabled={bench.is_busy}
         on.click={workshop.choose(pane)}
       >
-        <Swatch thickness={thickness}/>
-        <span class="name">{name_of(thickness)}</span>
-        if workshop.job.grade_of(pane) is some(earned) { <Stars count={earned.stars()}/> }
+        <span class="bands">
+          for band, thickness in wanted.layers key band { <Swatch thickness={thickness}/> }
+        </span>
+        <span class="name" class.sr-only={wanted.is_banded()}>{name_bands(wanted)}</span>
+        if workshop.job.grade_of(pane) is some(earned) {
+          <span class="earned">
+            <Stars count={earned.stars()}/>
+            // A change of design changes the grade, and no verdict is there to say so.
+            if workshop.job.own is not none { <small>"{earned.true_color}%"</small> }
+          </span>
+        }
       </button>
     }
   </div>

@@ -72,6 +72,13 @@ pub fn wait_for_aim(tab: BrowserTab, aim: Str) {
   while not tab.is_visible(aim) { wait(50ms) }
 }
 
+// Each tap opens one column, and no time passes, so the blade stays as it was tilted.
+pub fn tap(tab: BrowserTab, aim: Str, count: Int) {
+  wait_for_aim(tab, aim)
+  for _ in 0..count { tab.press("space") }
+  wait(100ms)
+}
+
 // Peels to the end in short pushes on the level, and takes no notice of flaws.
 pub fn peel_straight(tab: BrowserTab) {
   while tab.count(css(".verdict")) == 0 {

@@ -55,13 +55,13 @@ fn show_plan(canvas: HTMLCanvasElement) {
 }
 
 fn show_section(canvas: HTMLCanvasElement) {
-  var camera = framing(bench.peel.split, workshop.job.wanted().at(0))
+  var camera = framing(bench.peel.split, workshop.job.wanted())
   var last_frame = await Window.next_frame(), seconds_free = 0.0
   loop {
     now = await Window.next_frame()
     seconds = (now - last_frame) / 1000.0
     last_frame = now
-    wanted = workshop.job.wanted().at(0)
+    wanted = workshop.job.wanted()
     camera = camera.follow(bench.peel.split, wanted, min(seconds * 6.0, 1.0))
     seconds_free = if bench.is_over { seconds_free + seconds } else { 0.0 }
     easel = prepare(canvas) else continue

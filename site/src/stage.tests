@@ -1,11 +1,11 @@
 import test_tabs { BrowserTab, css, wait }
 import ./playing {
   Rgb, apricot, honey, leaf_color, lemon, mint, open_bench, plan_colors, push, put_on_bench,
-  wait_for_aim,
+  magenta, open_designs, tap, wait_for_aim,
 }
 import ./rules/block { Flaw, Span }
 import ./rules/colors { color_of }
-import ./rules/samples { flat_block }
+import ./rules/samples { dusk, flat_block, own_job }
 import ./rules/sheet { Column, Lane, Layers, Sheet }
 
 with test_tabs
@@ -126,18 +126,11 @@ test "from the side, each stretch of a leaf is edged with the color that it has 
   }
 }
 
-// Each tap opens one column, and no time passes, so the blade stays as it was tilted.
-fn tap_level(tab: BrowserTab, count: Int) {
-  wait_for_aim(tab, "Level")
-  for _ in 0..count { tab.press("space") }
-  wait(100ms)
-}
-
 test "the sides of a leaf keep their color while the crack crosses the block's narrow end" {
   set_time_limit(120s)
   tab = open_bench()
   put_on_bench(tab, flat_block())
-  tap_level(tab, 117)
+  tap(tab, "Level", 117)
   expect plan_colors(tab, [(100, 2), (100, 12), (100, 21)]) == [apricot, apricot, apricot]
 }
 
@@ -149,7 +142,7 @@ test "wherever the crack stops, the leaf has its color all over, and the block a
   var reached = 0
   for stop in [6, 12, 30, 60, 90, 109, 113, 116, 119] {
     tab.resize(480, 400)
-    tap_level(tab, stop - reached)
+    tap(tab, "Level", stop - reached)
     reached = stop
     tab.resize(1600, 1200)
     wait(200ms)
@@ -157,5 +150,35 @@ test "wherever the crack stops, the leaf has its color all over, and the block a
       colors = plan_colors(tab, [(column, 0), (column, 12), (column, 23)])
       expect colors.map(color => color == apricot) == List.filled(3, column < stop)
     }
+  }
+}
+
+// The block is 55 layers high, and the view spans heights 37.5 to 60.625.
+test "the guide follows each band, in that band's color" {
+  set_time_limit(120s)
+  tab = open_designs([own_job(dusk)])
+  for band, (height, color) in [(44.0, lemon), (43.0, apricot), (42.0, magenta)] {
+    for stretch in 0..3 {
+      colors = side_colors(tab, (60.625 - height) / 23.125, stretch * 40 + 30, stretch * 40 + 39)
+      expect colors.has(color) == (stretch == band)
+    }
+  }
+}
+
+// The view spans heights 39.5 to 60.125. The crack is at 47, and the guide drops to 44 at
+// column 60.
+test "the arrow's fork shows the way to the band of the next column, in its color" {
+  set_time_limit(120s)
+  var job = own_job(dusk)
+  job.choose(1)
+  tab = open_designs([job])
+  down = (60.125 - 46.0) / 20.625
+  for (taps, is_lit) in [(59, false), (1, true)] {
+    tap(tab, "Level", taps)
+
+    // The glow of the strain would tint the fork.
+    wait(1s)
+    wait_for_aim(tab, "Level")
+    expect side_colors(tab, down, 62, 65).has(lemon) == is_lit
   }
 }

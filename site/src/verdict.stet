@@ -19,7 +19,9 @@ pub view Verdict(on.set) {
 }
 
 view LooseLeaf(leaf: Sheet, on.set) {
-  live earned = grade(leaf, workshop.job.wanted())
+  live wanted = workshop.job.wanted()
+  live earned = grade(leaf, @wanted)
+  live color = if @wanted.is_banded() { "true to its bands" } else { name_of(@wanted.at(0)) }
   live rival = workshop.job.grade_of(workshop.job.chosen)
   live is_keeper = @earned.stars() > 0 and @earned.true_color >= (@rival?.true_color else 0)
 
@@ -27,7 +29,7 @@ view LooseLeaf(leaf: Sheet, on.set) {
     <Stars count={@earned.stars()}/>
     <h2>{headline(@earned)}</h2>
     <p class="figures">
-      "{@earned.true_color}% {name_of(workshop.job.wanted().thickest())} · covers {@earned.breadth}% of the pane"
+      "{@earned.true_color}% {@color} · covers {@earned.breadth}% of the pane"
     </p>
     if @rival is some(present) {
       <small>"The leaf that's there now is {present.true_color}%."</small>

@@ -1,4 +1,5 @@
 // What the page says about a peel.
+import ./rules/bands { Bands }
 import ./rules/block { FlawKind }
 import ./rules/colors { name_of }
 import ./rules/course { Advice }
@@ -8,6 +9,8 @@ import ./rules/sheet { Layers }
 pub fn describe_thickness(thickness: Layers) -> Text {
   "{name_of(thickness)}, {thickness.with_noun("layer", "layers")}"
 }
+
+pub fn name_bands(bands: Bands) -> Text { bands.layers.map(band => name_of(band)).join(", ") }
 
 pub fn say(advice: Advice) -> Text {
   match advice {

@@ -1,8 +1,9 @@
 // The blade in the side view, and the pointers that show what it's doing to the crack.
 import browser
 import math { pi, tau }
+import ../rules/bands { Bands }
 import ../rules/colors { color_of }
-import ../rules/course { thickness_ahead, tip_height, warning_strain }
+import ../rules/course { advised_tilt, thickness_ahead, tip_height, warning_strain }
 import ../rules/peel { Cause, Mark, Peel, Tilt }
 import ../rules/sheet { Layers, columns }
 import ./easel { Point, fill_disc, fill_shape, glow, mix, stroke_line }
@@ -66,14 +67,20 @@ fn floor_near(opened: [Slice], column: F64) -> F64? {
   F64(total) / 16.0
 }
 
-// A fork shows the three ways that a push can go, and an arrow shows which it would take now.
-pub fn draw_aim(pen: CanvasRenderingContext2D, lens: Lens, peel: Peel) {
+// A fork shows the three ways that a push can go, and an arrow shows which it would take now. On a
+// banded pane, the way to take for the next column's band has that band's color.
+pub fn draw_aim(pen: CanvasRenderingContext2D, lens: Lens, peel: Peel, wanted: Bands) {
   height = tip_height(peel.split) else return
   tip = lens.at(lens.tip, F64(height))
   draw_strays(pen, lens, peel, height)
   if not peel.is_pushing {
     for tilt in Tilt.all {
       stroke_line(pen, branch(lens, tip, tilt), "rgb(255 255 255 / 0.2)", 2.0)
+    }
+
+    if wanted.is_banded() and peel.has_begun() {
+      prong = branch(lens, tip, advised_tilt(peel.split, wanted))
+      stroke_line(pen, prong, color_of(wanted.at(peel.split.next_column())).css(), 7.0)
     }
 
     path = branch(lens, tip, peel.aim())

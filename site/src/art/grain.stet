@@ -20,11 +20,14 @@ pub fn line_across(frame: Frame, position: F64) -> List<Point> {
   })
 }
 
-pub fn outline(frame: Frame) -> List<Point> {
-  List.filled_by(columns, column => corner(frame, column, 0))
-    + line_across(frame, F64(columns))
-    + List.filled_by(columns, back => corner(frame, columns - 1 - back, lanes))
-    + line_across(frame, 0.0).reversed()
+pub fn outline(frame: Frame) -> List<Point> { outline_between(frame, 0, columns) }
+
+// The edge of the part of a sheet that begins at one column and stops short of another.
+pub fn outline_between(frame: Frame, start: Int, end: Int) -> List<Point> {
+  List.filled_by(end - start, step => corner(frame, start + step, 0))
+    + line_across(frame, F64(end))
+    + List.filled_by(end - start, back => corner(frame, end - 1 - back, lanes))
+    + line_across(frame, F64(start)).reversed()
 }
 
 fn bend(column: Int, lane: Int) -> Point {

@@ -1,9 +1,10 @@
 // Pictures of one pane, which are painted once and then stretched into place on every frame.
 import browser
+import ../rules/bands { Bands }
 import ../rules/colors { Color, color_of }
-import ../rules/sheet { Layers, Sheet, area }
+import ../rules/sheet { Sheet, area, columns }
 import ./easel { Frame, Point, add_line, fill_shape, stroke_line }
-import ./grain { outline }
+import ./grain { outline, outline_between }
 import ./leaf { paint_leaf, trace_steps }
 
 // A pane lies on its side in these pictures, with its foot at the left.
@@ -17,7 +18,7 @@ const brass = "#c9974a"
 // `light` is what the pane casts on the table, and `tint` is the average of its colors.
 pub data PaneArt { face: HTMLCanvasElement, light: HTMLCanvasElement?, tint: Color? }
 
-pub fn paint_pane(leaf: Sheet?, wanted: Layers) -> PaneArt {
+pub fn paint_pane(leaf: Sheet?, wanted: Bands) -> PaneArt {
   pen = blank_picture(length, breadth)
   draw_plate(pen)
   match leaf {
@@ -48,9 +49,21 @@ fn draw_plate(pen: CanvasRenderingContext2D) {
   pen.fill(fill_rule: :evenodd)
 }
 
-fn draw_vacancy(pen: CanvasRenderingContext2D, wanted: Layers) {
+// Each band is outlined and not filled, since the leaves on the far side show through an empty pane.
+fn draw_vacancy(pen: CanvasRenderingContext2D, wanted: Bands) {
   pen.set_line_dash([18.0, 12.0])
-  stroke_line(pen, outline(opening), color_of(wanted).css(opacity: 0.85), 6.0)
+  for band, thickness in wanted.layers {
+    (start, end) = (band * wanted.length(), (band + 1) * wanted.length())
+
+    // Neighbors stand back from the line between them, so that both colors show there.
+    edge = outline_between(
+      opening,
+      if start == 0 { start } else { start + 1 },
+      if end == columns { end } else { end - 1 },
+    )
+
+    stroke_line(pen, edge, color_of(thickness).css(opacity: 0.85), 6.0)
+  }
 }
 
 // The light that spills onto the plate goes on first, so that it can't change the leaf's colors.

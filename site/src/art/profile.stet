@@ -1,4 +1,5 @@
 // The shape of the block and the leaf as the side view shows them, and the camera that frames them.
+import ../rules/bands { Bands }
 import ../rules/block { Flaw }
 import ../rules/course { main_lane, surface_height }
 import ../rules/sheet { Column, Layers, columns, lanes }
@@ -26,6 +27,11 @@ fn slice_of(split: Split, column: Column) -> Slice {
   Slice { surface, ridge, leaf, floor: surface - leaf }
 }
 
+// The guide lies each column's band under the surface, so it copies every step in both.
+pub fn guide_of(profile: [Slice], wanted: Bands) -> List<Int> {
+  List.filled_by(columns, column => profile[column].surface - wanted.at(column))
+}
+
 // The heights, in layers, at the bottom and the top of the picture.
 pub data Camera { bottom: F64, top: F64 }
 
@@ -35,7 +41,7 @@ pub spec fn has_in_frame(camera: Camera, flaw: Flaw) -> Bool {
 }
 
 // This keeps the surface, the crack and the guide in view, with room above for the leaf to rise.
-pub fn framing(split: Split, wanted: Layers) -> Camera {
+pub fn framing(split: Split, wanted: Bands) -> Camera {
   // That's all of the crack, since a part that has been thrown can still meet another flaw.
   claim every lane in 0..lanes {
     if split.front[lane] is some(height) {
@@ -47,7 +53,7 @@ pub fn framing(split: Split, wanted: Layers) -> Camera {
   surface = surface_height(split.block, min(split.reached, columns - 1))
   heights = split.front.filter_map(height => height)
   (lowest, highest) = (heights.min() else surface, heights.max() else surface)
-  bottom = F64(min(edge - wanted - 4, lowest - 3)) - 0.5
+  bottom = F64(min(edge - wanted.thickest() - 4, lowest - 3)) - 0.5
   top = max(edge + 1, max(surface, highest))
   Camera { bottom, top: F64(top) + (F64(top) - bottom) * 0.25 }.widened(lowest - 3, top + 3)
 }
@@ -56,7 +62,7 @@ pub fn framing(split: Split, wanted: Layers) -> Camera {
 const notice_distance = 16
 
 // Glides this share of the way to the framing.
-pub fn Camera.follow(self, split: Split, wanted: Layers, share: F64) -> Camera {
+pub fn Camera.follow(self, split: Split, wanted: Bands, share: F64) -> Camera {
   // However far the camera has fallen behind, the crack never comes to a flaw that's out of frame.
   claim every flaw in split.block.flaws {
     if could_meet(flaw, split, 16) { has_in_frame(result, flaw) }

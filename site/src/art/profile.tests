@@ -3,6 +3,8 @@ import ../rules/designs { Design }
 import ../rules/quarry { cut_block }
 import ../rules/samples { flat_block, flaw, stepped_block }
 
+const cobalt = Bands.even(8)
+
 fn opened(take split: Split, count: Int, rise: Int) -> Split {
   for _ in 0..count { split.advance(rise) }
   split
@@ -15,7 +17,7 @@ test "the side view follows the part of the crack that a flaw left alone" {
 }
 
 test "the camera keeps a diving crack and a high cliff in view" {
-  camera = framing(opened(Split(stepped_block(70), 8), 41, -1), 8)
+  camera = framing(opened(Split(stepped_block(70), 8), 41, -1), cobalt)
   expect camera.bottom < 1.0 and camera.top > 70.0
 }
 
@@ -28,7 +30,7 @@ test "a straight crack meets no flaw that's outside the framing" {
       var split = Split(block, wanted)
       while not split.is_over() {
         if split.flaw_in_the_way(split.reached, 0) is some(met) {
-          camera = framing(split, wanted)
+          camera = framing(split, Bands.even(wanted))
           expect camera.bottom < F64(met.heights.first) and F64(met.heights.last) < camera.top
         }
 
@@ -43,9 +45,9 @@ test "a straight crack meets no flaw that's outside the framing" {
 test "the camera glides to its framing, but widens at once for a flaw that's 16 columns ahead" {
   split = opened(Split(flat_block(flaws: [flaw(:garnet, 40, 41)]), 8), 14, 0)
   behind = Camera { bottom: 57.5, top: 74.375 }
-  expect framing(split, 8) == Camera { bottom: 37.5, top: 54.375 }
-  expect behind.follow(split, 8, 0.25) == Camera { bottom: 52.5, top: 69.375 }
-  expect behind.follow(opened(split, 1, 0), 8, 0.25) == Camera { bottom: 39.0, top: 69.375 }
+  expect framing(split, cobalt) == Camera { bottom: 37.5, top: 54.375 }
+  expect behind.follow(split, cobalt, 0.25) == Camera { bottom: 52.5, top: 69.375 }
+  expect behind.follow(opened(split, 1, 0), cobalt, 0.25) == Camera { bottom: 39.0, top: 69.375 }
 }
 
 // Nocturne's fourth leaf is streaked by flaws, under a top that three leaves before it have

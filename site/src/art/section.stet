@@ -1,17 +1,18 @@
 // The block from the side, where the player steers.
 import browser
+import ../rules/bands { Bands }
 import ../rules/block { Flaw }
 import ../rules/colors { color_of }
 import ../rules/peel { Peel }
-import ../rules/sheet { Layers, columns }
+import ../rules/sheet { columns }
 import ../rules/threat { threat_of }
 import ./blade { draw_aim, draw_blade, draw_marks }
 import ./easel { Easel, Point, add_line, fill_shape, scatter, stroke_line }
 import ./flaws { Grain, draw_grains }
 import ./lens { Lens }
-import ./profile { Camera, Slice, has_in_frame, profile_of }
+import ./profile { Camera, Slice, guide_of, has_in_frame, profile_of }
 
-pub fn draw_section(easel: Easel, camera: Camera, peel: Peel, wanted: Layers, seconds_free: F64) {
+pub fn draw_section(easel: Easel, camera: Camera, peel: Peel, wanted: Bands, seconds_free: F64) {
   claim every flaw in peel.split.block.flaws {
     if has_in_frame(camera, flaw) { draw_flaw(flaw: flaw) called }
   }
@@ -23,12 +24,12 @@ pub fn draw_section(easel: Easel, camera: Camera, peel: Peel, wanted: Layers, se
     if F64(flaw.heights.last + 1) > camera.bottom { draw_flaw(pen, lens, flaw, peel, profile) }
   }
 
-  draw_guide(pen, lens, profile, wanted)
+  draw_guide(pen, lens, guide_of(profile, wanted), wanted)
   draw_leaf(pen, lens, profile[..peel.split.reached])
   draw_marks(pen, lens, peel, profile)
   if peel.split.is_over() { return }
   draw_blade(pen, lens, peel, profile)
-  draw_aim(pen, lens, peel)
+  draw_aim(pen, lens, peel, wanted)
 }
 
 // A stepped line along the block, at each column's height.
@@ -83,13 +84,16 @@ fn draw_flaw(pen: CanvasRenderingContext2D, lens: Lens, flaw: Flaw, peel: Peel, 
   draw_grains(pen, flaw.kind, [Grain { center, size }], threat_of(flaw, peel.split))
 }
 
-// The guide lies the wanted number of layers under the surface, so it copies every step in it.
-fn draw_guide(pen: CanvasRenderingContext2D, lens: Lens, profile: [Slice], wanted: Layers) {
-  line = skyline(lens, profile.map(slice => slice.surface - wanted))
-  stroke_line(pen, line, color_of(wanted).css(opacity: 0.22), 6.0)
-  pen.set_line_dash([7.0, 5.0])
-  stroke_line(pen, line, color_of(wanted).css(), 2.0)
-  pen.set_line_dash(List<F64>())
+// Each band's stretch of the guide has that band's color, and begins with the step that leads to it.
+fn draw_guide(pen: CanvasRenderingContext2D, lens: Lens, guide: [Int], wanted: Bands) {
+  (points, per_band) = (skyline(lens, guide), 2 * wanted.length())
+  for band, thickness in wanted.layers {
+    line = points[max(band * per_band - 1, 0)..(band + 1) * per_band]
+    stroke_line(pen, line, color_of(thickness).css(opacity: 0.22), 6.0)
+    pen.set_line_dash([7.0, 5.0])
+    stroke_line(pen, line, color_of(thickness).css(), 2.0)
+    pen.set_line_dash(List<F64>())
+  }
 }
 
 fn draw_leaf(pen: CanvasRenderingContext2D, lens: Lens, opened: [Slice]) {
