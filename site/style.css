@@ -124,6 +124,10 @@ dialog.showcase {
   color: var(--paper);
 }
 
+dialog.showcase.editor {
+  grid-template-columns: minmax(0, 1fr) minmax(28rem, 1fr);
+}
+
 /* A canvas that has no room isn't drawn, so the bench costs nothing while it's covered. */
 .workshop:has(.showcase) :is(main, aside) canvas {
   display: none;
@@ -202,6 +206,11 @@ dialog.showcase {
 @media (width < 860px) and (orientation: portrait) {
   dialog.showcase {
     grid-template: minmax(170px, 1fr) minmax(0, auto) / minmax(0, 1fr);
+  }
+
+  dialog.showcase.editor {
+    grid-template: minmax(170px, 1fr) minmax(0, 2fr) / minmax(0, 40rem);
+    justify-content: center;
   }
 
   .placard {

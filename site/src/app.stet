@@ -4,6 +4,7 @@ import widgets/dialog
 import widgets/tabs
 import widgets/tooltips
 import ./bench
+import ./editor { Editor }
 import ./finale { Finale }
 import ./gauges { Chart, Controls }
 import ./lantern_view { Lantern, Preview }
@@ -17,7 +18,7 @@ import ./title { Title }
 import ./workshop
 
 // The finale keeps the lantern that it opened with, whatever another tab puts on the bench.
-type Overlay = title | finale(Job)
+type Overlay = title | finale(Job) | editor(Draft)
 
 var overlay: Overlay? = if workshop.is_new { :title } else { none }
 
@@ -53,7 +54,7 @@ view Page() {
     <main>
       <tabs.Panel id="lanterns" class="bench">
         if workshop.is_bare {
-          <BareBench/>
+          <BareBench on.design={show(:editor(value))}/>
         } else {
           <Chart/>
           <Stage on.set={set_leaf()}/>
@@ -65,7 +66,7 @@ view Page() {
       if workshop.is_bare {
         <div class="alcove"><Preview bands={Draft().bands()}/></div>
       } else {
-        if workshop.is_on_own { <OwnShelf/> }
+        if workshop.is_on_own { <OwnShelf on.design={show(:editor(value))}/> }
         <div class="alcove">
           <Lantern job={workshop.job}/>
           if workshop.job.is_complete() {
@@ -78,6 +79,7 @@ view Page() {
     </aside>
     if @overlay == :title { <Title on.close={@overlay = none}/> }
     if @overlay is some(:finale(job)) { <Finale job={job} on.close={@overlay = none}/> }
+    if @overlay is some(:editor(draft)) { <Editor opening={draft} on.close={@overlay = none}/> }
     <dialog.ConfirmDialog/>
     <tooltips.Tooltips/>
   </div>

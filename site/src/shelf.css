@@ -24,6 +24,13 @@
   opacity: 1;
 }
 
+.designs .tool {
+  gap: 6px;
+  border-style: dashed;
+  color: var(--faint);
+  font: 0.82rem var(--font-sans);
+}
+
 .designs span {
   overflow: hidden;
   text-overflow: ellipsis;

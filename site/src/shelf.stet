@@ -1,7 +1,9 @@
 // The row of lanterns to choose from, with the stars that each has earned.
+import icons { Icon }
 import widgets/tabs
 import ./bench
 import ./rules/designs { Design }
+import ./rules/draft { Draft }
 import ./rules/grade { most_stars }
 import ./workshop
 
@@ -50,7 +52,7 @@ view Tally(stars: Int, panes: Int) {
 }
 
 // The player's designs, to choose among.
-pub view OwnShelf() {
+pub view OwnShelf(on.design: Draft) {
   <div class="designs" role="group" aria-label="Your designs">
     for job in workshop.own_jobs key job.own?.serial {
       <button
@@ -62,15 +64,21 @@ pub view OwnShelf() {
         <Tally stars={job.stars()} panes={job.panes.size}/>
       </button>
     }
+    if workshop.own_jobs.size < workshop.most_designs {
+      <button class="tool" disabled={bench.is_busy} on.click={on.design(Draft())}>
+        <Icon name={icons.plus}/>"New design"
+      </button>
+    }
   </div>
 }
 
-pub view BareBench() {
+pub view BareBench(on.design: Draft) {
   <section class="bare">
     <h2>"Lanterns of your own"</h2>
     <p>
       "Give each pane bands of color, and steer the crack from one to the next. "
       "There's room here for {workshop.most_designs} designs."
     </p>
+    <button class="primary" on.click={on.design(Draft())}>"Design a lantern"</button>
   </section>
 }

@@ -28,9 +28,7 @@ view LooseLeaf(leaf: Sheet, on.set) {
   <section class="verdict" aria-label="Your leaf">
     <Stars count={@earned.stars()}/>
     <h2>{headline(@earned)}</h2>
-    <p class="figures">
-      "{@earned.true_color}% {@color} · covers {@earned.breadth}% of the pane"
-    </p>
+    <p class="figures">"{@earned.true_color}% {@color} · covers {@earned.breadth}% of the pane"</p>
     if @rival is some(present) {
       <small>"The leaf that's there now is {present.true_color}%."</small>
     } else if star_marks.get(@earned.stars()) is some(mark) {

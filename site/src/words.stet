@@ -1,8 +1,10 @@
-// What the page says about a peel.
-import ./rules/bands { Bands }
+// What the page says about a peel or a design.
+import ./rules/bands { Bands, steepest_step }
 import ./rules/block { FlawKind }
 import ./rules/colors { name_of }
 import ./rules/course { Advice }
+import ./rules/draft { Draft, Problem }
+import ./rules/own { fewest_panes, longest_name, most_panes }
 import ./rules/peel { Tilt }
 import ./rules/sheet { Layers }
 
@@ -46,4 +48,19 @@ pub table describe_aim(aim: Tilt) -> Str {
   :up    => "Up: thinner"
   :level => "Level"
   :down  => "Down: thicker"
+}
+
+pub fn describe_problem(problem: Problem, draft: Draft) -> Text {
+  match problem {
+    :no_name => "The name is empty. Give it 1 to {longest_name} characters."
+    :long_name(characters) =>
+      "The name has {characters} characters, and {longest_name} is the most."
+    :pane_count(count) =>
+      "There are {count} panes, and a lantern has {fewest_panes} to {most_panes}."
+    :steep_step(pane, band) => {
+      layers = draft.panes[pane].bands.layers
+      "Pane {pane + 1} goes from {layers[band - 1]} to {layers[band]} layers at band {band + 1}. "
+        + "Neighbors can differ by {steepest_step} at most."
+    }
+  }
 }

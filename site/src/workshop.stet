@@ -2,6 +2,7 @@
 import json { Json }
 import storage
 import ./rules/designs { Design }
+import ./rules/draft { Draft }
 import ./rules/job { Job, Key }
 import ./rules/peel { Progress }
 import ./rules/split { Split }
@@ -86,6 +87,37 @@ fn Workshop.take_up(edit self, key: Key) {
   }
 }
 
+// Why a design wasn't saved.
+pub type Refusal = outside_limits | no_room | behind
+
+// `shown` is the workshop as this tab last heard of it.
+fn Workshop.add_design(edit self, shown: Workshop, draft: Draft) -> Refusal? {
+  spec serial = old @designs_made + 1
+  claim (result is none)
+    == (old self == shown and old @own_jobs.size < 4 and draft.to_own(serial) is not none)
+  claim if result is not none { identical(self, old self) }
+  claim if result is none and draft.to_own(serial) is some(own) {
+    (old self).started(:own(serial)) is none
+      and @started(:own(serial)) == Job.of_own(own, draft.difficulty)
+  }
+
+  claim every key: Key {
+    key == :own(serial) or @started(key) == (old self).started(key)
+  }
+
+  if @own_jobs.size == most_designs { return :no_room }
+  if self != shown { return :behind }
+  own = draft.to_own(@designs_made + 1) else return :outside_limits
+
+  // Another tab may have begun a leaf while the editor was open, and that keeps the bench.
+  is_bench_free = @on_bench()?.progress is none
+  @designs_made = own.serial
+  @own_jobs[own.serial] = Job.of_own(own, draft.difficulty)
+  if is_bench_free { @take_up(:own(own.serial)) }
+  if @own_jobs.size == 1 { @own_serial = own.serial }
+  none
+}
+
 live saved = storage.slot("workshop", Workshop {})
 
 pub live is_new = @saved.found is none
@@ -131,5 +163,10 @@ pub fn take_up(key: Key) { @saved.change(it => it.take_up(key)) }
 
 // Goes back to the design that was last on the bench.
 pub fn take_up_own() { @saved.change(it => it.is_on_own = true) }
+
+pub fn save_design(draft: Draft) -> Refusal? {
+  shown = @saved.value
+  @saved.change(it => it.add_design(shown, draft))
+}
 
 pub fn stars_for(design: Design) -> Int { @saved.value.started(:given(design))?.stars() else 0 }

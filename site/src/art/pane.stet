@@ -49,7 +49,8 @@ fn draw_plate(pen: CanvasRenderingContext2D) {
   pen.fill(fill_rule: :evenodd)
 }
 
-// Each band is outlined and not filled, since the leaves on the far side show through an empty pane.
+// Each band is outlined and not filled, since the leaves on the far side show through an empty
+// pane.
 fn draw_vacancy(pen: CanvasRenderingContext2D, wanted: Bands) {
   pen.set_line_dash([18.0, 12.0])
   for band, thickness in wanted.layers {

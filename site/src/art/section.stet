@@ -84,7 +84,8 @@ fn draw_flaw(pen: CanvasRenderingContext2D, lens: Lens, flaw: Flaw, peel: Peel, 
   draw_grains(pen, flaw.kind, [Grain { center, size }], threat_of(flaw, peel.split))
 }
 
-// Each band's stretch of the guide has that band's color, and begins with the step that leads to it.
+// Each band's stretch of the guide has that band's color, and begins with the step that leads to
+// it.
 fn draw_guide(pen: CanvasRenderingContext2D, lens: Lens, guide: [Int], wanted: Bands) {
   (points, per_band) = (skyline(lens, guide), 2 * wanted.length())
   for band, thickness in wanted.layers {
