@@ -2,6 +2,7 @@
 import icons { Icon }
 import widgets/dialog
 import widgets/tabs
+import widgets/toasts
 import widgets/tooltips
 import ./bench
 import ./editor { Editor }
@@ -81,6 +82,7 @@ view Page() {
     if @overlay is some(:finale(job)) { <Finale job={job} on.close={@overlay = none}/> }
     if @overlay is some(:editor(draft)) { <Editor opening={draft} on.close={@overlay = none}/> }
     <dialog.ConfirmDialog/>
+    <toasts.ToastList/>
     <tooltips.Tooltips/>
   </div>
 }

@@ -21,7 +21,14 @@ pub live is_over = @peel.split.is_over()
 pub fn hold(hand: Hand) {
   if not @can_push { return }
   if not @hands.has(hand) { @hands.push(hand) }
+  is_first_push = not @peel.has_begun()
   @peel.press()
+  if is_first_push and not workshop.begin_leaf(@peel.progress()) { start_over() }
+}
+
+fn start_over() {
+  @hands = []
+  @peel = workshop.job.start_peel()
 }
 
 pub fn is_held_by(hand: Hand) -> Bool { @hands.has(hand) }
@@ -57,8 +64,7 @@ task set_up_the_next_leaf {
 
   // This tab's own saves change the job too, and mustn't reset the blade.
   if @peel.has_begun() and workshop.job.accepts(@peel.split) { return }
-  @hands = []
-  @peel = workshop.job.start_peel()
+  start_over()
 }
 
 task keep_time {

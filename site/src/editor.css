@@ -57,11 +57,21 @@ ol {
 
 li {
   display: grid;
-  grid-template-columns: 3.4rem minmax(0, 1fr) auto;
+  grid-template-columns: 3.9rem minmax(0, 1fr) auto;
   align-items: center;
   gap: 4px 6px;
   margin: 0;
   font-size: 0.85rem;
+}
+
+.label {
+  line-height: 1.15;
+}
+
+.label small {
+  display: inline-block;
+  color: var(--brass);
+  font-size: 0.72rem;
 }
 
 li .problem {
@@ -129,6 +139,11 @@ footer {
   margin: 0;
   padding: 10px 24px 12px 8px;
   border-top: 1px solid var(--rule);
+}
+
+.delete {
+  margin-left: auto;
+  color: #ff9184;
 }
 
 footer p {

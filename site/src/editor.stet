@@ -2,12 +2,15 @@
 import icons { Icon }
 import widgets/dialog
 import widgets/menus
+import widgets/toasts
 import ./gauges { Swatch }
 import ./lantern_view { Preview }
 import ./rules/bands { Band, most_bands, thickest_band }
 import ./rules/colors { name_of }
 import ./rules/designs { Design }
 import ./rules/draft { Draft, Problem }
+import ./rules/grade { grade }
+import ./rules/job { Job }
 import ./rules/own { fewest_panes, most_panes }
 import ./words { describe_problem, describe_thickness }
 import ./workshop { Refusal }
@@ -18,10 +21,38 @@ pub view Editor(opening: Draft, on.close) {
   live problems = @draft.problems()
   live name_problem = @problems.first_where(problem => problem is :no_name | :long_name(_))
 
-  fn save() {
-    @refusal = workshop.save_design(@draft)
-    if @refusal is none { return on.close() }
-    if @problems.first() is some(problem) { Window.focus(field_with(problem)) }
+  live heading = if @draft.seen is none { "Design a lantern" } else { "Change your design" }
+
+  fn conclude(outcome: Refusal?) {
+    @refusal = outcome
+    match outcome {
+      none => on.close()
+      some(:deleted) => {
+        toasts.show(explain(:deleted, @draft), kind: :warning, duration: 15s)
+        on.close()
+      }
+      some(:outside_limits) => Window.focus(field_with(@problems.first() else return))
+      some(:behind) => catch_up()
+      else => {}
+    }
+  }
+
+  // A draft's panes stand for those that the player saw, so it's no good once they've changed.
+  fn catch_up() {
+    seen = @draft.seen else return
+    current = workshop.own_jobs.first_where(job => job.key() == seen.key()) else return
+    if current != seen { @draft = Draft.of(current) }
+  }
+
+  fn delete(seen: Job) {
+    is_sure = await dialog.confirm(
+      "Delete {seen.title()}?",
+      detail: "Its leaves and its block go with it, for good.",
+      accept: "Delete it",
+      decline: "Keep it",
+      is_destructive: true,
+    )
+    if is_sure { conclude(workshop.delete_design(seen)) }
   }
 
   fn add_pane() {
@@ -29,11 +60,11 @@ pub view Editor(opening: Draft, on.close) {
     Window.focus(band_id(@draft.panes.size - 1, 0))
   }
 
-  <dialog.Dialog class="showcase editor" aria-label="Design a lantern" on.close={on.close()}>
+  <dialog.Dialog class="showcase editor" aria-label={@heading} on.close={on.close()}>
     <div class="display"><Preview bands={@draft.bands()}/></div>
-    <form on.submit={save()}>
+    <form on.submit={conclude(workshop.save_design(@draft))}>
       <div class="fields">
-        <h2>"Design a lantern"</h2>
+        <h2>{@heading}</h2>
         <div class="basics">
           <label>
             "Name"
@@ -48,7 +79,7 @@ pub view Editor(opening: Draft, on.close) {
           </label>
           <label>
             "Difficulty"
-            <select value={edit @draft.difficulty}>
+            <select disabled={@draft.seen is not none} value={edit @draft.difficulty}>
               for design in Design.all { <option value={design.name}>{design.title}</option> }
             </select>
           </label>
@@ -74,6 +105,9 @@ pub view Editor(opening: Draft, on.close) {
         </p>
         <button class="primary">"Save"</button>
         <button type="button" on.click={on.close()}>"Cancel"</button>
+        if @draft.seen is some(seen) {
+          <button type="button" class="ghost delete" on.click={await delete(seen)}>"Delete"</button>
+        }
       </footer>
     </form>
   </dialog.Dialog>
@@ -89,6 +123,9 @@ fn explain(refusal: Refusal, draft: Draft) -> Text {
   reason = match refusal {
     :outside_limits => describe_problem(draft.problems().first() else return "", draft)
     :no_room => "There are {workshop.most_designs} designs already, so delete one first."
+    :under_way => "This design has a leaf under way. Finish it, or give it up, first."
+    :awaiting_verdict => "This design has a leaf awaiting its verdict. Decide on that first."
+    :deleted => "That design has been deleted in another tab, and this one is now up to date."
     :behind => "This tab had fallen behind another, and is now up to date."
   }
 
@@ -108,6 +145,15 @@ view PaneRow(edit draft: Draft, pane: Int) {
   }
 
   fn remove_pane() {
+    is_sure = @draft.leaf_in(pane) is none
+      or await dialog.confirm(
+        "Remove pane {pane + 1}, and its leaf?",
+        detail: "Once you save the design, that leaf is gone for good.",
+        accept: "Remove it",
+        decline: "Keep it",
+        is_destructive: true,
+      )
+    if not is_sure { return }
     @draft.remove_pane(pane)
     Window.focus(band_id(min(pane, @draft.panes.size - 1), 0))
   }
@@ -115,7 +161,12 @@ view PaneRow(edit draft: Draft, pane: Int) {
   bands = @draft.panes.get(pane)?.bands else return
 
   <li>
-    <span class="label">"Pane {pane + 1}"</span>
+    <span class="label">
+      "Pane {pane + 1} "
+      if @draft.leaf_in(pane) is some(leaf) {
+        <small>"leaf {grade(leaf, bands).true_color}%"</small>
+      }
+    </span>
     <div class="bands">
       for band, thickness in bands.layers key band {
         <BandPicker
@@ -146,7 +197,7 @@ view PaneRow(edit draft: Draft, pane: Int) {
       <Tool
         label="Remove pane {pane + 1}"
         disabled={@draft.panes.size <= fewest_panes}
-        on.click={remove_pane()}
+        on.click={await remove_pane()}
       >
         <Icon name={icons.trash_2}/>
       </Tool>

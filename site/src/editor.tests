@@ -1,6 +1,8 @@
 import test_tabs { BrowserTab, css, role, wait }
-import ./playing { Rgb, honey, lemon, open_bench, open_designs, open_page, pixel, push }
-import ./rules/samples { own_design, own_job }
+import ./playing { Rgb, honey, lemon, open_bench, open_designs, open_page, pixel, push, tap }
+import ./rules/job { Job }
+import ./rules/samples { dusk, own_design, own_job }
+import ./rules/sheet { Sheet }
 
 with test_tabs
 
@@ -161,4 +163,192 @@ test "on a phone, the editor's preview, bands and buttons fit, either way up" {
       expect box.x + box.width <= F64(width) and box.y + box.height <= F64(height)
     }
   }
+}
+
+fn grades(tab: BrowserTab) -> List<Text> { tab.texts(css(".panes small")) }
+
+fn bands_shown(tab: BrowserTab) -> List<Text> { tab.texts(css(".panes .name")) }
+
+// Goes on from the first column, with restarts downward that open columns 41 and 81.
+fn finish_three_bands(tab: BrowserTab) {
+  tap(tab, "Level", 39)
+  for _ in 0..2 {
+    tap(tab, "Down: thicker", 1)
+    tap(tab, "Level", 39)
+  }
+
+  wait(1s)
+}
+
+test "a leaf is graded afresh as its pane's bands change, and the block stays as it is" {
+  set_time_limit(180s)
+  tab = open_designs([own_job(dusk)])
+  tab.press("space")
+  expect tab.is_disabled("Change design")
+  finish_three_bands(tab)
+  expect tab.is_visible("Flawless") and tab.is_disabled("Change design")
+  tab.click("Set it in the lantern")
+  tab.click("Change design")
+  expect tab.is_disabled("Difficulty")
+  tab.click("Take the last band from pane 1")
+  expect tab.is_visible("leaf 50%")
+  tab.click("Save")
+  tab.reload()
+  expect grades(tab) == ["50%"] and tab.count(css(".panes .is-earned")) == 1
+  expect tab.is_visible("Block 1 · 44 layers left")
+
+  tab.click("Change design")
+  tab.click("Add a band to pane 1")
+  pick(tab, 1, 3, "magenta, 13")
+  tab.type("Name", "Dawn")
+  tab.click("Save")
+  tab.reload()
+  expect grades(tab) == ["100%"] and tab.is_visible("Dawn ★ 3/12")
+  expect tab.is_visible("Block 1 · 44 layers left")
+}
+
+// Each leaf is a tenth less true than the one before it.
+fn five_set_panes(serial: u32 = 1) -> Job {
+  leaves = List.filled_by(5, pane => {
+    some(Sheet.of((column, _) => if column < pane * 12 { 1 } else { 5 + pane }))
+  })
+
+  own_job(own_design([[5], [6], [7], [8], [9]], serial: serial), leaves: leaves)
+}
+
+test "removing a pane that holds a leaf asks first, and the rest keep their own" {
+  set_time_limit(120s)
+  tab = open_designs([five_set_panes()])
+  tab.click("Change design")
+  for answer in ["Keep it", "Remove it"] {
+    expect tab.count(css("dialog li")) == 5
+    tab.click("Remove pane 2")
+    tab.click(answer)
+  }
+
+  // Nothing goes until it's saved.
+  tab.click("Cancel")
+  expect grades(tab) == ["100%", "90%", "80%", "70%", "60%"]
+  tab.click("Change design")
+  tab.click("Remove pane 2")
+  tab.click("Remove it")
+  tab.click("Save")
+  expect bands_shown(tab) == ["honey", "indigo", "cobalt", "aqua"]
+  expect grades(tab) == ["100%", "80%", "70%", "60%"] and tab.is_visible("Dusk ★ 8/12")
+  expect tab.is_visible("Block 1 · 55 layers left")
+
+  // A fresh block goes by the bands as they now stand.
+  tab.click("Fresh block")
+  expect tab.is_visible("Block 2 · 43 layers left")
+}
+
+test "deleting a design asks first, and leaves the others as they were" {
+  set_time_limit(120s)
+  tab = open_designs([own_job(dusk), five_set_panes(serial: 2)])
+  tab.click("Change design")
+  before = tab.stored(:local, "workshop")
+  for answer in ["Keep it", "Delete it"] {
+    expect tab.stored(:local, "workshop") == before
+    tab.click("Delete")
+    tab.click(answer)
+  }
+
+  expect tab.texts(css(".designs [aria-pressed]")) == ["Dusk ★ 11/15"]
+  expect grades(tab) == ["100%", "90%", "80%", "70%", "60%"]
+  for target in ["Change design", "Delete", "Delete it"] { tab.click(target) }
+  expect tab.is_visible("Lanterns of your own")
+}
+
+type Stage = pushing | paused | loose
+
+test "a design can't be changed or deleted while another tab has a leaf for it" {
+  set_time_limit(240s)
+  stage = each(Stage.all)
+  first = open_designs([own_job(dusk)])
+  first.click("Change design")
+  pick(first, 1, 1, "mint, 10")
+  second = open_page()
+  second.key_down("space")
+  if stage == :loose { wait(10s) }
+  if stage != :pushing { second.key_up("space") }
+
+  for presses in [["Save"].list(), ["Delete", "Delete it"]] {
+    for target in presses { first.click(target) }
+    expect refusal(first)
+      == if stage == :loose {
+        "Nothing was changed. This design has a leaf awaiting its verdict. Decide on that first."
+      } else {
+        "Nothing was changed. This design has a leaf under way. Finish it, or give it up, first."
+      }
+  }
+
+  // With no pause, it's 11 layers thick for 24 columns and then slips away from every band.
+  if stage == :paused { finish_three_bands(second) } else { wait(10s) }
+  share = if stage == :paused { 100 } else { 20 }
+  expect bands_shown(second)[0] == "lemon, apricot, magenta"
+  expect second.texts(css(".figures")) == ["{share}% true to its bands · covers 100% of the pane"]
+}
+
+test "a pane that was empty when it was removed doesn't take a leaf that's been set since" {
+  set_time_limit(120s)
+  first = open_designs([own_job(own_design([[5], [6], [7], [8], [9]]))])
+  first.click("Change design")
+  first.click("Remove pane 1")
+  second = open_page()
+  push(second, 6s)
+  second.click("Set it in the lantern")
+  first.click("Save")
+  expect refusal(first)
+    == "Nothing was changed. This tab had fallen behind another, and is now up to date."
+  expect first.count(css("dialog li")) == 5 and first.is_visible("leaf 20%")
+  expect grades(second) == ["20%"] and bands_shown(second).size == 5
+}
+
+// Leaves the tab showing the design as it was, after a change that it hasn't heard of.
+fn miss_a_change(tab: BrowserTab, presses: [Str]) {
+  before = tab.stored(:local, "workshop")
+  tab.click("Change design")
+  for target in presses { tab.click(target) }
+  after = tab.stored(:local, "workshop")
+  tab.store(:local, "workshop", before)
+  wait(200ms)
+  tab.store(:local, "workshop", after, is_heard: false)
+}
+
+test "in a tab that has missed a change, another only brings it up to date" {
+  set_time_limit(180s)
+  presses = each(
+    ["Change design", "Add a pane", "Save"],
+    ["Change design", "Delete", "Delete it"],
+    ["New design", "Add a pane", "Save"],
+  )
+
+  tab = open_designs([own_job(dusk)])
+  miss_a_change(tab, ["Take the last band from pane 1", "Save"])
+  for target in presses { tab.click(target) }
+  expect refusal(tab)
+    == "Nothing was changed. This tab had fallen behind another, and is now up to date."
+  tab.click("Cancel")
+  expect tab.texts(css(".designs [aria-pressed]")) == ["Dusk"]
+  expect bands_shown(tab).size == 4 and bands_shown(tab)[0] == "lemon, apricot"
+}
+
+test "a design that another tab has deleted isn't brought back by a save" {
+  set_time_limit(120s)
+  tab = open_designs([own_job(dusk)])
+  miss_a_change(tab, ["Delete", "Delete it"])
+  tab.click("Change design")
+  tab.click("Save")
+  expect tab.has_text(css(".toast"), "That design has been deleted in another tab")
+  expect not is_open(tab) and tab.is_visible("Lanterns of your own")
+}
+
+test "a tab that has missed a change doesn't begin a leaf for the old bands" {
+  set_time_limit(120s)
+  tab = open_designs([own_job(dusk)])
+  miss_a_change(tab, [css("#band-0-0"), role(:option, "mint, 10"), "Save"])
+  push(tab, 300ms)
+  expect tab.is_enabled("Change design") and tab.count(css("li[aria-current=true]")) == 0
+  push(tab, 300ms)
+  expect tab.texts(css("li[aria-current=true]")) == ["10"]
 }

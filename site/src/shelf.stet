@@ -64,6 +64,13 @@ pub view OwnShelf(on.design: Draft) {
         <Tally stars={job.stars()} panes={job.panes.size}/>
       </button>
     }
+    <button
+      class="tool"
+      disabled={workshop.job.is_at_work()}
+      on.click={on.design(Draft.of(workshop.job))}
+    >
+      <Icon name={icons.pencil}/>"Change design"
+    </button>
     if workshop.own_jobs.size < workshop.most_designs {
       <button class="tool" disabled={bench.is_busy} on.click={on.design(Draft())}>
         <Icon name={icons.plus}/>"New design"

@@ -87,8 +87,8 @@ fn Workshop.take_up(edit self, key: Key) {
   }
 }
 
-// Why a design wasn't saved.
-pub type Refusal = outside_limits | no_room | behind
+// Why a design wasn't saved or deleted.
+pub type Refusal = outside_limits | no_room | under_way | awaiting_verdict | behind | deleted
 
 // `shown` is the workshop as this tab last heard of it.
 fn Workshop.add_design(edit self, shown: Workshop, draft: Draft) -> Refusal? {
@@ -118,6 +118,63 @@ fn Workshop.add_design(edit self, shown: Workshop, draft: Draft) -> Refusal? {
   none
 }
 
+// What stands in the way of changing a design that the player saw as `seen`.
+fn Workshop.objection(self, shown: Workshop, seen: Job) -> Refusal? {
+  claim (result is none)
+    == (self == shown
+      and @started(seen.key()) == seen
+      and seen.progress is none
+      and seen.loose is none)
+
+  current = @started(seen.key()) else return :deleted
+  if current.progress is not none { return :under_way }
+  if current.loose is not none { return :awaiting_verdict }
+  if self != shown or current != seen { :behind } else { none }
+}
+
+fn serial_of(job: Job) -> u32 { job.own?.serial else panic("the five lanterns can't be changed") }
+
+fn Workshop.change_design(edit self, shown: Workshop, draft: Draft, seen: Job) -> Refusal? {
+  proved require draft.seen == seen
+  spec own = draft.to_own(serial_of(seen))
+  claim (result is none)
+    == ((old self).objection(shown, seen) is none and own is not none)
+  claim if result is not none { identical(self, old self) }
+  claim every key: Key { key == seen.key() or @started(key) == (old self).started(key) }
+
+  // The lantern gets the draft's name and bands. It keeps its block, its difficulty, and the leaf
+  // of each pane that's still in the draft.
+  claim if result is none {
+    @started(seen.key()) is some(changed)
+      and changed.own == own
+      and changed.block == seen.block
+      and changed.blocks_used == seen.blocks_used
+      and changed.design == seen.design
+      and every at, pane in draft.panes {
+        changed.panes[at] == if pane.origin is some(was) { seen.panes[was] } else { none }
+      }
+  }
+
+  if @objection(shown, seen) is some(refusal) { return refusal }
+  redrawn = draft.to_own(serial_of(seen)) else return :outside_limits
+  var changed = copy seen
+  changed.redesign(redrawn, draft.origins())
+  @keep(changed)
+  none
+}
+
+fn Workshop.delete_design(edit self, shown: Workshop, seen: Job) -> Refusal? {
+  claim result == (old self).objection(shown, seen)
+  claim if result is none { @started(seen.key()) is none } else { identical(self, old self) }
+  claim every key: Key { key == seen.key() or @started(key) == (old self).started(key) }
+
+  if @objection(shown, seen) is some(refusal) { return refusal }
+  serial = serial_of(seen)
+  @own_jobs.retain((other, _) => other != serial)
+  if @own_serial == serial { @own_serial = @own_jobs.keys().first() else 0 }
+  none
+}
+
 live saved = storage.slot("workshop", Workshop {})
 
 pub live is_new = @saved.found is none
@@ -132,6 +189,17 @@ pub live job = @saved.value.on_bench() else Job(@saved.value.design)
 pub fn keep_progress(progress: Progress) {
   key = @job.key()
   @saved.change(it => it.work(key, (edit current) => current.keep_progress(progress)))
+}
+
+// A design's leaf is saved from its first push, so that no tab can change the design under it.
+// Returns false if the lantern has changed since this tab set the leaf up.
+pub fn begin_leaf(progress: Progress) -> Bool {
+  seen = @job
+  seen.own is none or @saved.change(it => {
+    is_as_seen = it.on_bench() == seen
+    it.decide(seen, (edit current) => current.keep_progress(progress))
+    is_as_seen
+  })
 }
 
 pub fn lift(split: Split) {
@@ -166,7 +234,15 @@ pub fn take_up_own() { @saved.change(it => it.is_on_own = true) }
 
 pub fn save_design(draft: Draft) -> Refusal? {
   shown = @saved.value
-  @saved.change(it => it.add_design(shown, draft))
+  @saved.change(it => match draft.seen {
+    some(seen) => it.change_design(shown, draft, seen)
+    none => it.add_design(shown, draft)
+  })
+}
+
+pub fn delete_design(seen: Job) -> Refusal? {
+  shown = @saved.value
+  @saved.change(it => it.delete_design(shown, seen))
 }
 
 pub fn stars_for(design: Design) -> Int { @saved.value.started(:given(design))?.stars() else 0 }
