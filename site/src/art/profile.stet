@@ -2,7 +2,7 @@
 import ../rules/bands { Bands }
 import ../rules/block { Flaw }
 import ../rules/course { main_lane, surface_height }
-import ../rules/sheet { Column, Layers, columns, lanes }
+import ../rules/sheet { Column, Layers, area, columns, lanes }
 import ../rules/split { Split }
 import ../rules/threat { could_meet, threat_of }
 import ./easel { mix }
@@ -49,13 +49,33 @@ pub fn framing(split: Split, wanted: Bands) -> Camera {
     }
   }
 
-  edge = surface_height(split.block, 0)
-  surface = surface_height(split.block, min(split.reached, columns - 1))
+  // It's the surface and the guide from end to end, whatever earlier leaves have done to them.
+  claim every at, surface in split.block.surface.points {
+    result.bottom <= F64(surface - wanted.at(at / lanes) - 3) and F64(surface + 3) <= result.top
+  }
+
+  (deepest, peak) = extent_of(split, wanted)
   heights = split.front.filter_map(height => height)
-  (lowest, highest) = (heights.min() else surface, heights.max() else surface)
-  bottom = F64(min(edge - wanted.thickest() - 4, lowest - 3)) - 0.5
-  top = max(edge + 1, max(surface, highest))
+  lowest = min(deepest, heights.min() else deepest)
+  top = max(surface_height(split.block, 0) + 1, max(peak, heights.max() else peak))
+  bottom = F64(lowest - 3) - 0.5
   Camera { bottom, top: F64(top) + (F64(top) - bottom) * 0.25 }.widened(lowest - 3, top + 3)
+}
+
+// The lowest that the crack has been or that's a layer under the guide, and the surface's highest.
+fn extent_of(split: Split, wanted: Bands) -> (Int, Int) {
+  claim every at, surface in split.block.surface.points {
+    result.0 < surface - wanted.at(at / lanes) and surface <= result.1
+  }
+
+  var deepest: Int = sheet.max_layers, peak = 0
+  for at in 0..area {
+    surface = split.block.surface.points[at]
+    deepest = min(deepest, surface - max(wanted.at(at / lanes) + 1, split.leaf.points[at]))
+    peak = max(peak, surface)
+  }
+
+  (deepest, peak)
 }
 
 // A flaw this few columns ahead can't wait for the camera to glide to it.

@@ -72,3 +72,19 @@ test "from the side, every column has the crack where its tip was" (design: Desi
     block = split.remainder()
   }
 }
+
+// Ten slips leave the block's far end ten layers higher than its near edge, which is at 38.
+test "after a leaf with many slips, the next one's surface and guide are in frame" {
+  var split = opened(Split(flat_block(), 12), 24, 0)
+  while not split.is_over() {
+    split = opened(opened(split, 1, 1), min(9, 119 - split.reached), 0)
+  }
+
+  next = Split(split.remainder(), 3)
+  expect framing(next, Bands.even(3)) == Camera { bottom: 30.5, top: 52.375 }
+}
+
+test "a crack that dived and came back stays in frame" {
+  split = opened(opened(Split(flat_block(), 8), 20, -1), 20, 1)
+  expect framing(split, cobalt).bottom == 18.5
+}
