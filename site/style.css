@@ -11,6 +11,7 @@
   --faint: #a99f93;
   --font-heading: "Iowan Old Style", "Palatino Linotype", Palatino, Georgia, "Liberation Serif", serif;
   --radius: 10px;
+  --controls-height: 58px;
 }
 
 body {
@@ -224,8 +225,18 @@ dialog.showcase.editor {
   }
 }
 
+@media (width < 600px) {
+  :root {
+    --controls-height: 106px;
+  }
+}
+
 /* A phone on its side has room for just one row over the bench. */
 @media (height < 500px) {
+  :root {
+    --controls-height: 44px;
+  }
+
   .workshop {
     grid-template: "header" auto "main" max(calc(100svh - 62px), 300px) "lantern" auto / minmax(0, 1fr);
     gap: 4px;

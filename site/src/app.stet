@@ -16,6 +16,7 @@ import ./shelf { BareBench, OwnShelf, Shelf }
 import ./sounds
 import ./stage { Stage }
 import ./title { Title }
+import ./verdict { Verdict }
 import ./workshop
 
 // The finale keeps the lantern that it opened with, whatever another tab puts on the bench.
@@ -58,8 +59,12 @@ view Page() {
           <BareBench on.design={show(:editor(value))}/>
         } else {
           <Chart/>
-          <Stage on.set={set_leaf()}/>
-          <Controls/>
+          <Stage/>
+          if workshop.job.loose is some(leaf) {
+            <Verdict leaf={leaf} on.set={set_leaf()}/>
+          } else {
+            <Controls/>
+          }
         }
       </tabs.Panel>
     </main>

@@ -1,5 +1,5 @@
 // The peel that's under way, and the clock and the hands that drive it.
-import ./rules/peel { tick_ms }
+import ./rules/peel { Peel, tick_ms }
 import ./workshop
 
 // A hidden tab gets no frames, so a longer gap between two counts as only this long.
@@ -17,6 +17,9 @@ pub live can_push =
 
 pub live is_busy = @peel.has_begun() and not workshop.is_bare
 pub live is_over = @peel.split.is_over()
+
+// The crack that freed the loose leaf, for the player to study while they decide on it.
+pub live finished = workshop.job.finished.map(ended => Peel.resume(ended, workshop.job.design.beat))
 
 pub fn hold(hand: Hand) {
   if not @can_push { return }
@@ -82,11 +85,11 @@ task keep_time {
   }
 }
 
-// The pause gives the leaf time to float free, and the player time to stop pushing.
+// The pause gives the leaf time to rise free, and the player time to stop pushing.
 task lift_the_leaf {
   run while @is_over
 
   workshop.keep_progress(@peel.progress())
   await sleep(900ms)
-  workshop.lift(@peel.split)
+  workshop.lift(@peel.progress())
 }

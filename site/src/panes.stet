@@ -45,7 +45,7 @@ pub view Stock() {
 fn replace_block() {
   bench.let_go_of_everything()
   is_attached = bench.is_busy and not bench.is_over
-  if bench.is_over { workshop.lift(bench.peel.split) }
+  if bench.is_over { workshop.lift(bench.peel.progress()) }
   seen = workshop.job
   is_sure = not is_attached
     or await dialog.confirm(

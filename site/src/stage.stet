@@ -5,10 +5,10 @@ import ./art/plan { draw_loose_leaf, draw_plan }
 import ./art/profile { framing }
 import ./art/section { draw_section }
 import ./bench
-import ./verdict { Verdict }
+import ./verdict { SpentBlock }
 import ./workshop
 
-pub view Stage(on.set) {
+pub view Stage() {
   <div class="stage">
     <Picture class="plan" caption="From above, between polarizers">
       <canvas
@@ -24,7 +24,7 @@ pub view Stage(on.set) {
         on.mount={await show_section(element)}
       ></canvas>
     </Picture>
-    <Verdict on.set={on.set()}/>
+    if workshop.job.loose is none and workshop.job.is_block_spent() { <SpentBlock/> }
   </div>
 }
 
@@ -54,17 +54,19 @@ fn show_plan(canvas: HTMLCanvasElement) {
   }
 }
 
+live shown = bench.finished else bench.peel
+
 fn show_section(canvas: HTMLCanvasElement) {
-  var camera = framing(bench.peel.split, workshop.job.wanted())
+  var camera = framing(@shown.split, workshop.job.wanted())
   var last_frame = await Window.next_frame(), seconds_free = 0.0
   loop {
     now = await Window.next_frame()
     seconds = (now - last_frame) / 1000.0
     last_frame = now
     wanted = workshop.job.wanted()
-    camera = camera.follow(bench.peel.split, wanted, min(seconds * 6.0, 1.0))
-    seconds_free = if bench.is_over { seconds_free + seconds } else { 0.0 }
+    camera = camera.follow(@shown.split, wanted, min(seconds * 6.0, 1.0))
+    seconds_free = if @shown.split.is_over() { seconds_free + seconds } else { 0.0 }
     easel = prepare(canvas) else continue
-    draw_section(easel, camera, bench.peel, wanted, seconds_free)
+    draw_section(easel, camera, @shown, wanted, seconds_free)
   }
 }

@@ -1,4 +1,4 @@
-.verdict {
+.spent {
   grid-area: 2 / 1;
   z-index: 2;
   display: flex;
@@ -18,8 +18,48 @@
   from { opacity: 0; }
 }
 
-h2 {
+.spent h2 {
   font-size: clamp(1.2rem, 4vh, 1.9rem);
+}
+
+.spent > button {
+  margin-top: 8px;
+}
+
+/* It's as tall as the controls that it stands in for, so that the views don't jump. */
+.verdict {
+  display: flex;
+  align-items: center;
+  gap: 12px;
+  min-height: var(--controls-height);
+  animation: appear 0.3s;
+}
+
+.findings {
+  flex: 1;
+  display: flex;
+  flex-wrap: wrap;
+  align-items: baseline;
+  gap: 0 12px;
+  line-height: 1.3;
+}
+
+header {
+  flex: 1 0 100%;
+  display: flex;
+  flex-wrap: wrap;
+  align-items: center;
+  gap: 0 10px;
+  font-size: clamp(1.05rem, 3.4vh, 1.5rem);
+}
+
+header h2 {
+  font-size: inherit;
+}
+
+.choices {
+  display: flex;
+  gap: 8px;
 }
 
 p {
@@ -30,11 +70,6 @@ small {
   color: var(--faint);
 }
 
-.row, .verdict > button {
-  justify-content: center;
-  margin-top: 8px;
-}
-
 .stars {
   color: #453d50;
   line-height: 1;
@@ -42,21 +77,35 @@ small {
   white-space: nowrap;
 }
 
-.verdict > .stars {
-  font-size: clamp(1.2rem, 4.5vh, 2.2rem);
-}
-
 .is-earned {
   color: var(--brass);
 }
 
+@media (width < 600px) {
+  .findings {
+    font-size: 0.82rem;
+  }
+
+  header {
+    font-size: 1rem;
+  }
+
+  .choices {
+    flex-direction: column;
+  }
+
+  .choices button {
+    height: 44px;
+  }
+}
+
 @media (height < 660px) {
-  .verdict {
+  .spent {
     gap: 2px;
     padding-block: 2px;
   }
 
-  .row, .verdict > button {
+  .spent > button {
     margin-top: 2px;
   }
 }

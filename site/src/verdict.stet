@@ -1,24 +1,23 @@
-// The cards that cover the side view while there's nothing to push.
+// The cards that show while there's nothing to push.
 import ./rules/colors { name_of }
 import ./rules/grade { Grade, grade, most_stars, star_marks }
 import ./rules/sheet { Sheet }
 import ./workshop
 
-pub view Verdict(on.set) {
-  if workshop.job.loose is some(leaf) {
-    <LooseLeaf leaf={leaf} on.set={on.set()}/>
-  } else if workshop.job.is_block_spent() {
-    <section class="verdict" aria-label="A spent block">
-      <h2>"This block is too thin for {name_of(workshop.job.wanted().thickest())}"</h2>
-      <p>"Every leaf that you peeled took its layers with it."</p>
-      <button class="primary" autofocus on.click={workshop.replace_block(workshop.job)}>
-        "Take a fresh block"
-      </button>
-    </section>
-  }
+// This covers the side view, where there's no crack to see.
+pub view SpentBlock() {
+  <section class="spent" aria-label="A spent block">
+    <h2>"This block is too thin for {name_of(workshop.job.wanted().thickest())}"</h2>
+    <p>"Every leaf that you peeled took its layers with it."</p>
+    <button class="primary" autofocus on.click={workshop.replace_block(workshop.job)}>
+      "Take a fresh block"
+    </button>
+  </section>
 }
 
-view LooseLeaf(leaf: Sheet, on.set) {
+// This takes the place of the controls, so both views stay clear. Its buttons are at the far end
+// from the blade's, where a late push can't land on them.
+pub view Verdict(leaf: Sheet, on.set) {
   live wanted = workshop.job.wanted()
   live earned = grade(leaf, @wanted)
   live color = if @wanted.is_banded() { "true to its bands" } else { name_of(@wanted.at(0)) }
@@ -26,15 +25,21 @@ view LooseLeaf(leaf: Sheet, on.set) {
   live is_keeper = @earned.stars() > 0 and @earned.true_color >= (@rival?.true_color else 0)
 
   <section class="verdict" aria-label="Your leaf">
-    <Stars count={@earned.stars()}/>
-    <h2>{headline(@earned)}</h2>
-    <p class="figures">"{@earned.true_color}% {@color} · covers {@earned.breadth}% of the pane"</p>
-    if @rival is some(present) {
-      <small>"The leaf that's there now is {present.true_color}%."</small>
-    } else if star_marks.get(@earned.stars()) is some(mark) {
-      <small>"The next star is at {mark}%."</small>
-    }
-    <div class="row">
+    <div class="findings">
+      <header>
+        <Stars count={@earned.stars()}/>
+        <h2>{headline(@earned)}</h2>
+      </header>
+      <p class="figures">
+        "{@earned.true_color}% {@color} · covers {@earned.breadth}% of the pane"
+      </p>
+      if @rival is some(present) {
+        <small>"The leaf that's there now is {present.true_color}%."</small>
+      } else if star_marks.get(@earned.stars()) is some(mark) {
+        <small>"The next star is at {mark}%."</small>
+      }
+    </div>
+    <div class="choices">
       <button class.primary={@is_keeper} autofocus={@is_keeper} on.click={on.set()}>
         "Set it in the lantern"
       </button>

@@ -1,5 +1,7 @@
-import test_tabs { css, wait }
-import ./playing { apricot, honey, leaf_color, open_bench, open_page, peel_straight, push }
+import test_tabs { BrowserTab, css, wait }
+import ./playing {
+  Rgb, apricot, honey, leaf_color, open_bench, open_page, peel_straight, pixel, push,
+}
 
 with test_tabs
 
@@ -122,4 +124,58 @@ test "the game goes on when the browser has no room to save it" {
   push(tab, 6s)
   tab.click("Set it in the lantern")
   expect tab.is_visible("Block 1 · 50 layers left") and tab.count(css(".panes .stars")) == 1
+}
+
+// Labels are the only thing from the side that's this pale a red. The first slip is at column 24.
+fn shows_a_slip(tab: BrowserTab) -> Bool {
+  size = tab.bounding_box(css(".section canvas"))
+  for across in -3..=3 {
+    x = size.width * (0.12 + 0.85 * 24.0 / 120.0) + F64(across)
+    for down in 70..95 {
+      color = pixel(tab, ".section canvas", x, size.height * F64(down) / 100.0)
+      if color == Rgb { red: 255, green: 145, blue: 132 } { return true }
+    }
+  }
+
+  false
+}
+
+test "the finished crack and its labels stay in view until the verdict, even after a reload" {
+  set_time_limit(120s)
+  tab = open_bench()
+  push(tab, 10s)
+  expect tab.is_visible("Peel another") and shows_a_slip(tab)
+  tab.reload()
+  wait(1s)
+  expect tab.is_visible("Peel another") and shows_a_slip(tab)
+  tab.click("Peel another")
+  wait(1s)
+  expect not shows_a_slip(tab)
+}
+
+test "at any size, the verdict is on the first screen and clear of the side view" {
+  set_time_limit(120s)
+  tab = open_bench()
+  tab.click("honey")
+  push(tab, 6s)
+  for (width, height) in [(1280, 800), (800, 380), (390, 800), (360, 640)] {
+    tab.resize(width, height)
+    (side, verdict) = (tab.bounding_box(css(".section")), tab.bounding_box(css(".verdict")))
+    expect side.height > 100.0 and side.y + side.height <= verdict.y
+    expect verdict.y + verdict.height <= F64(height) and not tab.overflows_horizontally(css("html"))
+  }
+}
+
+test "an Enter that's still held when the leaf comes off doesn't answer for the player" {
+  set_time_limit(120s)
+  tab = open_bench()
+  tab.click("honey")
+  tab.focus("Push the blade")
+  tab.key_down("enter")
+  wait(6s)
+  tab.key_repeat("enter")
+  tab.key_up("enter")
+  expect tab.is_visible("It tore off short")
+  tab.press("enter")
+  expect tab.is_visible("Hold to push") and tab.is_focused("Push the blade")
 }

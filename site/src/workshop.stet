@@ -5,7 +5,6 @@ import ./rules/designs { Design }
 import ./rules/draft { Draft }
 import ./rules/job { Job, Key }
 import ./rules/peel { Progress }
-import ./rules/split { Split }
 
 pub const most_designs = 4
 
@@ -132,15 +131,18 @@ fn Workshop.objection(self, shown: Workshop, seen: Job) -> Refusal? {
   if self != shown or current != seen { :behind } else { none }
 }
 
-fn serial_of(job: Job) -> u32 { job.own?.serial else panic("the five lanterns can't be changed") }
+fn serial_of(job: Job) -> u32 {
+  job.own?.serial else panic("the five lanterns can't be changed")
+}
 
 fn Workshop.change_design(edit self, shown: Workshop, draft: Draft, seen: Job) -> Refusal? {
   proved require draft.seen == seen
   spec own = draft.to_own(serial_of(seen))
-  claim (result is none)
-    == ((old self).objection(shown, seen) is none and own is not none)
+  claim (result is none) == ((old self).objection(shown, seen) is none and own is not none)
   claim if result is not none { identical(self, old self) }
-  claim every key: Key { key == seen.key() or @started(key) == (old self).started(key) }
+  claim every key: Key {
+    key == seen.key() or @started(key) == (old self).started(key)
+  }
 
   // The lantern gets the draft's name and bands. It keeps its block, its difficulty, and the leaf
   // of each pane that's still in the draft.
@@ -166,7 +168,9 @@ fn Workshop.change_design(edit self, shown: Workshop, draft: Draft, seen: Job) -
 fn Workshop.delete_design(edit self, shown: Workshop, seen: Job) -> Refusal? {
   claim result == (old self).objection(shown, seen)
   claim if result is none { @started(seen.key()) is none } else { identical(self, old self) }
-  claim every key: Key { key == seen.key() or @started(key) == (old self).started(key) }
+  claim every key: Key {
+    key == seen.key() or @started(key) == (old self).started(key)
+  }
 
   if @objection(shown, seen) is some(refusal) { return refusal }
   serial = serial_of(seen)
@@ -202,9 +206,9 @@ pub fn begin_leaf(progress: Progress) -> Bool {
   })
 }
 
-pub fn lift(split: Split) {
+pub fn lift(ended: Progress) {
   key = @job.key()
-  @saved.change(it => it.work(key, (edit current) => current.lift(split)))
+  @saved.change(it => it.work(key, (edit current) => current.lift(ended.split, marks: ended.marks)))
 }
 
 pub fn choose(pane: Int) {

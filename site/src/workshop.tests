@@ -1,5 +1,8 @@
+import json
 import test_tabs { BrowserTab, css, role, wait }
 import ./playing { open_bench, open_page, push }
+import ./rules/samples { flat_block }
+import ./rules/sheet { Sheet }
 
 with test_tabs
 
@@ -112,4 +115,33 @@ test "a tab that missed a change of lantern keeps its leaf with the lantern that
   tab.click(role(:tab, "Ember"))
   wait(1s)
   expect tab.is_visible("It tore off short") and tab.is_visible("Block 1 · 50 layers left")
+}
+
+// This is written out as the page saved it then, with a leaf set, one loose and one under way.
+test "a save from before there were designs still loads" {
+  set_time_limit(120s)
+  (block, leaf) = (flat_block(), Sheet.even(12))
+  begun = Sheet.of((column, _) => if column < 2 { 8 } else { 0 })
+  ember = json.fill(
+    `{"design":"ember","block":?,"blocks_used":2,"panes":[?,null,null,null],"chosen":1,"loose":?}`,
+    block,
+    leaf,
+    leaf,
+  )
+
+  tide = json.fill(
+    `{"design":"tide","block":?,"blocks_used":1,"panes":[null,null,null,null,null],"chosen":0,"progress":{"split":{"block":?,"leaf":?,"front":?,"reached":2},"marks":[]}}`,
+    block,
+    block,
+    begun,
+    List.filled(24, 42),
+  )
+
+  tab = open_bench()
+  tab.store(:local, "workshop", "\{\"design\":\"ember\",\"jobs\":[{ember},{tide}]}")
+  tab.reload()
+  expect tab.is_visible(role(:tab, "Ember ★ 3/12")) and tab.is_visible("Block 2 · 50 layers left")
+  expect tab.texts(css(".figures")) == ["0% honey · covers 100% of the pane"]
+  tab.click(role(:tab, "Tide"))
+  expect tab.texts(css("li[aria-current=true]")) == ["8"] and tab.is_disabled("aqua")
 }

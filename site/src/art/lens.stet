@@ -1,8 +1,11 @@
 // Turns columns and heights into points of the side view.
 import ../rules/peel { Peel, breaking_strain }
 import ../rules/sheet { columns }
-import ./easel { Easel, Point }
+import ./easel { Easel, Point, mix }
 import ./profile { Camera }
+
+// This many pixels are kept clear over the leaf.
+const top_margin = 6.0
 
 pub data Lens {
   left: F64,
@@ -13,21 +16,26 @@ pub data Lens {
   scale: F64,
   tip: F64,
   strain: F64,
-  // How many pixels the whole leaf has risen since it came free.
-  float: F64,
+  // The most that the leaf can rise, in pixels, and stay in the picture.
+  headroom: F64,
+  // This goes from 0 to 1 as a leaf that has come free straightens out.
+  freedom: F64,
 }
 
 pub fn Lens.new(easel: Easel, camera: Camera, peel: Peel, seconds_free: F64) -> Lens {
   frame = easel.block_frame()
+  layer_height = easel.height / (camera.top - camera.bottom)
+  peak = peel.split.block.surface.points.max() else panic("a sheet has points")
   Lens {
     left: frame.left,
     column_width: frame.width / F64(columns),
-    layer_height: easel.height / (camera.top - camera.bottom),
+    layer_height,
     top_height: camera.top,
     scale: (easel.width / 900.0).clamp(0.6, 1.25),
     tip: peel.tip(),
     strain: F64(peel.strain) / F64(breaking_strain),
-    float: seconds_free * seconds_free * easel.height * 1.4,
+    headroom: max((camera.top - F64(peak)) * layer_height - top_margin, 0.0),
+    freedom: min(seconds_free / 0.6, 1.0),
   }
 }
 
@@ -39,7 +47,8 @@ pub fn Lens.at(self, column: F64, height: F64) -> Point {
 pub fn Lens.lift(self, column: F64) -> F64 {
   behind = max(@tip - column, 0.0) * @column_width / @scale
   reach = 66.0 - 22.0 * @strain
-  @scale * (42.0 + 10.0 * @strain) * behind * behind / (behind * behind + reach * reach) + @float
+  bend = behind * behind / (behind * behind + reach * reach)
+  min(@scale * (42.0 + 10.0 * @strain), @headroom) * mix(bend, 1.0, @freedom)
 }
 
 pub fn Lens.lifted(self, column: F64, height: F64) -> Point {

@@ -6,14 +6,14 @@ import ./course { surface_height }
 import ./designs { Design }
 import ./grade { Grade, grade, share_matching }
 import ./own { Own }
-import ./peel { Peel, Progress }
+import ./peel { Mark, Peel, Progress }
 import ./quarry { cut_block, cut_own_block }
 import ./sheet { Sheet, area }
 import ./split { Split, starts_level }
 
 // For a lantern of the player's `own`, `design` is just its difficulty. `progress` is a leaf that's
 // under way, as it was at the last pause. `loose` is one that has come off the block, and has yet
-// to be set or thrown away.
+// to be set or thrown away, and `finished` is the crack that freed it, which older saves lack.
 pub type Job {
   pub readonly design: Design,
   pub readonly own: Own? = none,
@@ -23,9 +23,11 @@ pub type Job {
   pub readonly chosen: Int = 0,
   pub readonly progress: Progress? = none,
   pub readonly loose: Sheet? = none,
+  pub readonly finished: Progress? = none,
 }
   claim @panes.size == (@own?.panes.size else @design.panes().size) and 0 <= @chosen < @panes.size
   claim if @progress is some(begun) { begun.split.block == @block and @loose is none }
+  claim if @finished is some(ended) { @loose == ended.split.leaf }
 
 pub Job is Json
 
@@ -130,9 +132,10 @@ pub fn Job.keep_progress(edit self, take progress: Progress) {
 }
 
 // Takes a leaf off the block.
-pub fn Job.lift(edit self, split: Split) {
+pub fn Job.lift(edit self, split: Split, marks: [Mark] = []) {
   spec is_lifted = old @accepts(split)
   claim if is_lifted { @loose == split.leaf } else { identical(self, old self) }
+  claim if is_lifted { @finished == Progress { split, marks } }
   claim if is_lifted {
     every at in 0..area {
       @block.surface.points[at] + split.leaf.points[at] == (old @block).surface.points[at]
@@ -143,22 +146,37 @@ pub fn Job.lift(edit self, split: Split) {
     @block.flaws == (old @block).flaws.filter(flaw => reaches_under(flaw, @block.surface))
   }
 
-  claim identical(self, Job { ..old self, block: @block, progress: @progress, loose: @loose })
+  claim identical(self, Job {
+    ..old self,
+    block: @block,
+    progress: @progress,
+    loose: @loose,
+    finished: @finished,
+  })
 
   if not @accepts(split) { return }
   @progress = none
   @block = split.remainder()
   @loose = split.leaf
+  @finished = Progress { split, marks }
 }
 
 // Sets the loose leaf in the chosen pane, and moves on to the pane that most needs work.
 pub fn Job.set_leaf(edit self) {
-  claim identical(self, Job { ..old self, panes: @panes, chosen: @chosen, loose: none })
+  claim identical(self, Job {
+    ..old self,
+    panes: @panes,
+    chosen: @chosen,
+    loose: none,
+    finished: none,
+  })
+
   claim every pane in 0..@panes.size {
     is_set = pane == old @chosen and old @loose is not none
     @panes[pane] == if is_set { old @loose } else { (old @panes)[pane] }
   }
 
+  @finished = none
   leaf = @loose.take() else return
   @panes[@chosen] = leaf
   @chosen = @neediest_pane()
@@ -180,8 +198,9 @@ fn Job.true_color(self, pane: Int) -> Int { @grade_of(pane)?.true_color else -1 
 
 // The layers of a leaf that's thrown away don't go back into the block.
 pub fn Job.discard_leaf(edit self) {
-  claim identical(self, Job { ..old self, loose: none })
+  claim identical(self, Job { ..old self, loose: none, finished: none })
 
+  @finished = none
   @loose = none
 }
 
