@@ -4,67 +4,47 @@ import math { pi, tau }
 import ../rules/bands { Bands }
 import ../rules/colors { color_of }
 import ../rules/course { advised_tilt, thickness_ahead, tip_height, warning_strain }
-import ../rules/peel { Cause, Mark, Peel, Tilt }
-import ../rules/sheet { Layers, columns }
-import ./easel { Point, fill_disc, fill_shape, glow, mix, stroke_line }
+import ../rules/peel { Peel, Tilt }
+import ../rules/sheet { Layers }
+import ./easel { Point, fill_disc, fill_shape, glow, stroke_line }
 import ./lens { Lens }
-import ./profile { Slice }
 
-// These are in pixels at a scale of 1. The lead is how far the crack runs ahead of the blade.
+// These are in pixels at a scale of 1. The lead is how far the crack runs ahead of the blade, and
+// the pivot is how far behind its point the blade rocks.
 const lead = 26.0
-const point_length = 74.0
-const shank_width = 7.0
+const bevel = 60.0
+const pivot = 130.0
+const length = 340.0
+const half_thickness = 6.0
 
-const widest_rock = 0.2
+const widest_rock = 0.09
 
 // The angle is at its greatest in the middle of an upward or a downward beat.
 fn rock_angle(peel: Peel) -> F64 {
   ((F64(peel.clock) / F64(peel.beat) - 0.5) * pi / 2.0).sin_full_range() * widest_rock
 }
 
-// The shank is springy, and follows the gap under the leaf. Only its point rocks.
-pub fn draw_blade(pen: CanvasRenderingContext2D, lens: Lens, peel: Peel, profile: [Slice]) {
-  tip = tip_height(peel.split) else return
-  heel_column = lens.tip - (lead + point_length) * lens.scale / lens.column_width
-  heel = in_the_gap(lens, heel_column, F64(tip))
-  var shank = [heel].list()
-  for back in 1..=80 {
-    column = heel_column - F64(back * 2)
-    floor = floor_near(profile[..peel.split.reached], column) else F64(tip)
-    shank.push(in_the_gap(lens, column, mix(F64(tip), floor, min(F64(back) / 8.0, 1.0))))
-  }
-
-  pen.line_join = :round
-  stroke_line(pen, shank, "#77828f", shank_width * lens.scale)
-  stroke_line(pen, shank, "#c3ccd6", 2.0 * lens.scale)
+// The blade is straight and stiff, and rocks as a whole. It fades toward its handle, so that it
+// doesn't hide the steps that the crack has taken.
+pub fn draw_blade(pen: CanvasRenderingContext2D, lens: Lens, peel: Peel) {
+  height = tip_height(peel.split) else return
+  tip = lens.at(lens.tip, F64(height))
+  gap = lens.lift(lens.tip - (lead + bevel) * lens.scale / lens.column_width)
   pen.save()
-  pen.translate(heel.x, heel.y)
-  pen.rotate(0.08 - rock_angle(peel))
+  pen.translate(tip.x - (lead + pivot) * lens.scale, tip.y - gap * 0.35)
+  pen.rotate(-rock_angle(peel))
   pen.scale(lens.scale, lens.scale)
-  for (side, color) in [(-8.0, "#f1f5f9"), (8.0, "#98a4b3")] {
-    pen.fill_style = color
-    corners = [(-4.0, 0.0), (-4.0, side * 0.45), (16.0, side), (point_length, 0.0)]
+  tail = pivot - length
+  for (side, color) in [(-half_thickness, "241 245 249"), (half_thickness, "152 164 179")] {
+    steel = pen.create_linear_gradient(tail, 0, 0, 0)
+    steel.add_color_stop(0, "rgb({color} / 0)")
+    steel.add_color_stop(1, "rgb({color})")
+    pen.fill_style = steel
+    corners = [(tail, 0.0), (tail, side), (pivot - bevel, side), (pivot, 0.0)]
     fill_shape(pen, corners.map(((x, y)) => Point { x, y }))
   }
 
   pen.restore()
-}
-
-fn in_the_gap(lens: Lens, column: F64, floor: F64) -> Point {
-  point = lens.at(column, floor)
-  Point { x: point.x, y: point.y - lens.lift(column) * 0.45 }
-}
-
-// The average height of the crack round this column, so that the shank bends gently over steps.
-fn floor_near(opened: [Slice], column: F64) -> F64? {
-  if opened.is_empty() { return none }
-  middle = column.to_int_clamped(-columns, columns)
-  var total = 0
-  for offset in 0..16 {
-    total += opened[(middle + offset).clamp(0, opened.size - 1)].floor
-  }
-
-  F64(total) / 16.0
 }
 
 // A fork shows the three ways that a push can go, and an arrow shows which it would take now. On a
@@ -131,34 +111,4 @@ fn draw_strain(pen: CanvasRenderingContext2D, lens: Lens, tip: Point, is_high: B
     pen.line_width = width
     pen.stroke()
   }
-}
-
-table label_for(cause: Cause) -> Str {
-  :steered(:up)    => "↑"
-  :steered(_)      => "↓"
-  :slipped         => "slip"
-  :struck(:garnet) => "garnets"
-  :struck(:bubble) => "bubbles"
-}
-
-// Each change of layer is labeled with its cause.
-pub fn draw_marks(pen: CanvasRenderingContext2D, lens: Lens, peel: Peel, profile: [Slice]) {
-  pen.font = "600 {(13.0 * max(lens.scale, 0.8)).round()}px system-ui, sans-serif"
-  pen.text_align = :center
-  for i, mark in peel.marks {
-    if is_labeled_already(mark, peel.marks[..i]) { continue }
-    depth = if mark.cause is :struck(_) { 2.4 } else { 1.0 }
-
-    // Bubbles are named a line lower than garnets, since both can be met in one column.
-    line = if mark.cause == :struck(:bubble) { 2.0 } else { 1.0 }
-    at = lens.at(F64(mark.column), F64(profile[mark.column].floor) - depth)
-    pen.fill_style = if mark.cause is :steered(_) { "#f3e9d8" } else { "#ff9184" }
-    pen.fill_text(label_for(mark.cause), at.x, at.y + 13.0 * line)
-  }
-}
-
-// A flaw can be struck again within its own four columns, and one word has to do for both.
-fn is_labeled_already(mark: Mark, earlier: [Mark]) -> Bool {
-  mark.cause is :struck(_)
-    and earlier.any(other => other.cause == mark.cause and mark.column - other.column < 4)
 }

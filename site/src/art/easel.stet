@@ -37,6 +37,13 @@ pub fn Frame.place(self, unit: Point) -> Point {
   Point { x: @left + unit.x * @width, y: @top + unit.y * @height }
 }
 
+pub fn Frame.bottom(self) -> F64 { @top + @height }
+
+// Whether one is over or under some part of the other.
+pub fn Frame.is_in_line_with(self, other: Frame) -> Bool {
+  @left < other.left + other.width and other.left < @left + @width
+}
+
 pub fn mix(from: F64, to: F64, share: F64) -> F64 { from + (to - from) * share }
 
 // A number from 0 to 1 that looks random, and is always the same for the same pair.

@@ -1,6 +1,6 @@
 // Turns columns and heights into points of the side view.
 import ../rules/peel { Peel, breaking_strain }
-import ../rules/sheet { columns }
+import ../rules/sheet { Column, columns }
 import ./easel { Easel, Point, mix }
 import ./profile { Camera }
 
@@ -8,6 +8,8 @@ import ./profile { Camera }
 const top_margin = 6.0
 
 pub data Lens {
+  width: F64,
+  height: F64,
   left: F64,
   column_width: F64,
   layer_height: F64,
@@ -27,6 +29,8 @@ pub fn Lens.new(easel: Easel, camera: Camera, peel: Peel, seconds_free: F64) -> 
   layer_height = easel.height / (camera.top - camera.bottom)
   peak = peel.split.block.surface.points.max() else panic("a sheet has points")
   Lens {
+    width: easel.width,
+    height: easel.height,
     left: frame.left,
     column_width: frame.width / F64(columns),
     layer_height,
@@ -41,6 +45,11 @@ pub fn Lens.new(easel: Easel, camera: Camera, peel: Peel, seconds_free: F64) -> 
 
 pub fn Lens.at(self, column: F64, height: F64) -> Point {
   Point { x: @left + column * @column_width, y: (@top_height - height) * @layer_height }
+}
+
+// The column that's nearest to this place across the picture.
+pub fn Lens.column_at(self, x: F64) -> Column {
+  ((x - @left) / @column_width).floor().to_int_clamped(0, columns - 1)
 }
 
 // How many pixels the leaf has been prized up at this column. Strain bends it more sharply.

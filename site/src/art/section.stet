@@ -6,9 +6,10 @@ import ../rules/colors { color_of }
 import ../rules/peel { Peel }
 import ../rules/sheet { columns }
 import ../rules/threat { threat_of }
-import ./blade { draw_aim, draw_blade, draw_marks }
+import ./blade { draw_aim, draw_blade }
 import ./easel { Easel, Point, add_line, fill_shape, scatter, stroke_line }
 import ./flaws { Grain, draw_grains }
+import ./labels { draw_labels }
 import ./lens { Lens }
 import ./profile { Camera, Slice, guide_of, has_in_frame, profile_of }
 
@@ -24,12 +25,12 @@ pub fn draw_section(easel: Easel, camera: Camera, peel: Peel, wanted: Bands, sec
     if F64(flaw.heights.last + 1) > camera.bottom { draw_flaw(pen, lens, flaw, peel, profile) }
   }
 
-  draw_guide(pen, lens, guide_of(profile, wanted), wanted)
+  guide = guide_of(profile, wanted)
+  draw_guide(pen, lens, guide, wanted)
   draw_leaf(pen, lens, profile[..peel.split.reached])
-  draw_marks(pen, lens, peel, profile)
-  if peel.split.is_over() { return }
-  draw_blade(pen, lens, peel, profile)
-  draw_aim(pen, lens, peel, wanted)
+  if not peel.split.is_over() { draw_blade(pen, lens, peel) }
+  draw_labels(pen, lens, peel.marks, profile, guide)
+  if not peel.split.is_over() { draw_aim(pen, lens, peel, wanted) }
 }
 
 // A stepped line along the block, at each column's height.
