@@ -105,7 +105,23 @@ canvas.lantern {
 
 .shelf {
   min-width: 0;
-  margin: 0 auto 0 24px;
+  gap: 0;
+  margin: 0 auto 0 16px;
+}
+
+/* A tab's focus ring is drawn inside it, so its name needs room on either side. */
+.shelf [role="tab"] {
+  padding-inline: 10px;
+}
+
+/* All six tabs stay in sight, so where there's less room each one's stars go under its name. */
+@media (width < 1100px) {
+  .shelf [role="tab"] {
+    flex-direction: column;
+    justify-content: center;
+    gap: 0;
+    line-height: 1.15;
+  }
 }
 
 /* The title and the finale each fill the window, with a lantern beside some words. */
@@ -229,6 +245,12 @@ dialog.showcase.editor {
   :root {
     --controls-height: 106px;
   }
+
+  .shelf [role="tab"] {
+    flex: 1 0 auto;
+    padding-inline: 5px;
+    font-size: 0.8rem;
+  }
 }
 
 /* A phone on its side has room for just one row over the bench. */
@@ -252,7 +274,7 @@ dialog.showcase.editor {
   .shelf {
     order: 0;
     width: auto;
-    margin-inline: 16px auto;
+    margin-inline: 8px auto;
   }
 
   .bench {

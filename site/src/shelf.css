@@ -31,6 +31,10 @@
   font: 0.82rem var(--font-sans);
 }
 
+.designs :not(.tool) + .tool {
+  grid-column-start: 1;
+}
+
 .designs span {
   overflow: hidden;
   text-overflow: ellipsis;

@@ -1,5 +1,8 @@
+import json
 import test_tabs { css, role, wait }
 import ./playing { open_bench, open_designs, push }
+import ./rules/apprentice { peel_leaf }
+import ./rules/job { Job }
 import ./rules/own { Own }
 import ./rules/samples { dusk, own_design, own_job }
 
@@ -51,4 +54,24 @@ test "a leaf that's under way doesn't strand a tab that's taken to a bare bench"
   wait(200ms)
   tab.key_up("space")
   expect tab.is_visible("Lanterns of your own") and tab.is_enabled(role(:tab, "Ember"))
+}
+
+test "all six tabs are in sight on a small screen, stars and all, with room for a focus ring" {
+  set_time_limit(120s)
+  var jobs = Design.all.map(design => Job(design))
+  for edit job in jobs {
+    job.lift(peel_leaf(job.block, job.wanted(), 1))
+    job.set_leaf()
+  }
+
+  tab = open_bench()
+  tab.store(:local, "workshop", json.fill(`{"jobs":?}`, jobs))
+  tab.reload()
+  for (width, height) in [(800, 380), (390, 800), (360, 640), (900, 700), (1100, 700)] {
+    tab.resize(width, height)
+    expect not tab.overflows_horizontally(css(".shelf"))
+    last = tab.bounding_box(css(".shelf > :nth-child(5)"))
+    stars = tab.bounding_box(css(".shelf > :nth-child(5) .tally"))
+    expect stars.x + stars.width + 4.0 <= last.x + last.width
+  }
 }

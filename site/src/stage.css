@@ -30,7 +30,7 @@ figcaption {
   z-index: 1;
   top: 8px;
   left: 12px;
-  width: 10%;
+  width: calc(12% - 18px);
   margin: 0;
   color: var(--faint);
   font-size: 0.72rem;
@@ -44,19 +44,30 @@ figcaption {
 }
 
 @media (width < 860px) {
-  figcaption {
+  .plan figcaption {
     top: 4px;
     width: auto;
   }
 
   .plan canvas {
-    top: 14px;
-    height: calc(100% - 14px);
+    top: 20px;
+    height: calc(100% - 20px);
   }
 }
 
 @media (width < 600px) {
   .stage {
-    grid-template-rows: minmax(0, 1fr) minmax(0, 2fr);
+    grid-template-rows: minmax(0, 4fr) minmax(0, 7fr);
+  }
+
+  /* There's no margin for a caption beside the block, so each has a strip over its picture. */
+  .stage figcaption {
+    top: 4px;
+    width: auto;
+  }
+
+  .stage canvas {
+    top: 24px;
+    height: calc(100% - 24px);
   }
 }

@@ -182,3 +182,26 @@ test "the arrow's fork shows the way to the band of the next column, in its colo
     expect side_colors(tab, down, 62, 65).has(lemon) == is_lit
   }
 }
+
+test "on a short screen, the leaf's top stays in the picture as it rises and once it's free" {
+  set_time_limit(120s)
+  tab = open_bench()
+  tab.resize(800, 380)
+  put_on_bench(tab, flat_block())
+  for time in [4s, 6s] {
+    push(tab, time)
+    var colors = List<Rgb>()
+    for step in 0..20 { colors.append(side_colors(tab, F64(step) / 100.0, 5, 6)) }
+    expect colors.has(apricot) and colors[0] != apricot
+  }
+}
+
+test "on a narrow screen, each caption is clear of its picture" {
+  set_time_limit(120s)
+  tab = open_bench()
+  tab.resize(390, 800)
+  for figure in [".plan", ".section"] {
+    caption = tab.bounding_box(css("{figure} figcaption"))
+    expect caption.y + caption.height + 4.0 <= tab.bounding_box(css("{figure} canvas")).y
+  }
+}
