@@ -10,7 +10,7 @@ import ./finale { Finale }
 import ./gauges { Chart, Controls }
 import ./lantern_view { Lantern, Preview }
 import ./panes { Panes, Stock }
-import ./rules/draft { Draft }
+import ./rules/draft { Draft, has_a_leaf }
 import ./rules/job { Job }
 import ./shelf { BareBench, OwnShelf, Shelf }
 import ./sounds
@@ -18,6 +18,13 @@ import ./stage { Stage }
 import ./title { Title }
 import ./verdict { Verdict }
 import ./workshop
+
+// Nothing that the player has made is taken out of a design, or deleted with it, unasked.
+claim before workshop.delete_design(_) { dialog.confirm returned true }
+
+claim before Draft.remove_pane(draft, pane) {
+  not has_a_leaf(draft, pane) or dialog.confirm returned true
+}
 
 // The finale keeps the lantern that it opened with, whatever another tab puts on the bench.
 type Overlay = title | finale(Job) | editor(Draft)

@@ -20,7 +20,7 @@ type Workshop {
 }
   claim every kept in @jobs { kept.own is none }
   claim every serial, kept in @own_jobs { kept.key() == :own(serial) and serial <= @designs_made }
-  claim @own_jobs.size <= most_designs
+  claim @own_jobs.size <= most_designs and (@own_jobs.is_empty() or @own_jobs.has(@own_serial))
 
 Workshop is Json
 
@@ -91,6 +91,7 @@ pub type Refusal = outside_limits | no_room | under_way | awaiting_verdict | beh
 
 // `shown` is the workshop as this tab last heard of it.
 fn Workshop.add_design(edit self, shown: Workshop, draft: Draft) -> Refusal? {
+  require @designs_made < u32.max_value()
   spec serial = old @designs_made + 1
   claim (result is none)
     == (old self == shown and old @own_jobs.size < 4 and draft.to_own(serial) is not none)
@@ -112,8 +113,8 @@ fn Workshop.add_design(edit self, shown: Workshop, draft: Draft) -> Refusal? {
   is_bench_free = @on_bench()?.progress is none
   @designs_made = own.serial
   @own_jobs[own.serial] = Job.of_own(own, draft.difficulty)
-  if is_bench_free { @take_up(:own(own.serial)) }
   if @own_jobs.size == 1 { @own_serial = own.serial }
+  if is_bench_free { @take_up(:own(own.serial)) }
   none
 }
 

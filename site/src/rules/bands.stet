@@ -27,7 +27,14 @@ pub fn Bands.index_at(self, column: Column) -> Int {
   column * @layers.size / columns
 }
 
-pub fn Bands.at(self, column: Column) -> Band { @layers[@index_at(column)] }
+pub fn Bands.at(self, column: Column) -> Band {
+  claim every band, thickness in @layers {
+    length = columns / @layers.size
+    if band * length <= column < (band + 1) * length { result == thickness }
+  }
+
+  @layers[@index_at(column)]
+}
 
 pub fn Bands.thickest(self) -> Band {
   claim @layers.has(result) and every band in @layers { band <= result }

@@ -23,6 +23,12 @@ pub type Draft {
         and every earlier in 0..at { @panes[earlier].origin != origin }
     }
   }
+  // Only removing a pane parts it from its leaf.
+  claim every method except [remove_pane] {
+    @seen == old @seen
+      and @panes.size >= old @panes.size
+      and every at, pane in old @panes { @panes[at].origin == pane.origin }
+  }
 
 // Every band is a layer from the last, so that a first design is as kind as it's handsome.
 const aurora: List<List<Band>> = [
@@ -54,7 +60,18 @@ pub fn Draft.bands(self) -> List<Bands> { @panes.map(pane => pane.bands) }
 
 pub fn Draft.origins(self) -> List<Int?> { @panes.map(pane => pane.origin) }
 
-pub fn Draft.leaf_in(self, pane: Int) -> Sheet? { (try @seen).panes[try @panes[pane].origin] }
+pub spec fn has_a_leaf(draft: Draft, pane: Int) -> Bool {
+  draft.seen is some(job)
+    and draft.panes.get(pane)?.origin is some(was)
+    and job.panes.get(was) is some(some(_))
+}
+
+pub fn Draft.leaf_in(self, pane: Int) -> Sheet? {
+  require 0 <= pane < @panes.size
+  claim (result is not none) == has_a_leaf(self, pane)
+
+  (try @seen).panes[try @panes[pane].origin]
+}
 
 pub fn Draft.add_pane(edit self) {
   claim @seen == old @seen and @panes == old @panes + [DraftPane { bands: added_bands }]
@@ -87,9 +104,6 @@ pub fn Draft.remove_band(edit self, pane: Int) {
 }
 
 fn Draft.set_bands(edit self, pane: Int, take layers: List<Band>) {
-  require 0 <= pane < @panes.size
-  claim @seen == old @seen and @origins() == old @origins()
-
   @panes[pane].bands = Bands { layers }
 }
 
