@@ -227,6 +227,11 @@ test "removing a pane that holds a leaf asks first, and the rest keep their own"
   }
 
   // Nothing goes until it's saved.
+  for target in ["Add a pane", "Remove pane 4", "Remove it", "Add a pane", "Remove pane 5"] {
+    tab.click(target)
+  }
+
+  expect tab.count(css("dialog li")) == 4 and tab.count(css(".band:focus")) == 1
   tab.click("Cancel")
   expect grades(tab) == ["100%", "90%", "80%", "70%", "60%"]
   tab.click("Change design")
@@ -351,4 +356,12 @@ test "a tab that has missed a change doesn't begin a leaf for the old bands" {
   expect tab.is_enabled("Change design") and tab.count(css("li[aria-current=true]")) == 0
   push(tab, 300ms)
   expect tab.texts(css("li[aria-current=true]")) == ["10"]
+}
+
+test "the editor survives someone who presses things at random" {
+  set_time_limit(180s)
+  tab = open_designs([five_set_panes()])
+  tab.set_frame_rate(2)
+  tab.click("Change design")
+  tab.run_random_steps(40)
 }

@@ -11,12 +11,14 @@
 }
 
 .designs button {
+  flex-direction: column;
   gap: 0;
-  padding: 0 8px;
+  min-height: 36px;
+  padding: 0 6px;
   border: 1px solid var(--rule);
   background: none;
   color: inherit;
-  font: 1rem var(--font-heading);
+  font: 1rem / 1.1 var(--font-heading);
 }
 
 .designs button[aria-pressed="true"] {
@@ -25,7 +27,9 @@
 }
 
 .designs .tool {
-  gap: 6px;
+  flex-direction: row;
+  gap: 4px;
+  padding: 0;
   border-style: dashed;
   color: var(--faint);
   font: 0.82rem var(--font-sans);
@@ -36,6 +40,7 @@
 }
 
 .designs span {
+  max-width: 100%;
   overflow: hidden;
   text-overflow: ellipsis;
 }

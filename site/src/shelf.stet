@@ -56,6 +56,7 @@ pub view OwnShelf(on.design: Draft) {
   <div class="designs" role="group" aria-label="Your designs">
     for job in workshop.own_jobs key job.own?.serial {
       <button
+        data-tip={job.title()}
         aria-pressed={job.key() == workshop.job.key()}
         disabled={bench.is_busy}
         on.click={workshop.take_up(job.key())}

@@ -1,5 +1,5 @@
 import json
-import test_tabs { css, role, wait }
+import test_tabs { BrowserTab, css, role, wait }
 import ./playing { open_bench, open_designs, push }
 import ./rules/apprentice { peel_leaf }
 import ./rules/job { Job }
@@ -74,4 +74,46 @@ test "all six tabs are in sight on a small screen, stars and all, with room for 
     stars = tab.bounding_box(css(".shelf > :nth-child(5) .tally"))
     expect stars.x + stars.width + 4.0 <= last.x + last.width
   }
+}
+
+fn filled(take job: Job) -> Job {
+  while not job.is_complete() {
+    if job.is_block_spent() { job.replace_block() }
+    job.lift(peel_leaf(job.block, job.wanted(), 0))
+    job.set_leaf()
+  }
+
+  job.replace_block()
+  job
+}
+
+// Every lantern is full, and each design has eight panes of five bands.
+fn open_fullest_workshop() -> BrowserTab {
+  designs = List.filled_by(4, at => {
+    own = own_design(List.filled(8, [20, 17, 14, 17, 20]), serial: u32(at + 1))
+    (at + 1, filled(Job.of_own(Own { ..own, name: "W".repeat(23) + "{at}" }, :carnival)))
+  })
+
+  tab = open_bench()
+  tab.store(
+    :local,
+    "workshop",
+    json.fill(
+      `{"jobs":?,"own_jobs":?,"designs_made":4,"is_on_own":true,"own_serial":4}`,
+      Design.all.map(design => filled(Job(design))),
+      designs,
+    ),
+  )
+  tab.reload()
+  tab
+}
+
+test "the fullest workshop loads, can be peeled in, and takes a fifth of the browser's room at most" {
+  set_time_limit(240s)
+  tab = open_fullest_workshop()
+  expect tab.count(css(".designs .tally")) == 4 and tab.count(css(".panes .stars")) == 8
+  push(tab, 500ms)
+  tab.reload()
+  expect tab.is_disabled("Change design") and tab.has_text(css(".stock"), "110 layers left")
+  expect (tab.stored(:local, "workshop")?.size else panic("nothing is saved")) < 1_000_000
 }

@@ -30,7 +30,7 @@ figcaption {
   z-index: 1;
   top: 8px;
   left: 12px;
-  width: calc(12% - 18px);
+  width: 10%;
   margin: 0;
   color: var(--faint);
   font-size: 0.72rem;
@@ -44,6 +44,10 @@ figcaption {
 }
 
 @media (width < 860px) {
+  figcaption {
+    width: calc(12% - 18px);
+  }
+
   .plan figcaption {
     top: 4px;
     width: auto;
