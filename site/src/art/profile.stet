@@ -58,6 +58,10 @@ pub fn framing(split: Split, wanted: Bands) -> Camera {
   heights = split.front.filter_map(height => height)
   lowest = min(deepest, heights.min() else deepest)
   top = max(surface_height(split.block, 0) + 1, max(peak, heights.max() else peak))
+  prove every lane in 0..lanes {
+    if split.front[lane] is some(height) { heights.has(height) and lowest <= height <= top }
+  }
+
   bottom = F64(lowest - 3) - 0.5
   Camera { bottom, top: F64(top) + (F64(top) - bottom) * 0.25 }.widened(lowest - 3, top + 3)
 }
