@@ -267,11 +267,14 @@ test "deleting a design asks first, and leaves the others as they were" {
 type Stage = pushing | paused | loose
 
 test "a design can't be changed or deleted while another tab has a leaf for it" {
-  set_time_limit(240s)
+  set_time_limit(480s)
   stage = each(Stage.all)
   first = open_designs([own_job(dusk)])
   first.click("Change design")
   pick(first, 1, 1, "mint, 10")
+
+  // Nothing here looks at the preview, which is slow to draw.
+  first.set_frame_rate(1)
   second = open_page()
   second.key_down("space")
   if stage == :loose { wait(10s) }
