@@ -140,3 +140,34 @@ test "the chosen pane stays chosen when an earlier one goes, and else the needie
     expect job.wanted().at(0) == wanted
   }
 }
+
+// The third of five panes held a leaf of 9 layers, and its next has been set or thrown away.
+fn after_a_choice(is_set: Bool) -> Job {
+  var job = own_job(own_design([[3], [4], [5], [6], [7]]), leaves: [none, none, Sheet.even(9)])
+  job.choose(2)
+  job.lift(peel_leaf(job.block, job.wanted(), 1))
+  if is_set { job.set_leaf() } else { job.discard_leaf() }
+  job
+}
+
+fn take_back_without(edit job: Job, pane: Int) {
+  var draft = Draft.of(job)
+  draft.remove_pane(pane)
+  save(edit job, draft)
+  job.take_back()
+}
+
+test "the last choice follows its pane when an earlier one is removed" {
+  var job = after_a_choice(each(true, false))
+  take_back_without(edit job, 0)
+  expect job.loose == Sheet.even(5) and job.chosen == 1
+  expect job.panes == [none, Sheet.even(9), none, none]
+}
+
+test "a leaf that was set goes with its pane, and one that was thrown away can still come back" {
+  is_set = each(true, false)
+  var job = after_a_choice(is_set)
+  take_back_without(edit job, 2)
+  expect job.loose == if is_set { none } else { Sheet.even(5) }
+  expect job.chosen == 0 and job.panes == [none, none, none, none]
+}

@@ -11,9 +11,24 @@ import ./quarry { cut_block, cut_own_block }
 import ./sheet { Sheet, area }
 import ./split { Split, starts_level }
 
+// What became of a leaf. One that was set is in its pane, so just the leaf that it replaced is
+// here.
+pub type Fate = set(replaced: Sheet?) | thrown_away(leaf: Sheet)
+Fate is Json
+
+// A verdict that can be taken back: the pane that was chosen, and the crack that freed the leaf.
+pub data Choice { pane: Int, fate: Fate, finished: Progress? }
+Choice is Json
+
+// A leaf that's under way, and the pane that it was begun for.
+pub data Begun { pane: Int, progress: Progress }
+Begun is Json
+
 // For a lantern of the player's `own`, `design` is just its difficulty. `progress` is a leaf that's
 // under way, as it was at the last pause. `loose` is one that has come off the block, and has yet
 // to be set or thrown away, and `finished` is the crack that freed it, which older saves lack.
+// `set_aside` is a leaf that was under way when a verdict was taken back, and waits for the new
+// one.
 pub type Job {
   pub readonly design: Design,
   pub readonly own: Own? = none,
@@ -24,12 +39,31 @@ pub type Job {
   pub readonly progress: Progress? = none,
   pub readonly loose: Sheet? = none,
   pub readonly finished: Progress? = none,
+  pub readonly last_choice: Choice? = none,
+  pub readonly set_aside: Begun? = none,
 }
   claim @panes.size == (@own?.panes.size else @design.panes().size) and 0 <= @chosen < @panes.size
   claim if @progress is some(begun) { begun.split.block == @block and @loose is none }
   claim if @finished is some(ended) { @loose == ended.split.leaf }
+  claim if @last_choice is some(choice) {
+    @loose is none
+      and 0 <= choice.pane < @panes.size
+      and leaf_of(choice, @panes) is some(leaf)
+      and if choice.finished is some(ended) { leaf == ended.split.leaf }
+  }
+  claim if @set_aside is some(begun) {
+    @loose is not none and 0 <= begun.pane < @panes.size and begun.progress.split.block == @block
+  }
 
 pub Job is Json
+
+// The leaf that a choice was about.
+fn leaf_of(choice: Choice, panes: [Sheet?]) -> Sheet? {
+  match choice.fate {
+    :set(_) => panes[choice.pane]
+    :thrown_away(leaf) => leaf
+  }
+}
 
 pub fn Job.new(design: Design) -> Job {
   Job { design, block: cut_block(design, 1), panes: List.filled(design.panes().size, none) }
@@ -131,11 +165,14 @@ pub fn Job.keep_progress(edit self, take progress: Progress) {
   if @accepts(progress.split) { @progress = progress }
 }
 
-// Takes a leaf off the block.
+// Takes a leaf off the block, and with that the last verdict is final.
 pub fn Job.lift(edit self, split: Split, marks: [Mark] = []) {
   spec is_lifted = old @accepts(split)
   claim if is_lifted { @loose == split.leaf } else { identical(self, old self) }
-  claim if is_lifted { @finished == Progress { split, marks } }
+  claim if is_lifted {
+    @finished == Progress { split, marks } and @last_choice is none
+  }
+
   claim if is_lifted {
     every at in 0..area {
       @block.surface.points[at] + split.leaf.points[at] == (old @block).surface.points[at]
@@ -152,23 +189,29 @@ pub fn Job.lift(edit self, split: Split, marks: [Mark] = []) {
     progress: @progress,
     loose: @loose,
     finished: @finished,
+    last_choice: @last_choice,
   })
 
   if not @accepts(split) { return }
   @progress = none
+  @last_choice = none
   @block = split.remainder()
   @loose = split.leaf
   @finished = Progress { split, marks }
 }
 
-// Sets the loose leaf in the chosen pane, and moves on to the pane that most needs work.
+// Sets the loose leaf in the chosen pane, and moves on to the pane that most needs work, unless a
+// leaf was set aside.
 pub fn Job.set_leaf(edit self) {
   claim identical(self, Job {
     ..old self,
     panes: @panes,
     chosen: @chosen,
+    progress: old (@set_aside?.progress else @progress),
     loose: none,
     finished: none,
+    last_choice: @last_choice,
+    set_aside: none,
   })
 
   claim every pane in 0..@panes.size {
@@ -176,10 +219,18 @@ pub fn Job.set_leaf(edit self) {
     @panes[pane] == if is_set { old @loose } else { (old @panes)[pane] }
   }
 
-  @finished = none
-  leaf = @loose.take() else return
-  @panes[@chosen] = leaf
-  @chosen = @neediest_pane()
+  leaf = @loose else return
+  pane = @chosen
+  replaced = replace(edit @panes[pane], leaf)
+  @close_verdict(:set(replaced), @neediest_pane())
+}
+
+// Remembers what became of the loose leaf. The next is for `next_pane`, unless one was set aside.
+fn Job.close_verdict(edit self, take fate: Fate, next_pane: Int) {
+  @loose = none
+  @last_choice = Choice { pane: @chosen, fate, finished: @finished.take() }
+  @chosen = @set_aside?.pane else next_pane
+  @progress = @set_aside.take()?.progress
 }
 
 fn Job.neediest_pane(self) -> Int {
@@ -198,10 +249,30 @@ fn Job.true_color(self, pane: Int) -> Int { @grade_of(pane)?.true_color else -1 
 
 // The layers of a leaf that's thrown away don't go back into the block.
 pub fn Job.discard_leaf(edit self) {
-  claim identical(self, Job { ..old self, loose: none, finished: none })
+  claim identical(self, Job {
+    ..old self,
+    chosen: old (@set_aside?.pane else @chosen),
+    progress: old (@set_aside?.progress else @progress),
+    loose: none,
+    finished: none,
+    last_choice: @last_choice,
+    set_aside: none,
+  })
 
-  @finished = none
-  @loose = none
+  leaf = @loose else return
+  @close_verdict(:thrown_away(leaf), @chosen)
+}
+
+// Returns to the last verdict. The block stays as it is, and a leaf that's under way is set aside.
+pub fn Job.take_back(edit self) {
+  choice = @last_choice.take() else return
+  if @progress.take() is some(progress) { @set_aside = Begun { pane: @chosen, progress } }
+  @chosen = choice.pane
+  @finished = choice.finished
+  @loose = match choice.fate {
+    :set(replaced) => replace(edit @panes[choice.pane], replaced)
+    :thrown_away(leaf) => leaf
+  }
 }
 
 pub fn Job.replace_block(edit self) {
@@ -212,9 +283,11 @@ pub fn Job.replace_block(edit self) {
     block: @block,
     blocks_used: @blocks_used,
     progress: none,
+    set_aside: none,
   })
 
   @progress = none
+  @set_aside = none
   @blocks_used += 1
   @block = @quarried(@blocks_used)
 }
@@ -234,14 +307,28 @@ pub fn Job.redesign(edit self, take own: Own, origins: [Int?]) {
   }
 
   // The block and the difficulty stay as they are, and each leaf stays whole in its own pane.
-  claim identical(self, Job { ..old self, own, panes: @panes, chosen: @chosen })
+  claim identical(self, Job {
+    ..old self,
+    own,
+    panes: @panes,
+    chosen: @chosen,
+    last_choice: @last_choice,
+  })
+
   claim every pane, origin in origins {
     @panes[pane] == if origin is some(was) { (old @panes)[was] } else { none }
   }
 
   still_chosen = origins.find(@chosen)
+  last_choice = @last_choice.take()
   @panes = origins.map(origin => @panes[try origin])
   @own = own
   @chosen = 0
   @chosen = still_chosen else @neediest_pane()
+
+  // The last choice follows its pane. If that's removed, a leaf that was set there goes with it.
+  choice = last_choice else return
+  pane = origins.find(choice.pane)
+  if pane is none and choice.fate is :set(_) { return }
+  @last_choice = Choice { ..choice, pane: pane else @chosen }
 }

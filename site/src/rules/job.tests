@@ -113,3 +113,65 @@ test "a design reads back as it was saved, and one that's outside the limits is 
     expect json.try_decode<Job>(text.replace(fair, unfair)) is none
   }
 }
+
+fn decide(edit job: Job, is_set: Bool) {
+  if is_set { job.set_leaf() } else { job.discard_leaf() }
+}
+
+test "either choice can be taken back after a save, even one over another leaf, but only once" {
+  (is_set, pane) = (each(true, false), each(0, 1))
+  var job = Job(:ember)
+  peel_one(edit job)
+  job.set_leaf()
+  peel_one(edit job)
+  job.choose(pane)
+  verdict = copy job
+  decide(edit job, is_set)
+  job.choose(3)
+  job = json.try_decode<Job>(json.encode(job)) else panic("the job doesn't read back")
+  for _ in 0..2 {
+    job.take_back()
+    expect job == verdict
+  }
+}
+
+test "a choice outlasts its block, and is final once the next leaf is loose" {
+  var job = Job(:ember)
+  peel_one(edit job)
+  first = copy job.loose
+  job.discard_leaf()
+  job.replace_block()
+  job.take_back()
+  expect job.loose == first and job.block == cut_block(:ember, 2)
+
+  job.set_leaf()
+  peel_one(edit job)
+  second = copy job
+  job.take_back()
+  expect job == second and job.panes[0] == first
+}
+
+test "a leaf that's under way waits for the new verdict, and carries on for its own pane" {
+  var job = Job(:ember)
+  peel_one(edit job)
+  job.set_leaf()
+  job.choose(3)
+  (begun, further) = (tapped(job, 5, :up), tapped(job, 120, :up))
+  job.keep_progress(begun.progress())
+  job.take_back()
+  verdict = copy job
+  expect job.chosen == 0 and json.try_decode<Job>(json.encode(job)) == job
+  job.keep_progress(further.progress())
+  job.lift(further.split)
+  expect job == verdict
+
+  job.choose(2)
+  decide(edit job, each(true, false))
+  expect job.chosen == 3 and job.start_peel().progress() == begun.progress()
+
+  // It's given up with its block, like any other.
+  job.take_back()
+  job.replace_block()
+  job.discard_leaf()
+  expect job.chosen == 2 and job.progress is none
+}
