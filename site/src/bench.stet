@@ -53,6 +53,9 @@ fn rest() {
   workshop.keep_progress(@peel.progress())
 }
 
+// This doesn't rest the blade first, since that save would hide that the tab had fallen behind.
+pub fn take_back() { workshop.take_back(if @is_busy { @peel.progress() } else { none }) }
+
 // A key that's let go in another window is never reported. This also saves a push as the tab
 // closes.
 task let_go_when_away {

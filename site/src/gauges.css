@@ -11,7 +11,14 @@ p {
 .chart {
   display: flex;
   align-items: center;
-  gap: 4px 20px;
+  gap: 4px 12px;
+}
+
+/* It's no taller than the heading beside it, so that the block doesn't jump as it comes and goes. */
+.take-back {
+  flex: none;
+  height: 36px;
+  padding-inline: 10px;
 }
 
 .wanted {
@@ -147,13 +154,14 @@ li[aria-current="true"] {
   }
 
   .wanted {
-    display: flex;
-    align-items: baseline;
-    gap: 8px;
-    width: 100%;
+    flex: 1;
+    align-content: center;
+    min-height: 36px;
   }
 
   ol {
+    flex-basis: 100%;
+    order: 1;
     gap: 2px;
   }
 

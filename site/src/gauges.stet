@@ -51,6 +51,10 @@ pub view Chart() {
         </li>
       }
     </ol>
+    // The stage lies between this and the verdict's buttons, so a double tap can't reach both.
+    if workshop.job.last_choice is not none {
+      <button class="take-back" on.click={bench.take_back()}>"Take it back"</button>
+    }
   </div>
 }
 

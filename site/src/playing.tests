@@ -32,9 +32,15 @@ pub fn open_bench() -> BrowserTab {
 
 // Starts the page again with this block on the bench, for Ember's first pane, which wants 12
 // layers.
-pub fn put_on_bench(tab: BrowserTab, block: Block, loose: Sheet? = none) {
+pub fn put_on_bench(
+  tab: BrowserTab,
+  block: Block,
+  loose: Sheet? = none,
+  panes: List<Sheet?> = [none, none, none, none],
+) {
   parts = [
-    `"design":"ember","blocks_used":1,"panes":[null,null,null,null],"chosen":0`,
+    `"design":"ember","blocks_used":1,"chosen":0`,
+    "\"panes\":{json.encode(panes)}",
     "\"block\":{json.encode(block)}",
     "\"loose\":{json.encode(loose)}",
   ]

@@ -58,6 +58,14 @@ fn Workshop.decide(edit self, seen: Job, change: pure fn(edit Job)) {
   if @on_bench() == seen { @work(seen.key(), change) }
 }
 
+// `under_way` is the next leaf as it is now, which in the middle of a push is more than is saved.
+fn Workshop.take_back(edit self, seen: Job, under_way: Progress?) {
+  @decide(seen, (edit current) => {
+    if under_way is some(progress) { current.keep_progress(progress) }
+    current.take_back()
+  })
+}
+
 fn Workshop.keep(edit self, take latest: Job) {
   require latest.own is none or @started(latest.key()) is not none
 
@@ -225,6 +233,11 @@ pub fn set_leaf() {
 pub fn discard_leaf() {
   seen = @job
   @saved.change(it => it.decide(seen, (edit current) => current.discard_leaf()))
+}
+
+pub fn take_back(under_way: Progress?) {
+  seen = @job
+  @saved.change(it => it.take_back(seen, under_way))
 }
 
 // This may wait for the player to confirm it, so it's told what they were asked about.
