@@ -18,6 +18,10 @@ pub live can_push =
 pub live is_busy = @peel.has_begun() and not workshop.is_bare
 pub live is_over = @peel.split.is_over()
 
+// A leaf that's set aside for a verdict is still under way, though the blade is out of it.
+pub live is_waiting = workshop.job.set_aside is not none and not workshop.is_bare
+pub live is_occupied = @is_busy or @is_waiting
+
 // The crack that freed the loose leaf, for the player to study while they decide on it.
 pub live finished = workshop.job.finished.map(ended => Peel.resume(ended, workshop.job.design.beat))
 

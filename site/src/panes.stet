@@ -44,12 +44,12 @@ pub view Stock() {
 
 fn replace_block() {
   bench.let_go_of_everything()
-  is_attached = bench.is_busy and not bench.is_over
+  is_attached = bench.is_occupied and not bench.is_over
   if bench.is_over { workshop.lift(bench.peel.progress()) }
   seen = workshop.job
   is_sure = not is_attached
     or await dialog.confirm(
-      "Give up this leaf?",
+      if bench.is_waiting { "Give up the leaf that's waiting?" } else { "Give up this leaf?" },
       detail: "It's still attached to the old block.",
       accept: "Give it up",
     )

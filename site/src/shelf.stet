@@ -23,7 +23,7 @@ pub view Shelf() {
     aria-label="Lanterns"
     items={places}
     selected={@selected}
-    disabled={if bench.is_busy { @others } else { [] }}
+    disabled={if bench.is_occupied { @others } else { [] }}
     on.select={go_to(value)}
   >
     view label(place) {
@@ -58,7 +58,7 @@ pub view OwnShelf(on.design: Draft) {
       <button
         data-tip={job.title()}
         aria-pressed={job.key() == workshop.job.key()}
-        disabled={bench.is_busy}
+        disabled={bench.is_occupied}
         on.click={workshop.take_up(job.key())}
       >
         <span>{job.title()}</span>
@@ -73,7 +73,7 @@ pub view OwnShelf(on.design: Draft) {
       <Icon name={icons.pencil}/>"Change design"
     </button>
     if workshop.own_jobs.size < workshop.most_designs {
-      <button class="tool" disabled={bench.is_busy} on.click={on.design(Draft())}>
+      <button class="tool" disabled={bench.is_occupied} on.click={on.design(Draft())}>
         <Icon name={icons.plus}/>"New design"
       </button>
     }

@@ -1,5 +1,5 @@
 import test_tabs { BrowserTab, css, role, wait }
-import ./playing { Rgb, open_bench, open_page, pixel, push, put_on_bench }
+import ./playing { Rgb, honey, leaf_color, open_bench, open_page, pixel, push, put_on_bench }
 import ./rules/block { Block }
 import ./rules/sheet { Sheet }
 
@@ -136,4 +136,98 @@ test "the button leaves the focus with the blade, and a held Enter on it doesn't
   tab.key_repeat("enter")
   tab.key_up("enter")
   expect figures(tab) == apricot_figures and tab.is_focused("Peel another")
+}
+
+// The first leaf is set, and a push for the honey pane has been held for a second.
+fn open_next_leaf() -> BrowserTab {
+  tab = open_verdict()
+  tab.click("Set it in the lantern")
+  tab.key_down("space")
+  wait(1s)
+  tab
+}
+
+test "taking back in the middle of the next leaf keeps what's peeled, for its own pane" {
+  set_time_limit(120s)
+  tab = open_next_leaf()
+  tab.click("Take it back")
+  wait(2s)
+  tab.key_up("space")
+  expect figures(tab) == apricot_figures and tab.is_visible("Your next leaf is waiting.")
+  tab.reload()
+  expect tab.is_disabled(role(:tab, "Tide"))
+  tab.click("lemon")
+  tab.click("Set it in the lantern")
+  wait(300ms)
+  expect chosen(tab) == "honey" and tab.is_disabled("magenta")
+  expect leaf_color(tab, 10) == honey and leaf_color(tab, 20) != honey
+
+  // The offer ends as that leaf comes loose.
+  expect tab.is_visible("Take it back")
+  push(tab, 10s)
+  expect not tab.is_visible("Take it back") and tab.is_visible("Block 1 · 38 layers left")
+  tab.click("Peel another")
+  tab.click("Take it back")
+  expect leaf_color(tab, 10) == honey and leaves_set(tab) == 1
+}
+
+test "a leaf that has come free, and isn't yet loose, is lifted after the new verdict" {
+  set_time_limit(120s)
+  tab = open_next_leaf()
+  while not tab.is_visible("The leaf comes free.") { wait(100ms) }
+  tab.key_up("space")
+  tab.click("Take it back")
+  wait(2s)
+  expect figures(tab) == apricot_figures
+  tab.click("Peel another")
+  wait(2s)
+  expect tab.has_text(css(".figures"), "honey") and tab.is_visible("Block 1 · 38 layers left")
+}
+
+test "a fresh block asks before giving up a leaf that's waiting, and leaves the loose one" {
+  set_time_limit(120s)
+  tab = open_next_leaf()
+  tab.key_up("space")
+  tab.click("Take it back")
+  for answer in ["Cancel", "Give it up"] {
+    expect tab.is_visible("Your next leaf is waiting.")
+    tab.click("Fresh block")
+    expect tab.is_visible("Give up the leaf that's waiting?")
+    tab.click(answer)
+  }
+
+  expect not tab.is_visible("Your next leaf is waiting.") and figures(tab) == apricot_figures
+  expect tab.is_visible("Block 2 · 55 layers left") and tab.is_enabled(role(:tab, "Tide"))
+}
+
+test "one tab can take a verdict back while another pushes, and either can decide afresh" {
+  set_time_limit(120s)
+  first = open_next_leaf()
+  first.key_up("space")
+  second = open_page()
+  second.key_down("space")
+  wait(300ms)
+  first.click("Take it back")
+  wait(200ms)
+  second.key_up("space")
+  expect figures(second) == apricot_figures and not second.is_visible("Take it back")
+  second.click("Peel another")
+  wait(300ms)
+  for tab in [first, second] {
+    expect leaves_set(tab) == 0 and leaf_color(tab, 10) == honey and tab.is_visible("Take it back")
+  }
+}
+
+test "a new design doesn't take the bench from a leaf that's waiting in another tab" {
+  set_time_limit(120s)
+  first = open_next_leaf()
+  first.key_up("space")
+  first.click("Take it back")
+  waiting = first.stored(:local, "workshop")
+  first.store(:local, "workshop", `{"is_on_own":true}`)
+  first.click("Design a lantern")
+  first.store(:local, "workshop", waiting)
+  wait(200ms)
+  first.click("Save")
+  expect first.count(css("dialog.editor")) == 0 and figures(first) == apricot_figures
 }

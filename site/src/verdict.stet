@@ -38,6 +38,7 @@ pub view Verdict(leaf: Sheet, on.set) {
       } else if star_marks.get(@earned.stars()) is some(mark) {
         <small>"The next star is at {mark}%."</small>
       }
+      if workshop.job.set_aside is not none { <small>"Your next leaf is waiting."</small> }
     </div>
     <div class="choices">
       <button class.primary={@is_keeper} autofocus={@is_keeper} on.click={on.set()}>

@@ -118,7 +118,7 @@ fn Workshop.add_design(edit self, shown: Workshop, draft: Draft) -> Refusal? {
   own = draft.to_own(@designs_made + 1) else return :outside_limits
 
   // Another tab may have begun a leaf while the editor was open, and that keeps the bench.
-  is_bench_free = @on_bench()?.progress is none
+  is_bench_free = @on_bench()?.progress is none and @on_bench()?.set_aside is none
   @designs_made = own.serial
   @own_jobs[own.serial] = Job.of_own(own, draft.difficulty)
   if @own_jobs.size == 1 { @own_serial = own.serial }
