@@ -58,7 +58,9 @@ fn rest() {
 }
 
 // This doesn't rest the blade first, since that save would hide that the tab had fallen behind.
-pub fn take_back() { workshop.take_back(if @is_busy { @peel.progress() } else { none }) }
+pub fn take_back() {
+  workshop.take_back(if @is_busy { @peel.progress() } else { none })
+}
 
 // A key that's let go in another window is never reported. This also saves a push as the tab
 // closes.

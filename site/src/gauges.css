@@ -30,6 +30,15 @@ p {
   font: 1.3rem var(--font-heading);
 }
 
+.shows-all {
+  max-width: 42%;
+}
+
+.shows-all strong {
+  display: block;
+  font-size: 1rem;
+}
+
 ol {
   flex: 1;
   display: flex;
@@ -37,6 +46,7 @@ ol {
   margin: 0;
   padding: 0;
   list-style: none;
+  container-type: inline-size;
 }
 
 li {
@@ -44,7 +54,7 @@ li {
   min-width: 0;
   margin: 0;
   color: var(--faint);
-  font-size: 0.68rem;
+  font-size: min(0.68rem, 3.3cqi);
   text-align: center;
 }
 
@@ -156,7 +166,8 @@ li[aria-current="true"] {
   .wanted {
     flex: 1;
     align-content: center;
-    min-height: 36px;
+    max-width: none;
+    min-height: 2.5rem;
   }
 
   ol {

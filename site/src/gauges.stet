@@ -7,7 +7,7 @@ import ./rules/colors { color_of }
 import ./rules/course { advise, thickness_ahead, warning_strain }
 import ./rules/peel { breaking_strain }
 import ./rules/sheet { Layers }
-import ./words { describe_aim, describe_thickness, say }
+import ./words { describe_aim, describe_thickness, name_bands, say }
 import ./workshop
 
 pub view Chart() {
@@ -18,6 +18,10 @@ pub view Chart() {
   live thickness = thickness_ahead(bench.peel.split)
   live is_peeling = bench.is_busy and not bench.is_over
 
+  // A verdict is on the whole leaf, and not on the band that the blade is in.
+  live shows_all = @bands.is_banded() and workshop.job.loose is not none
+  live marked: List<Layers> = if @shows_all { @bands.layers } else { [@wanted] }
+
   // The chart is one stop for Tab, and the arrow keys go along it.
   fn go_along(event: KeyEvent, layers: Int) {
     move = list_keys.move_for(event.key, :row) else return
@@ -27,18 +31,20 @@ pub view Chart() {
   }
 
   <div class="chart">
-    <p class="wanted">
+    <p class="wanted" class.shows-all={@shows_all}>
       <small>
         "Pane {workshop.job.chosen + 1}"
-        if @bands.is_banded() { ", band {@band + 1} of {@bands.layers.size}," }
+        if @bands.is_banded() and not @shows_all { ", band {@band + 1} of {@bands.layers.size}," }
         " wants"
       </small>
-      <strong>{describe_thickness(@wanted)}</strong>
+      <strong>
+        {if @shows_all { name_bands(@bands) } else { describe_thickness(@wanted) }}
+      </strong>
     </p>
     <ol aria-label="The color of each thickness">
       for layers in 1..=thickest_band {
         <li
-          class.is-wanted={layers == @wanted}
+          class.is-wanted={@marked.any(mark => mark == layers)}
           aria-current={@is_peeling and layers == @thickness}
           id="layers-{layers}"
           data-tip={describe_thickness(layers)}

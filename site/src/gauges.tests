@@ -118,6 +118,8 @@ test "the chart and the coach go by the band of the next column, and the verdict
   tap(tab, "Level", 57)
   wait(1s)
   expect tab.texts(css(".figures")) == ["98% true to its bands · covers 100% of the pane"]
+  expect tab.texts(css(".wanted > *")) == ["Pane 2 wants", "cobalt, lemon"]
+  expect tab.texts(css(".is-wanted")) == ["8", "11"]
   tab.click("Set it in the lantern")
   expect tab.texts(css(".panes small")) == ["98%"] and tab.count(css(".panes .is-earned")) == 3
 }

@@ -1,6 +1,10 @@
 import test_tabs { BrowserTab, css, role, wait }
-import ./playing { Rgb, honey, leaf_color, open_bench, open_page, pixel, push, put_on_bench }
+import ./playing {
+  Rgb, honey, leaf_color, open_bench, open_designs, open_page, pixel, push, put_on_bench,
+}
+import ./rules/apprentice { peel_leaf }
 import ./rules/block { Block }
+import ./rules/samples { dusk, own_job }
 import ./rules/sheet { Sheet }
 
 with test_tabs
@@ -230,4 +234,20 @@ test "a new design doesn't take the bench from a leaf that's waiting in another 
   wait(200ms)
   first.click("Save")
   expect first.count(css("dialog.editor")) == 0 and figures(first) == apricot_figures
+}
+
+test "a banded leaf that's taken back is judged by all of its bands, and locks its design again" {
+  set_time_limit(120s)
+  var job = own_job(dusk)
+  job.lift(peel_leaf(job.block, job.wanted(), 1))
+  tab = open_designs([job])
+  tab.click("Peel another")
+  expect tab.texts(css(".wanted > *")) == ["Pane 1, band 1 of 3, wants", "lemon, 11 layers"]
+  expect tab.is_enabled("Change design")
+  tab.click("Take it back")
+  expect figures(tab) == "100% true to its bands · covers 100% of the pane"
+  expect tab.texts(css(".wanted > *")) == ["Pane 1 wants", "lemon, apricot, magenta"]
+  expect tab.is_disabled("Change design")
+  tab.click("Set it in the lantern")
+  expect tab.is_enabled("Change design")
 }
