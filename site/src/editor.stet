@@ -12,7 +12,7 @@ import ./rules/draft { Draft, Problem }
 import ./rules/grade { grade }
 import ./rules/job { Job }
 import ./rules/own { fewest_panes, most_panes }
-import ./words { describe_problem, describe_thickness }
+import ./words { describe_problem, describe_removal, describe_thickness }
 import ./workshop { Refusal }
 
 pub view Editor(opening: Draft, on.close) {
@@ -148,7 +148,7 @@ view PaneRow(edit draft: Draft, pane: Int) {
     is_sure = @draft.leaf_in(pane) is none
       or await dialog.confirm(
         "Remove pane {pane + 1}, and its leaf?",
-        detail: "Once you save the design, that leaf is gone for good.",
+        detail: describe_removal(@draft, pane),
         accept: "Remove it",
         decline: "Keep it",
         is_destructive: true,

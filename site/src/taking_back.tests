@@ -4,7 +4,7 @@ import ./playing {
 }
 import ./rules/apprentice { peel_leaf }
 import ./rules/block { Block }
-import ./rules/samples { dusk, own_job }
+import ./rules/samples { dusk, own_design, own_job }
 import ./rules/sheet { Sheet }
 
 with test_tabs
@@ -250,4 +250,28 @@ test "a banded leaf that's taken back is judged by all of its bands, and locks i
   expect tab.is_disabled("Change design")
   tab.click("Set it in the lantern")
   expect tab.is_enabled("Change design")
+}
+
+test "the offer outlasts a change of design, and the editor says when a removal would end it" {
+  set_time_limit(120s)
+  leaves = [some(Sheet.even(3)), Sheet.even(9)].list()
+  var job = own_job(own_design([[3], [4], [5], [6], [7], [8]]), leaves: leaves)
+  job.choose(1)
+  job.lift(peel_leaf(job.block, job.wanted(), 1))
+  job.set_leaf()
+  tab = open_designs([job])
+  tab.set_frame_rate(1)
+  loss = "Once you save the design, that leaf is gone for good."
+  for target in ["Change design", "Remove pane 1"] { tab.click(target) }
+  expect tab.is_visible(loss)
+  for target in ["Remove it", "Save", "Take it back"] { tab.click(target) }
+  expect figures(tab) == "100% cream · covers 100% of the pane"
+  expect tab.is_visible("The leaf that's there now is 0%.")
+
+  for target in ["Set it in the lantern", "Change design", "Remove pane 1"] { tab.click(target) }
+  expect tab.is_visible(
+    "{loss} So is any leaf that it replaced, since setting it can't be taken back then."
+  )
+  for target in ["Remove it", "Save"] { tab.click(target) }
+  expect not tab.is_visible("Take it back") and leaves_set(tab) == 0
 }

@@ -50,6 +50,12 @@ pub table describe_aim(aim: Tilt) -> Str {
   :down  => "Down: thicker"
 }
 
+pub fn describe_removal(draft: Draft, pane: Int) -> Text {
+  loss = "Once you save the design, that leaf is gone for good."
+  if not draft.holds_last_choice(pane) { return loss }
+  "{loss} So is any leaf that it replaced, since setting it can't be taken back then."
+}
+
 pub fn describe_problem(problem: Problem, draft: Draft) -> Text {
   match problem {
     :no_name => "The name is empty. Give it 1 to {longest_name} characters."

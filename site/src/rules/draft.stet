@@ -73,6 +73,12 @@ pub fn Draft.leaf_in(self, pane: Int) -> Sheet? {
   (try @seen).panes[try @panes[pane].origin]
 }
 
+// Whether this pane's leaf was set by the lantern's last choice, which would go with the pane.
+pub fn Draft.holds_last_choice(self, pane: Int) -> Bool {
+  choice = @seen?.last_choice else return false
+  choice.fate is :set(_) and @panes[pane].origin == choice.pane
+}
+
 pub fn Draft.add_pane(edit self) {
   claim @seen == old @seen and @panes == old @panes + [DraftPane { bands: added_bands }]
 
