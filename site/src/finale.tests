@@ -1,9 +1,14 @@
 import json
 import test_tabs { BrowserTab, css, role, wait }
-import ./playing { Rgb, open_bench, open_designs, open_page, pixel, push }
+import ./picture { colors_down }
+import ./playing {
+  Rgb, apricot, honey, lemon, magenta, mint, open_bench, open_designs, open_page, pixel, push,
+  put_on_bench,
+}
 import ./rules/apprentice { peel_leaf }
 import ./rules/designs { Design }
-import ./rules/samples { dusk, own_job }
+import ./rules/samples { dusk, flat_block, own_job }
+import ./rules/sheet { Sheet }
 
 with test_tabs
 
@@ -128,4 +133,39 @@ test "a design's finale and picture have the player's name for it, and no lanter
   tab.click("Save a picture")
   expect test_tabs.becomes_true(20s, () => not tab.downloads().is_empty())
   expect tab.downloads().map(file => file.name) == ["Dusk-lantern.png"]
+}
+
+// Which of five colors the saved picture has up this column, in order from the foot.
+fn streaks(png: [u8], x: Int) -> List<Rgb> {
+  var found = List<Rgb>()
+  for color in colors_down(png, x).reversed() {
+    if [apricot, honey, lemon, magenta, mint].has(color) and found.last() != color {
+      found.push(color)
+    }
+  }
+
+  found
+}
+
+test "taking back the last leaf puts the lantern out, and its picture has the leaves really set" {
+  set_time_limit(240s)
+  tab = open_bench()
+  put_on_bench(tab, flat_block(), panes: [none, Sheet.even(13), Sheet.even(13), Sheet.even(11)])
+  push(tab, 10s)
+  tab.click("Set it in the lantern")
+  expect tab.is_visible("Ember is lit")
+  tab.click("Back to the bench")
+  expect tab.is_visible("Look closer")
+  tab.click("Take it back")
+  expect tab.is_visible(role(:img, "The Ember lantern, with 3 of 4 panes set"))
+  expect tab.count(css(".panes button:first-child .stars")) == 0
+  expect not tab.is_visible("Look closer")
+  tab.click("Set it in the lantern")
+  expect tab.is_visible("Ember is lit")
+
+  // The first pane is at the front. The second is to its right, and wanted honey.
+  tab.click("Save a picture")
+  expect test_tabs.becomes_true(20s, () => not tab.downloads().is_empty())
+  png = tab.downloads()[0].body
+  expect streaks(png, 910) == [apricot, lemon, mint, honey] and streaks(png, 1090) == [magenta]
 }
