@@ -142,6 +142,25 @@ test "a save from before there were designs still loads" {
   tab.reload()
   expect tab.is_visible(role(:tab, "Ember ★ 3/12")) and tab.is_visible("Block 2 · 50 layers left")
   expect tab.texts(css(".figures")) == ["0% honey · covers 100% of the pane"]
+
+  // That leaf has no crack to remember, and can be taken back all the same.
+  for target in ["Set it in the lantern", "Take it back"] { tab.click(target) }
+  expect tab.texts(css(".figures")) == ["0% honey · covers 100% of the pane"]
   tab.click(role(:tab, "Tide"))
   expect tab.texts(css("li[aria-current=true]")) == ["8"] and tab.is_disabled("aqua")
+}
+
+test "a save from before a verdict could be taken back loads, with nothing to take back" {
+  set_time_limit(120s)
+  ember = json.fill(
+    `{"design":"ember","own":null,"block":?,"blocks_used":1,"panes":[?,null,null,null],"chosen":1,"progress":null,"loose":null,"finished":null}`,
+    flat_block(),
+    Sheet.even(12),
+  )
+
+  rest = `"own_jobs":[],"designs_made":0,"is_on_own":false,"own_serial":0`
+  tab = open_bench()
+  tab.store(:local, "workshop", "\{\"design\":\"ember\",\"jobs\":[{ember}],{rest}}")
+  tab.reload()
+  expect tab.is_visible(role(:tab, "Ember ★ 3/12")) and not tab.is_visible("Take it back")
 }
