@@ -76,7 +76,7 @@ test "all six tabs are in sight on a small screen, stars and all, with room for 
   }
 }
 
-fn filled(take job: Job) -> Job {
+fn filled(take job: Job, has_replaced: Bool) -> Job {
   while not job.is_complete() {
     if job.is_block_spent() { job.replace_block() }
     job.lift(peel_leaf(job.block, job.wanted(), 0))
@@ -84,14 +84,23 @@ fn filled(take job: Job) -> Job {
   }
 
   job.replace_block()
+  if has_replaced {
+    job.lift(peel_leaf(job.block, job.wanted(), 0))
+    job.set_leaf()
+    job.replace_block()
+  }
+
   job
 }
 
 // Every lantern is full, and each design has eight panes of five bands.
-fn open_fullest_workshop() -> BrowserTab {
+fn open_fullest_workshop(has_replaced: Bool) -> BrowserTab {
   designs = List.filled_by(4, at => {
     own = own_design(List.filled(8, [20, 17, 14, 17, 20]), serial: u32(at + 1))
-    (at + 1, filled(Job.of_own(Own { ..own, name: "W".repeat(23) + "{at}" }, :carnival)))
+    (
+      at + 1,
+      filled(Job.of_own(Own { ..own, name: "W".repeat(23) + "{at}" }, :carnival), has_replaced),
+    )
   })
 
   tab = open_bench()
@@ -100,7 +109,7 @@ fn open_fullest_workshop() -> BrowserTab {
     "workshop",
     json.fill(
       `{"jobs":?,"own_jobs":?,"designs_made":4,"is_on_own":true,"own_serial":4}`,
-      Design.all.map(design => filled(Job(design))),
+      Design.all.map(design => filled(Job(design), has_replaced)),
       designs,
     ),
   )
@@ -110,10 +119,17 @@ fn open_fullest_workshop() -> BrowserTab {
 
 test "the fullest workshop loads, can be peeled in, and takes a fifth of the browser's room at most" {
   set_time_limit(240s)
-  tab = open_fullest_workshop()
+
+  // Each lantern may also remember a leaf that was replaced. Chromium has room for 5 MiB.
+  (has_replaced, limit) = each((false, 1_000_000), (true, 5 * 1024 * 1024 / 5))
+  tab = open_fullest_workshop(has_replaced)
   expect tab.count(css(".designs .tally")) == 4 and tab.count(css(".panes .stars")) == 8
   push(tab, 500ms)
   tab.reload()
   expect tab.is_disabled("Change design") and tab.has_text(css(".stock"), "110 layers left")
-  expect (tab.stored(:local, "workshop")?.size else panic("nothing is saved")) < 1_000_000
+  expect (tab.stored(:local, "workshop")?.size else panic("nothing is saved")) < limit
+  tab.click("Take it back")
+  tab.reload()
+  expect tab.is_visible("Your next leaf is waiting.")
+  expect tab.count(css(".panes .stars")) == if has_replaced { 8 } else { 7 }
 }
