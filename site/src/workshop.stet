@@ -3,7 +3,7 @@ import json { Json }
 import storage
 import ./rules/designs { Design }
 import ./rules/draft { Draft }
-import ./rules/job { Job, Key }
+import ./rules/job { Job, Key, keeps_the_offer }
 import ./rules/peel { Progress }
 
 pub const most_designs = 4
@@ -60,6 +60,15 @@ fn Workshop.decide(edit self, seen: Job, change: pure fn(edit Job)) {
 
 // `under_way` is the next leaf as it is now, which in the middle of a push is more than is saved.
 fn Workshop.take_back(edit self, seen: Job, under_way: Progress?) {
+  claim if old @on_bench() != seen { identical(self, old self) }
+  claim if old @on_bench() == seen and seen.last_choice is not none {
+    @on_bench() is some(now) and now.key() == seen.key() and now.loose is not none
+  }
+
+  claim every key: Key {
+    key == seen.key() or @started(key) == (old self).started(key)
+  }
+
   @decide(seen, (edit current) => {
     if under_way is some(progress) { current.keep_progress(progress) }
     current.take_back()
@@ -161,6 +170,7 @@ fn Workshop.change_design(edit self, shown: Workshop, draft: Draft, seen: Job) -
       and changed.block == seen.block
       and changed.blocks_used == seen.blocks_used
       and changed.design == seen.design
+      and keeps_the_offer(seen, changed, draft.origins())
       and every at, pane in draft.panes {
         changed.panes[at] == if pane.origin is some(was) { seen.panes[was] } else { none }
       }

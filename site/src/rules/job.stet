@@ -54,6 +54,14 @@ pub type Job {
   claim if @set_aside is some(begun) {
     @loose is not none and 0 <= begun.pane < @panes.size and begun.progress.split.block == @block
   }
+  // A choice is remembered until the next leaf comes loose, or it's taken back.
+  claim every method except [lift, take_back, redesign] {
+    old @last_choice is none or (@last_choice == old @last_choice and @panes == old @panes)
+  }
+  // No verdict, and no taking one back, costs a leaf that's under way any mica, or its pane.
+  claim every method except [keep_progress, lift, replace_block] {
+    under_way(self) == under_way(old self)
+  }
 
 pub Job is Json
 
@@ -63,6 +71,25 @@ fn leaf_of(choice: Choice, panes: [Sheet?]) -> Sheet? {
     :set(_) => panes[choice.pane]
     :thrown_away(leaf) => leaf
   }
+}
+
+// The leaf that has been begun, whether it's on the bench or set aside.
+pub spec fn under_way(job: Job) -> Begun? {
+  if job.progress is some(progress) { Begun { pane: job.chosen, progress } } else { job.set_aside }
+}
+
+// How many of a lantern's leaves are just like this one: in its panes, loose, or kept in case the
+// last choice is taken back.
+pub spec fn copies_of(leaf: Sheet, job: Job) -> Int {
+  kept: Sheet? = match job.last_choice?.fate {
+    some(:set(replaced)) => replaced
+    some(:thrown_away(thrown)) => thrown
+    none => none
+  }
+
+  job.panes.count(held => held == leaf)
+    + (if job.loose == leaf { 1 } else { 0 })
+    + (if kept == leaf { 1 } else { 0 })
 }
 
 pub fn Job.new(design: Design) -> Job {
@@ -219,18 +246,23 @@ pub fn Job.set_leaf(edit self) {
     @panes[pane] == if is_set { old @loose } else { (old @panes)[pane] }
   }
 
-  leaf = @loose else return
-  pane = @chosen
-  replaced = replace(edit @panes[pane], leaf)
-  @close_verdict(:set(replaced), @neediest_pane())
+  claim every leaf: Sheet { copies_of(leaf, self) == copies_of(leaf, old self) }
+
+  @close_verdict(is_set: true)
 }
 
-// Remembers what became of the loose leaf. The next is for `next_pane`, unless one was set aside.
-fn Job.close_verdict(edit self, take fate: Fate, next_pane: Int) {
-  @loose = none
-  @last_choice = Choice { pane: @chosen, fate, finished: @finished.take() }
-  @chosen = @set_aside?.pane else next_pane
-  @progress = @set_aside.take()?.progress
+// Sets the loose leaf or throws it away, remembers which, and goes back to any that was set aside.
+fn Job.close_verdict(edit self, is_set: Bool) {
+  leaf = @loose.take() else return
+  pane = @chosen
+  fate: Fate = if is_set { :set(replace(edit @panes[pane], leaf)) } else { :thrown_away(leaf) }
+  @last_choice = Choice { pane, fate, finished: @finished.take() }
+  if @set_aside.take() is some(begun) {
+    @chosen = begun.pane
+    @progress = begun.progress
+  } else if is_set {
+    @chosen = @neediest_pane()
+  }
 }
 
 fn Job.neediest_pane(self) -> Int {
@@ -259,12 +291,20 @@ pub fn Job.discard_leaf(edit self) {
     set_aside: none,
   })
 
-  leaf = @loose else return
-  @close_verdict(:thrown_away(leaf), @chosen)
+  claim every leaf: Sheet { copies_of(leaf, self) == copies_of(leaf, old self) }
+
+  @close_verdict(is_set: false)
 }
 
 // Returns to the last verdict. The block stays as it is, and a leaf that's under way is set aside.
 pub fn Job.take_back(edit self) {
+  claim if old @last_choice is none { identical(self, old self) } else { @loose is not none }
+  claim @last_choice is none and @block == old @block and @blocks_used == old @blocks_used
+  claim @design == old @design and @own == old @own
+
+  // No leaf is lost or doubled.
+  claim every leaf: Sheet { copies_of(leaf, self) == copies_of(leaf, old self) }
+
   choice = @last_choice.take() else return
   if @progress.take() is some(progress) { @set_aside = Begun { pane: @chosen, progress } }
   @chosen = choice.pane
@@ -299,6 +339,21 @@ fn Job.quarried(self, number: Int) -> Block {
 // Whether a leaf is under way or awaits its verdict.
 pub fn Job.is_at_work(self) -> Bool { @progress is not none or @loose is not none }
 
+// Whether the last choice is still on offer after a change of design, for the same pane wherever
+// that now is. It's only lost with the pane that its leaf was set in.
+pub spec fn keeps_the_offer(before: Job, after: Job, origins: [Int?]) -> Bool {
+  was = before.last_choice else return after.last_choice is none
+  has_its_pane = origins.has(was.pane)
+  now = after.last_choice else return was.fate is :set(_) and not has_its_pane
+  now.fate == was.fate
+    and now.finished == was.finished
+    and if has_its_pane {
+      origins.get(now.pane) == some(some(was.pane))
+    } else {
+      was.fate is :thrown_away(_)
+    }
+}
+
 // Changes the design. `origins` says which pane each one was before, or none if it's new.
 pub fn Job.redesign(edit self, take own: Own, origins: [Int?]) {
   proved require not @is_at_work() and origins.size == own.panes.size
@@ -318,6 +373,8 @@ pub fn Job.redesign(edit self, take own: Own, origins: [Int?]) {
   claim every pane, origin in origins {
     @panes[pane] == if origin is some(was) { (old @panes)[was] } else { none }
   }
+
+  claim keeps_the_offer(old self, self, origins)
 
   still_chosen = origins.find(@chosen)
   last_choice = @last_choice.take()

@@ -3,7 +3,7 @@
 // state of the blade. The times are written out, so a change to the blade's constants has to meet
 // them.
 import ./job { Job }
-import ./peel { Peel, breaking_strain, tick_ms }
+import ./peel { Peel, Progress, breaking_strain, tick_ms }
 import ./sheet { Lane, Layers, lanes }
 import ./threat { could_meet }
 
@@ -98,4 +98,33 @@ pub fn push_for_8400_ms(edit peel: Peel) {
 
     peel.tick()
   }
+}
+
+// What can happen to a lantern between a verdict and its next loose leaf, short of a new design.
+pub type Meanwhile = choose(pane: Size) | pause(Progress) | fresh_block | set | throw_away
+
+pub fn decide_and_take_back(edit job: Job, is_set: Bool, steps: [Meanwhile]) {
+  proved require job.loose is not none
+
+  // It's the same leaf, crack and labels, for the same pane, and every pane is as it was.
+  claim job.loose == old job.loose and job.finished == old job.finished
+  claim job.chosen == old job.chosen and job.panes == old job.panes
+  claim if steps.is_empty() { job == old job }
+
+  if is_set { job.set_leaf() } else { job.discard_leaf() }
+  spec decided = job
+  for at, step in steps {
+    invariant job.last_choice == decided.last_choice and job.panes == decided.panes
+    invariant at > 0 or job == decided
+
+    match step {
+      :choose(pane) => if pane < job.panes.size { job.choose(pane) }
+      :pause(progress) => job.keep_progress(progress)
+      :fresh_block => job.replace_block()
+      :set => job.set_leaf()
+      :throw_away => job.discard_leaf()
+    }
+  }
+
+  job.take_back()
 }
