@@ -65,3 +65,61 @@ back by the Back button, caught up by itself, so they should be rare.
   of tabs has to be scrolled sideways to find it.
 
 I didn't try the flaw that shows for only 70 ms, any other browser, or how the page sounds.
+
+## 2027-01-09, second review, of 7b84f88
+
+I looked where the first review didn't, and mostly in one tab. In the built page in Chromium, I
+checked the coach's words against the block, double-tapped the verdict's and the dialogs' buttons at
+six window sizes, and followed the focus. I also tried a hidden tab, blocked storage, high contrast,
+the tones that play and muting them, and names with a NUL or half an emoji. Nothing panicked, and no
+save was spoiled.
+
+Two more checks ran on the rules alone. A player who steers as the coach says at each column met no
+flaw in 59 leaves. One who never lets go met 748 flaws in 50 blocks. Five columns before they were
+met, only three weren't yet due to be drawn from above, and those were in the side view's frame. So
+I found no flaw that shows for only 70 ms.
+
+I found two bugs. The first comes up in ordinary play.
+
+### Bugs, worst first
+
+1. **The coach's warning of a new band can say to steer where the crack should stay level.**
+   - Input: in a new game, go to "Your own" and save the editor's first design, Aurora, as it is.
+     Peel pane 1 along the dashed line, and set it. Push pane 2's leaf to between 19 and 29 columns.
+   - Right: the coach says to stay level, or only names the color. The first leaf left a step in the
+     block just where aqua begins, so a level crack gives aqua's 9 layers, and the dashed line is
+     flat there.
+   - Seen: "Next is aqua: 1 layer up. Stop at the step." Stopping at 30 columns and restarting
+     upward gives 8 layers, which is cobalt, and the coach says "Too thin". Its advice is right once
+     the crack rests at exactly 30 columns, but it has said "up" until then. Over Aurora's six
+     leaves, 6 of its 16 last warnings before a band disagree with the dashed line, including all
+     three for pane 4.
+
+2. **Strain doesn't ease while the player is in another tab.**
+   - Input: in a new game, hold Space for 1.5 s, let go, and at once go to another browser tab. Come
+     back after 10 s, and straight away push on the level for 1.2 s.
+   - Right: no slip, as after 10 s on the page or a reload. README.md says that leaving the page
+     counts as a pause, and that the leaf is taken up again with no strain.
+   - Seen: the strain was still 70%, and the crack slipped twice. The gauge does show it, and it
+     eases within a second of coming back, so this is small.
+
+### For the owner to decide
+
+- **A double tap on "Go on to Tide" begins a leaf.** The second tap lands on the block or the push
+  button, at all six sizes. The panes and the other lanterns are then locked until that leaf is
+  finished, or given up with Tide's first block. It's the same for a double click on "Give it up" at
+  1280x760, and a double tap on "Back to the bench" at 800x380 and 320x568.
+- **Choosing a pane can move the focus to a button that throws something away.** With a flawless
+  honey leaf loose, choose apricot. The focus jumps to "Peel another", so Enter or Space discards
+  the leaf, though that can be taken back. With 9 layers left, choose lemon and press Space as if to
+  push. That takes a fresh block unasked, and the old one, which would still do for honey, is gone.
+- **A browser that can't save says so only once.** With storage blocked, I dismissed the notice,
+  then saved a design and set a leaf, with no further warning. Until it's dismissed, the notice
+  covers the editor's "Save" and "Cancel" at 1280x760.
+- **High contrast (forced colors) blanks the chart and the strain gauge.** Banded panes that aren't
+  chosen become empty buttons, with no color or name. The canvases keep their colors.
+- **In a full workshop, each pause stalls a slow device.** With all nine lanterns filled, letting go
+  took about 45 ms here, and 250 to 370 ms with the processor slowed six times. Carnival's blade
+  holds each tilt for 380 ms.
+
+I didn't try any other browser or a screen reader, and I counted the tones but didn't hear them.
