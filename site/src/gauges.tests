@@ -1,7 +1,8 @@
 import test_tabs { BrowserTab, css, role, wait }
-import ./playing { open_bench, open_designs, push, tap, wait_for_aim }
+import ./playing { leaf_color, open_bench, open_designs, push, rgb_of, tap, wait_for_aim }
 import ./rules/colors { color_of }
-import ./rules/samples { dusk, own_job }
+import ./rules/samples { dusk, own_design, own_job }
+import ./rules/sheet { Sheet }
 
 with test_tabs
 
@@ -122,6 +123,39 @@ test "the chart and the coach go by the band of the next column, and the verdict
   expect tab.texts(css(".is-wanted")) == ["8", "11"]
   tab.click("Set it in the lantern")
   expect tab.texts(css(".panes small")) == ["98%"] and tab.count(css(".panes .is-earned")) == 3
+}
+
+// Aurora's first pane wants 11, 12, 13 and 14 layers, and its second 10, 9, 8 and 7.
+test "the coach says to stay level where the last leaf's step gives the next band" {
+  set_time_limit(120s)
+  tab = open_bench()
+  for target in [role(:tab, "Your own"), "Design a lantern", "Save"] { tab.click(target) }
+  tap(tab, "Level", 30)
+  for _ in 0..3 {
+    tap(tab, "Down: thicker", 1)
+    tap(tab, "Level", 29)
+  }
+
+  wait(1s)
+  tab.click("Set it in the lantern")
+  tap(tab, "Level", 25)
+  expect tab.texts(role(:status)) == ["Next is aqua: stay level."]
+  tap(tab, "Level", 6)
+  expect leaf_color(tab, 30) == rgb_of(9)
+}
+
+test "the coach's step to a new band counts the step in the block too" {
+  set_time_limit(120s)
+  stepped = Sheet.of((column, _) => if column < 60 { 47 } else { 44 })
+  (surface, pane, warning) = each(
+    (Sheet.even(55), "cobalt, lemon", "Next is lemon: 3 layers down. Stop at the step."),
+    (stepped, "mint, aqua", "Next is aqua: 2 layers down. Stop at the step."),
+  )
+
+  tab = open_designs([own_job(own_design([[8, 11], [10, 9], [5], [6]]), surface: surface)])
+  tab.click(pane)
+  tap(tab, "Level", 55)
+  expect tab.texts(role(:status)) == [warning]
 }
 
 test "a pane's button shows its bands in order" {

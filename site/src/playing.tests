@@ -4,8 +4,9 @@ import test_tabs { BrowserTab, css, open_blank_tab, wait }
 import ./art/easel { Frame }
 import ./art/grain { corner }
 import ./rules/block { Block }
+import ./rules/colors { color_of }
 import ./rules/job { Job }
-import ./rules/sheet { Column, Lane, Sheet }
+import ./rules/sheet { Column, Lane, Layers, Sheet }
 
 pub data Rgb { red: Int, green: Int, blue: Int }
 
@@ -15,6 +16,11 @@ pub const lemon = Rgb { red: 255, green: 233, blue: 0 }
 pub const apricot = Rgb { red: 255, green: 149, blue: 89 }
 pub const magenta = Rgb { red: 228, green: 39, blue: 204 }
 pub const honey = Rgb { red: 234, green: 179, blue: 54 }
+
+pub fn rgb_of(thickness: Layers) -> Rgb {
+  color = color_of(thickness)
+  Rgb { red: color.red, green: color.green, blue: color.blue }
+}
 
 pub fn open_page() -> BrowserTab {
   tab = open_blank_tab()

@@ -1,10 +1,9 @@
 import test_tabs { BrowserTab, css, wait }
 import ./playing {
   Rgb, apricot, honey, leaf_color, lemon, mint, open_bench, plan_colors, push, put_on_bench,
-  magenta, open_designs, tap, wait_for_aim,
+  magenta, open_designs, rgb_of, tap, wait_for_aim,
 }
 import ./rules/block { Flaw, Span }
-import ./rules/colors { color_of }
 import ./rules/samples { dusk, flat_block, own_job }
 import ./rules/sheet { Column, Lane, Layers, Sheet }
 
@@ -48,11 +47,6 @@ test "bubbles that are in the way show in both views, and not from above once th
   tab.click("honey")
   wait(300ms)
   expect not [89, 90, 91, 92].map(column => leaf_color(tab, column)).has(bubble)
-}
-
-fn rgb_of(thickness: Layers) -> Rgb {
-  color = color_of(thickness)
-  Rgb { red: color.red, green: color.green, blue: color.blue }
 }
 
 test "a loose leaf shows each of the 120 thicknesses in its own place, and in its own color" {

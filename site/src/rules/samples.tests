@@ -30,11 +30,11 @@ pub fn own_design(panes: List<List<Band>>, serial: u32 = 1) -> Own {
 // Its thickest bands add up to 41 layers.
 pub const dusk = own_design([[11, 12, 13], [8, 11], [12, 11, 10, 9, 8], [5]])
 
-// A design at Ember's pace, with these leaves in its first panes, and a flat block of 55 layers
-// that has no flaws. Only a save can make such a lantern.
-pub fn own_job(own: Own, leaves: List<Sheet?> = []) -> Job {
+// A design at Ember's pace, with these leaves in its first panes, and a block that has no flaws.
+// Only a save can make such a lantern.
+pub fn own_job(own: Own, leaves: List<Sheet?> = [], surface: Sheet = Sheet.even(55)) -> Job {
   panes = List.filled_by(own.panes.size, pane => try leaves.get(pane))
-  block = Block { surface: Sheet.even(55) }
+  block = Block { surface }
   saved = json.fill(`{"design":"ember","own":?,"block":?,"panes":?}`, own, block, panes)
   json.try_decode<Job>(saved) else panic("the sample isn't a lantern")
 }
