@@ -1,7 +1,8 @@
 // The shape of the block and the leaf as the side view shows them, and the camera that frames them.
 import ../rules/bands { Bands }
 import ../rules/block { Flaw }
-import ../rules/course { main_lane, surface_height }
+import ../rules/course { advise, main_lane, surface_height }
+import ../rules/peel { Peel }
 import ../rules/sheet { Column, Layers, area, columns, lanes }
 import ../rules/split { Split }
 import ../rules/threat { could_meet, threat_of }
@@ -30,6 +31,16 @@ fn slice_of(split: Split, column: Column) -> Slice {
 // The guide lies each column's band under the surface, so it copies every step in both.
 pub fn guide_of(profile: [Slice], wanted: Bands) -> List<Int> {
   List.filled_by(columns, column => profile[column].surface - wanted.at(column))
+}
+
+// The coach's warning names the next band, and the very step that the guide takes into it.
+pub proof fn warnings_agree_with_the_guide(peel: Peel, wanted: Bands) {
+  claim if advise(peel, wanted) is :band_coming(band, change) {
+    next = wanted.index_at(peel.split.next_column()) + 1
+    start = next * wanted.length()
+    guide = guide_of(profile_of(peel.split), wanted)
+    band == wanted.layers[next] and change == guide[start - 1] - guide[start]
+  }
 }
 
 // The heights, in layers, at the bottom and the top of the picture.

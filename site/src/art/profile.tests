@@ -1,6 +1,8 @@
-import ../rules/course { tip_height }
+import ../rules/course { advised_tilt, tip_height }
 import ../rules/designs { Design }
-import ../rules/quarry { cut_block }
+import ../rules/draft { Draft }
+import ../rules/peel { Progress }
+import ../rules/quarry { cut_block, cut_own_block }
 import ../rules/samples { flat_block, flaw, stepped_block }
 
 const cobalt = Bands.even(8)
@@ -87,4 +89,29 @@ test "after a leaf with many slips, the next one's surface and guide are in fram
 test "a crack that dived and came back stays in frame" {
   split = opened(opened(Split(flat_block(), 8), 20, -1), 20, 1)
   expect framing(split, cobalt).bottom == 18.5
+}
+
+// Each leaf leaves its steps and scars for the next, and the harder blocks have terraces too.
+test "over Aurora's six leaves, every warning of a band gives the step in the guide" {
+  difficulty = each(Design.all)
+  aurora = Draft().to_own(1) else panic("the editor's first design can't be saved")
+  var block = cut_own_block(aurora, difficulty, 1), steps = Set<Int>()
+  for wanted in aurora.panes {
+    var split = Split(block, wanted.at(0))
+    while not split.is_over() {
+      advice = advise(Peel.resume(Progress { split, marks: [] }, 60), wanted)
+      if advice is :band_coming(band, change) {
+        start = (split.reached / wanted.length() + 1) * wanted.length()
+        guide = guide_of(profile_of(split), wanted)
+        expect band == wanted.at(start) and change == guide[start - 1] - guide[start]
+        steps.add(change)
+      }
+
+      split.advance(advised_tilt(split, wanted).rise)
+    }
+
+    block = split.remainder()
+  }
+
+  expect steps.has(0) and steps.size >= 3
 }
