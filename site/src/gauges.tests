@@ -1,5 +1,5 @@
 import test_tabs { BrowserTab, css, role, wait }
-import ./playing { leaf_color, open_bench, open_designs, push, rgb_of, tap, wait_for_aim }
+import ./playing { open_bench, open_designs, plan_colors, push, rgb_of, tap, wait_for_aim }
 import ./rules/colors { color_of }
 import ./rules/samples { dusk, own_design, own_job }
 import ./rules/sheet { Sheet }
@@ -140,8 +140,12 @@ test "the coach says to stay level where the last leaf's step gives the next ban
   tab.click("Set it in the lantern")
   tap(tab, "Level", 25)
   expect tab.texts(role(:status)) == ["Next is aqua: stay level."]
-  tap(tab, "Level", 6)
-  expect leaf_color(tab, 30) == rgb_of(9)
+
+  // To show its color, a column needs the crack's tip past it, and room beside the step's hairline.
+  tap(tab, "Level", 8)
+  tab.resize(1600, 1200)
+  wait(200ms)
+  expect plan_colors(tab, [(29, 12), (30, 12)]) == [rgb_of(10), rgb_of(9)]
 }
 
 test "the coach's step to a new band counts the step in the block too" {

@@ -21,6 +21,7 @@ pub fn say(advice: Advice) -> Text {
     :beware(kind) => "{flaw_name(kind)} ahead. Stop just short of them."
     :dodge(kind, tilt) => "{flaw_name(kind)}! Pause, and push as the blade tips {tilt.name}."
     :pass_by => "Stay on this layer until you're past the flaw."
+    :band_coming(band, 0) => "Next is {name_of(band)}: stay level."
     :band_coming(band, change) =>
       "Next is {name_of(band)}: {describe_step(change)}. Stop at the step."
     :correct(tilt) => "{fault(tilt)}. Pause, and push as the blade tips {tilt.name}."
@@ -29,7 +30,6 @@ pub fn say(advice: Advice) -> Text {
   }
 }
 
-// A thicker band lies deeper in the block.
 fn describe_step(change: Int) -> Text {
   "{change.abs().with_noun("layer", "layers")} {if change > 0 { "down" } else { "up" }}"
 }

@@ -35,10 +35,10 @@ pub fn guide_of(profile: [Slice], wanted: Bands) -> List<Int> {
 
 // The coach's warning names the next band, and the very step that the guide takes into it.
 pub proof fn warnings_agree_with_the_guide(peel: Peel, wanted: Bands) {
-  claim if advise(peel, wanted) is :band_coming(band, change) {
+  claim if advise(peel, wanted) returns :band_coming(band, change)
+      and guide_of(profile_of(peel.split), wanted) returns guide {
     next = wanted.index_at(peel.split.next_column()) + 1
     start = next * wanted.length()
-    guide = guide_of(profile_of(peel.split), wanted)
     band == wanted.layers[next] and change == guide[start - 1] - guide[start]
   }
 }

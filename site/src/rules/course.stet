@@ -87,6 +87,19 @@ fn band_ahead(split: Split, wanted: Bands) -> Column? {
   if is_news { start } else { none }
 }
 
+// How many layers the dashed line drops as it enters a column that the crack has yet to reach. It
+// follows the steps in the block's surface, as well as those between bands.
+fn drop_at(split: Split, wanted: Bands, column: Column) -> Int {
+  require column > split.reached
+
+  guide_height(split, wanted, column - 1) - guide_height(split, wanted, column)
+}
+
+fn guide_height(split: Split, wanted: Bands, column: Column) -> Int {
+  split.block.surface.at(column, main_lane(split.block, column, split.front)) - wanted.at(column)
+}
+
+// A coming band's `change` is how many layers the dashed line drops where that band begins.
 pub type Advice =
   | begin
   | let_go
@@ -108,13 +121,12 @@ pub fn advise(peel: Peel, wanted: Bands) -> Advice {
     return :dodge(flaw.kind, tilt)
   }
 
-  band = wanted.at(split.next_column())
   if band_ahead(split, wanted) is some(start)
       and flaw_ahead(split, :level, start - split.reached) is none {
-    return :band_coming(wanted.at(start), change: wanted.at(start) - band)
+    return :band_coming(wanted.at(start), change: drop_at(split, wanted, start))
   }
 
   if flaw_ahead(split, :level, warning_distance) is some(flaw) { return :beware(flaw.kind) }
-  if best_tilt(split, band, 0) != :level { return :pass_by }
+  if best_tilt(split, wanted.at(split.next_column()), 0) != :level { return :pass_by }
   if peel.is_pushing { :keep_pushing } else { :resume }
 }
