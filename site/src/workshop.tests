@@ -117,6 +117,44 @@ test "a tab that missed a change of lantern keeps its leaf with the lantern that
   expect tab.is_visible("It tore off short") and tab.is_visible("Block 1 · 50 layers left")
 }
 
+fn saved_in(tab: BrowserTab) -> Workshop {
+  text = tab.stored(:local, "workshop") else return Workshop {}
+  json.try_decode<Workshop>(text) else panic("the save can't be read")
+}
+
+// Makes a change as another tab would, but without this one hearing of it. Returns what's saved.
+fn miss(tab: BrowserTab, change: fn(edit Workshop)) -> Workshop {
+  var missed = saved_in(tab)
+  change(edit missed)
+  tab.store(:local, "workshop", json.encode(missed), is_heard: false)
+  missed
+}
+
+fn begin_a_leaf_for(edit other: Workshop, design: Design) {
+  other.take_up(:given(design))
+  other.work(:given(design), (edit current) => {
+    var peel = current.start_peel()
+    peel.press()
+    current.keep_progress(peel.progress())
+  })
+}
+
+test "a fresh block in the middle of a push doesn't give up the leaf of another tab's lantern" {
+  set_time_limit(120s)
+  tab = open_bench()
+  tab.key_down("space")
+  wait(500ms)
+  _ = miss(tab, (edit other) => begin_a_leaf_for(edit other, :tide))
+  tab.click("Fresh block")
+  expect tab.count(css("dialog")) == 0 and tab.texts(css("[aria-selected=true]")) == ["Tide"]
+  tab.key_up("space")
+  expect tab.is_visible("Block 1 · 63 layers left") and tab.is_disabled("aqua")
+  expect tab.texts(css("li[aria-current=true]")) == ["8"] and tab.is_visible("Hold to push")
+
+  // Ember's leaf isn't given up either.
+  expect saved_in(tab).started(:given(:ember))?.progress is some(begun) and begun.split.reached > 5
+}
+
 // This is written out as the page saved it then, with a leaf set, one loose and one under way.
 test "a save from before there were designs still loads" {
   set_time_limit(120s)
