@@ -155,6 +155,52 @@ test "a fresh block in the middle of a push doesn't give up the leaf of another 
   expect saved_in(tab).started(:given(:ember))?.progress is some(begun) and begun.split.reached > 5
 }
 
+type Blade = untouched | pushing | resting | free
+type Missed = another_lantern | another_leaf | another_block | bare_bench
+
+fn open_honey(blade: Blade) -> BrowserTab {
+  tab = open_bench()
+  tab.click("honey")
+  if blade != :untouched { tab.key_down("space") }
+  wait(if blade == :free { 4800ms } else { 500ms })
+  if blade == :resting { tab.key_up("space") }
+  tab
+}
+
+fn carry_out(edit other: Workshop, missed: Missed) {
+  match missed {
+    :another_lantern => other.take_up(:given(:tide))
+    :another_leaf => begin_a_leaf_for(edit other, :tide)
+    :another_block => {
+      other.work(:given(:ember), (edit current) => current.replace_block())
+      begin_a_leaf_for(edit other, :ember)
+    }
+    :bare_bench => other.is_on_own = true
+  }
+}
+
+test "whatever the blade is doing and the tab has missed, a fresh block only brings it up to date" {
+  set_time_limit(240s)
+  (blade, missed) = (each(Blade.all), each(Missed.all))
+  tab = open_honey(blade)
+  before = miss(tab, (edit other) => carry_out(edit other, missed))
+  tab.click("Fresh block")
+  expect tab.count(css("dialog")) == 0
+  wait(1s)
+  after = saved_in(tab)
+  expect after.on_bench() == before.on_bench()
+  expect tab.texts(css(".stock p")).join("") == match missed {
+    :another_lantern | :another_leaf => "Block 1 · 63 layers left"
+    :another_block => "Block 2 · 55 layers left"
+    :bare_bench => ""
+  }
+
+  // Ember keeps its block, and any leaf that the other tab didn't give up.
+  ember = after.job_for(:given(:ember)) else panic("Ember can't be deleted")
+  expect ember.blocks_used == if missed == :another_block { 2 } else { 1 }
+  expect ember.is_at_work() == (blade != :untouched or missed == :another_block)
+}
+
 // This is written out as the page saved it then, with a leaf set, one loose and one under way.
 test "a save from before there were designs still loads" {
   set_time_limit(120s)
