@@ -26,6 +26,13 @@ claim before Draft.remove_pane(draft, pane) {
   not has_a_leaf(draft, pane) or dialog.confirm returned true
 }
 
+// A block is given up only in the lantern that the player was looking at, and a leaf that's still
+// attached to it only with their yes.
+claim before workshop.replace_block(seen) {
+  bench.put_down() returned some(seen)
+    and ((seen.progress is none and seen.set_aside is none) or dialog.confirm returned true)
+}
+
 // The finale keeps the lantern that it opened with, whatever another tab puts on the bench.
 type Overlay = title | finale(Job) | editor(Draft)
 

@@ -1,5 +1,6 @@
 // The peel that's under way, and the clock and the hands that drive it.
-import ./rules/peel { Peel, tick_ms }
+import ./rules/job { Job }
+import ./rules/peel { Peel, Progress, tick_ms }
 import ./workshop
 
 // A hidden tab gets no frames, so a longer gap between two counts as only this long.
@@ -19,7 +20,7 @@ pub live is_busy = @peel.has_begun() and not workshop.is_bare
 pub live is_over = @peel.split.is_over()
 
 // A leaf that's set aside for a verdict is still under way, though the blade is out of it.
-pub live is_waiting = workshop.job.set_aside is not none and not workshop.is_bare
+live is_waiting = workshop.job.set_aside is not none and not workshop.is_bare
 pub live is_occupied = @is_busy or @is_waiting
 
 // The crack that freed the loose leaf, for the player to study while they decide on it.
@@ -57,9 +58,18 @@ fn rest() {
   workshop.keep_progress(@peel.progress())
 }
 
+fn under_way() -> Progress? {
+  if @is_busy { @peel.progress() } else { none }
+}
+
 // This doesn't rest the blade first, since that save would hide that the tab had fallen behind.
-pub fn take_back() {
-  workshop.take_back(if @is_busy { @peel.progress() } else { none })
+pub fn take_back() { workshop.take_back(under_way()) }
+
+// Lets go, and returns the lantern that the player is looking at, or none if the tab was behind.
+pub fn put_down() -> Job? {
+  @hands = []
+  @peel.release()
+  workshop.put_down(under_way())
 }
 
 // A key that's let go in another window is never reported. This also saves a push as the tab

@@ -42,14 +42,13 @@ pub view Stock() {
   </div>
 }
 
-fn replace_block() {
-  bench.let_go_of_everything()
-  is_attached = bench.is_occupied and not bench.is_over
-  if bench.is_over { workshop.lift(bench.peel.progress()) }
-  seen = workshop.job
+pub fn replace_block() {
+  seen = bench.put_down() else return
+  is_waiting = seen.set_aside is not none
+  is_attached = is_waiting or seen.progress is not none
   is_sure = not is_attached
     or await dialog.confirm(
-      if bench.is_waiting { "Give up the leaf that's waiting?" } else { "Give up this leaf?" },
+      if is_waiting { "Give up the leaf that's waiting?" } else { "Give up this leaf?" },
       detail: "It's still attached to the old block.",
       accept: "Give it up",
     )

@@ -1,4 +1,5 @@
 // The cards that show while there's nothing to push.
+import ./panes { replace_block }
 import ./rules/colors { name_of }
 import ./rules/grade { Grade, grade, most_stars, star_marks }
 import ./rules/sheet { Sheet }
@@ -9,9 +10,7 @@ pub view SpentBlock() {
   <section class="spent" aria-label="A spent block">
     <h2>"This block is too thin for {name_of(workshop.job.wanted().thickest())}"</h2>
     <p>"Every leaf that you peeled took its layers with it."</p>
-    <button class="primary" autofocus on.click={workshop.replace_block(workshop.job)}>
-      "Take a fresh block"
-    </button>
+    <button class="primary" autofocus on.click={await replace_block()}>"Take a fresh block"</button>
   </section>
 }
 

@@ -75,6 +75,29 @@ fn Workshop.take_back(edit self, seen: Job, under_way: Progress?) {
   })
 }
 
+// Saves the leaf that's under way, and lifts it if it's free. Returns the lantern as that leaves
+// it, or none if the bench isn't as the player saw it, which a save would otherwise hide.
+fn Workshop.put_down(edit self, seen: Job, under_way: Progress?) -> Job? {
+  claim (result is none) == (old @on_bench() != seen)
+  claim if result is some(now) {
+    @on_bench() == now and now.key() == seen.key() and now.blocks_used == seen.blocks_used
+  }
+
+  claim every key: Key {
+    key == seen.key() or @started(key) == (old self).started(key)
+  }
+
+  is_as_seen = @on_bench() == seen
+  if under_way is some(progress) {
+    @work(seen.key(), (edit current) => {
+      current.keep_progress(progress)
+      if progress.split.is_over() { current.lift(progress.split, marks: progress.marks) }
+    })
+  }
+
+  if is_as_seen { @on_bench() } else { none }
+}
+
 fn Workshop.keep(edit self, take latest: Job) {
   require latest.own is none or @started(latest.key()) is not none
 
@@ -248,6 +271,11 @@ pub fn discard_leaf() {
 pub fn take_back(under_way: Progress?) {
   seen = @job
   @saved.change(it => it.take_back(seen, under_way))
+}
+
+pub fn put_down(under_way: Progress?) -> Job? {
+  seen = @job
+  @saved.change(it => it.put_down(seen, under_way))
 }
 
 // This may wait for the player to confirm it, so it's told what they were asked about.
