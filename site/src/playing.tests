@@ -22,8 +22,9 @@ pub fn rgb_of(thickness: Layers) -> Rgb {
   Rgb { red: color.red, green: color.green, blue: color.blue }
 }
 
-pub fn open_page() -> BrowserTab {
+pub fn open_page(has_touch_screen: Bool = false) -> BrowserTab {
   tab = open_blank_tab()
+  if has_touch_screen { tab.add_touch_screen() }
   tab.set_frame_rate(10)
   tab.resize(960, 620)
   tab.visit("/")
@@ -56,10 +57,15 @@ pub fn put_on_bench(
   wait(300ms)
 }
 
-// Opens the page with these designs saved, numbered from 1, and the first of them on the bench.
 pub fn open_designs(jobs: [Job]) -> BrowserTab {
-  numbered = List.filled_by(jobs.size, at => (at + 1, jobs[at]))
   tab = open_bench()
+  put_designs(tab, jobs)
+  tab
+}
+
+// Starts the page again with these designs saved, numbered from 1, and the first on the bench.
+pub fn put_designs(tab: BrowserTab, jobs: [Job]) {
+  numbered = List.filled_by(jobs.size, at => (at + 1, jobs[at]))
   tab.store(
     :local,
     "workshop",
@@ -71,7 +77,6 @@ pub fn open_designs(jobs: [Job]) -> BrowserTab {
   )
   tab.reload()
   wait(300ms)
-  tab
 }
 
 pub fn push(tab: BrowserTab, time: Duration) {
