@@ -124,6 +124,10 @@ canvas.lantern {
   }
 }
 
+.dialogs {
+  display: contents;
+}
+
 /* The title and the finale each fill the window, with a lantern beside some words. */
 dialog.showcase {
   display: grid;

@@ -97,10 +97,13 @@ view Page() {
         <Stock/>
       }
     </aside>
-    if @overlay == :title { <Title on.close={@overlay = none}/> }
-    if @overlay is some(:finale(job)) { <Finale job={job} on.close={@overlay = none}/> }
-    if @overlay is some(:editor(draft)) { <Editor opening={draft} on.close={@overlay = none}/> }
-    <dialog.ConfirmDialog/>
+    // A click may close any of these. They keep the click to themselves, but not its pointerup.
+    <div class="dialogs" on.pointerup={bench.ignore_second_click()}>
+      if @overlay == :title { <Title on.close={@overlay = none}/> }
+      if @overlay is some(:finale(job)) { <Finale job={job} on.close={@overlay = none}/> }
+      if @overlay is some(:editor(draft)) { <Editor opening={draft} on.close={@overlay = none}/> }
+      <dialog.ConfirmDialog/>
+    </div>
     <toasts.ToastList/>
     <tooltips.Tooltips/>
   </div>

@@ -54,6 +54,7 @@ test "a push that goes on too long slips, and each slip shows as a band of a thi
 test "a finger pushes the blade too, and stops if the touch is interrupted" {
   set_time_limit(120s)
   tab = open_bench()
+  wait(1s)
   tab.finger_down(css(".plan"), 200.0, 100.0)
   wait(1s)
   tab.cancel_touch()

@@ -41,6 +41,7 @@ test "the chart and the panes show each thickness in the color that a leaf has" 
 test "strain builds while the button is held, and eases when it's let go" {
   set_time_limit(120s)
   tab = open_bench()
+  wait(1s)
   tab.hover("Push the blade")
   tab.pointer_down()
   wait(1400ms)

@@ -38,14 +38,17 @@ pub view Stock() {
 
   <div class="stock">
     <p>"Block {workshop.job.blocks_used} · {@layers.with_noun("layer", "layers")} left"</p>
-    <button class="ghost small" on.click={await replace_block()}>"Fresh block"</button>
+    <button class="ghost small" on.click={await replace_block(event)}>"Fresh block"</button>
   </div>
 }
 
-pub fn replace_block() {
+pub fn replace_block(click: PointerEvent) {
   seen = bench.put_down() else return
   is_waiting = seen.set_aside is not none
   is_attached = is_waiting or seen.progress is not none
+
+  // A button that's pressed by a key gets a click too, but its count is 0.
+  if not is_attached and click.click_count > 0 { bench.ignore_second_click() }
   is_sure = not is_attached
     or await dialog.confirm(
       if is_waiting { "Give up the leaf that's waiting?" } else { "Give up this leaf?" },
