@@ -10,7 +10,9 @@ pub view SpentBlock() {
   <section class="spent" aria-label="A spent block">
     <h2>"This block is too thin for {name_of(workshop.job.wanted().thickest())}"</h2>
     <p>"Every leaf that you peeled took its layers with it."</p>
-    <button class="primary" autofocus on.click={await replace_block(event)}>"Take a fresh block"</button>
+    <button class="primary" autofocus on.click={await replace_block(event)}>
+      "Take a fresh block"
+    </button>
   </section>
 }
 

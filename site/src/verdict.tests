@@ -1,7 +1,10 @@
 import test_tabs { BrowserTab, css, wait }
 import ./playing {
-  Rgb, apricot, honey, leaf_color, open_bench, open_page, peel_straight, pixel, push,
+  Rgb, apricot, honey, leaf_color, open_bench, open_page, peel_straight, pixel, push, put_on_bench,
 }
+import ./rules/block { Block }
+import ./rules/samples { flat_block }
+import ./rules/sheet { Sheet }
 
 with test_tabs
 
@@ -178,4 +181,34 @@ test "an Enter that's still held when the leaf comes off doesn't answer for the 
   expect tab.is_visible("It tore off short")
   tab.press("enter")
   expect tab.is_visible("Hold to push") and tab.is_focused("Push the blade")
+}
+
+const thin_block = Block { surface: Sheet.even(9) }
+
+test "Space doesn't take a fresh block just because a pane that's too thick was chosen" {
+  set_time_limit(120s)
+  tab = open_bench()
+  put_on_bench(tab, thin_block)
+  for pane in ["honey", "lemon"] { tab.click(pane) }
+  tab.press("space")
+  expect tab.is_visible("Block 1 · 9 layers left")
+  expect tab.is_focused("lemon") and tab.is_visible("This block is too thin for lemon")
+
+  for _ in 0..12 {
+    if not tab.is_focused("Take a fresh block") { tab.press("shift+tab") }
+  }
+
+  tab.press("space")
+  expect tab.is_visible("Block 2 · 55 layers left") and tab.is_focused("Push the blade")
+}
+
+test "Space doesn't throw a leaf away just because a pane that it doesn't suit was chosen" {
+  set_time_limit(120s)
+  tab = open_bench()
+  put_on_bench(tab, flat_block(), loose: Sheet.even(12))
+  expect tab.is_visible("Flawless") and tab.is_focused("Set it in the lantern")
+  tab.click("honey")
+  tab.press("space")
+  expect tab.texts(css(".figures")) == ["0% honey · covers 100% of the pane"]
+  expect tab.is_focused("honey")
 }
