@@ -212,3 +212,31 @@ test "Space doesn't throw a leaf away just because a pane that it doesn't suit w
   expect tab.texts(css(".figures")) == ["0% honey · covers 100% of the pane"]
   expect tab.is_focused("honey")
 }
+
+// The leaf suits just apricot, and the thin block just honey.
+test "from any pane to any other, the focus stays on it, and Space pushes or else does nothing" {
+  set_time_limit(240s)
+  (block, is_loose) = (each(flat_block(), thin_block), each(false, true))
+  is_by_key = each(false, true)
+  tab = open_bench()
+  put_on_bench(tab, block, loose: if is_loose { Sheet.even(12) } else { none })
+
+  // On a phone the panes are under the first screenful, so a moved focus would scroll them away.
+  tab.resize(390, 800)
+  panes = ["apricot", "honey", "magenta", "lemon"]
+  for at in [0, 1, 0, 2, 0, 3, 1, 2, 1, 3, 2, 3, 0, 1] {
+    tab.focus(panes[at])
+    place = tab.bounding_box(panes[at])
+    if is_by_key { tab.press("enter") } else { tab.click(panes[at]) }
+    wait(100ms)
+    expect tab.is_focused(panes[at]) and tab.bounding_box(panes[at]) == place
+    if tab.count(css(".push:enabled")) == 0 {
+      before = tab.stored(:local, "workshop")
+      tab.press("space")
+      expect tab.is_focused(panes[at]) and tab.stored(:local, "workshop") == before
+    }
+  }
+
+  tab.key_down("space")
+  expect tab.is_visible("Pushing") == not is_loose
+}
