@@ -11,11 +11,12 @@ pub view Panes() {
   <div class="panes" role="group" aria-label="Panes">
     for pane, wanted in workshop.job.bands() key pane {
       <button
+        id="pane-{pane}"
         class.is-banded={wanted.is_banded()}
         data-tip={if wanted.is_banded() { name_bands(wanted) } else { none }}
         aria-pressed={pane == workshop.job.chosen}
         disabled={bench.is_busy}
-        on.click={workshop.choose(pane)}
+        on.click={choose(pane)}
       >
         <span class="bands">
           for band, thickness in wanted.layers key band { <Swatch thickness={thickness}/> }
@@ -31,6 +32,14 @@ pub view Panes() {
       </button>
     }
   </div>
+}
+
+// A choice can bring up a button that takes the focus, where Space would give up the block or the
+// leaf. So the focus goes back to the pane, unless the tab has just caught up with a new verdict.
+fn choose(pane: Int) {
+  was_loose = workshop.job.loose is not none
+  workshop.choose(pane)
+  if was_loose or workshop.job.loose is none { Window.focus("pane-{pane}") }
 }
 
 pub view Stock() {

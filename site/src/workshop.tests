@@ -1,6 +1,7 @@
 import json
 import test_tabs { BrowserTab, css, role, wait }
 import ./playing { open_bench, open_page, push }
+import ./rules/apprentice { peel_leaf }
 import ./rules/samples { flat_block }
 import ./rules/sheet { Sheet }
 
@@ -199,6 +200,17 @@ test "whatever the blade is doing and the tab has missed, a fresh block only bri
   ember = after.job_for(:given(:ember)) else panic("Ember can't be deleted")
   expect ember.blocks_used == if missed == :another_block { 2 } else { 1 }
   expect ember.is_at_work() == (blade != :untouched or missed == :another_block)
+}
+
+test "a verdict that a tab had missed takes the focus, even if choosing a pane brought it up" {
+  set_time_limit(120s)
+  tab = open_bench()
+  _ = miss(tab, (edit other) => other.work(:given(:ember), (edit current) => {
+    current.lift(peel_leaf(current.block, current.wanted(), 1))
+  }))
+
+  tab.click("honey")
+  expect tab.has_text(css(".figures"), "apricot") and tab.is_focused("Set it in the lantern")
 }
 
 // This is written out as the page saved it then, with a leaf set, one loose and one under way.
