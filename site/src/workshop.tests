@@ -213,6 +213,23 @@ test "a verdict that a tab had missed takes the focus, even if choosing a pane b
   expect tab.has_text(css(".figures"), "apricot") and tab.is_focused("Set it in the lantern")
 }
 
+fn choose_for_ember(edit other: Workshop, pane: Int) {
+  other.work(:given(:ember), (edit current) => current.choose(pane))
+}
+
+test "a first push in a tab that missed a choice of pane begins no leaf, and the next is for it" {
+  set_time_limit(120s)
+  tab = open_bench()
+  tab.click("magenta")
+  _ = miss(tab, (edit other) => choose_for_ember(edit other, 1))
+  push(tab, 500ms)
+  expect tab.count(css("li[aria-current=true]")) == 0
+  expect tab.texts(css(".wanted strong")) == ["honey, 5 layers"]
+  for pane in ["apricot", "honey", "magenta", "lemon"] { expect tab.is_enabled(pane) }
+  push(tab, 500ms)
+  expect tab.texts(css("li[aria-current=true]")) == ["5"]
+}
+
 // This is written out as the page saved it then, with a leaf set, one loose and one under way.
 test "a save from before there were designs still loads" {
   set_time_limit(120s)
