@@ -230,6 +230,51 @@ test "a first push in a tab that missed a choice of pane begins no leaf, and the
   expect tab.texts(css("li[aria-current=true]")) == ["5"]
 }
 
+test "whatever a tab has missed, its first push only brings it up to date" {
+  set_time_limit(240s)
+  missed = each(Missed.all)
+  tab = open_honey(:untouched)
+  before = miss(tab, (edit other) => carry_out(edit other, missed))
+  tab.key_down("space")
+  wait(500ms)
+  expect not tab.is_visible("Pushing") and not tab.is_visible("honey, 5 layers")
+  tab.key_up("space")
+  expect saved_in(tab) == before
+}
+
+test "another tab can't choose a pane from the moment that a leaf is begun" {
+  set_time_limit(120s)
+  first = open_honey(:pushing)
+  second = open_page()
+  expect second.is_disabled("lemon") and second.is_disabled(role(:tab, "Tide"))
+  first.key_up("space")
+  expect first.is_visible("honey, 5 layers") and first.texts(css("li[aria-current=true]")) == ["5"]
+}
+
+type Ending = pause | run_to_the_end | fresh_block
+
+// A browser has no lock on its storage, so another tab's save can wipe out that of a first push.
+test "a leaf doesn't go to another pane even if its save is lost, however its push ends" {
+  set_time_limit(240s)
+  (is_heard, ending) = each(
+    (true, Ending.pause),
+    (false, Ending.pause),
+    (false, Ending.run_to_the_end),
+    (false, Ending.fresh_block),
+  )
+
+  tab = open_honey(:pushing)
+  var other = Workshop {}
+  choose_for_ember(edit other, 3)
+  tab.store(:local, "workshop", json.encode(other), is_heard: is_heard)
+  wait(if ending == :run_to_the_end { 6s } else { 200ms })
+  if ending == :fresh_block { tab.click("Fresh block") }
+  tab.key_up("space")
+  wait(200ms)
+  expect saved_in(tab) == other and tab.is_visible("lemon, 11 layers")
+  expect tab.count(css("li[aria-current=true]")) == 0
+}
+
 // This is written out as the page saved it then, with a leaf set, one loose and one under way.
 test "a save from before there were designs still loads" {
   set_time_limit(120s)
