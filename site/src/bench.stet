@@ -60,7 +60,8 @@ pub fn let_go_of_everything() {
   rest()
 }
 
-// The leaf is saved at each pause, and not as the crack runs, so that a save can't spoil a push.
+// A leaf is saved as it's begun and at each pause, and not as the crack runs, so that a save can't
+// spoil a push.
 fn rest() {
   if not @peel.is_pushing { return }
   @peel.release()
@@ -94,7 +95,8 @@ task set_up_the_next_leaf {
   restart on workshop.job
 
   // This tab's own saves change the job too, and mustn't reset the blade.
-  if @peel.has_begun() and workshop.job.accepts(@peel.split) { return }
+  is_saved = @peel.has_begun() and workshop.job.progress is not none
+  if is_saved and workshop.job.accepts(@peel.split) { return }
   start_over()
 }
 

@@ -58,6 +58,39 @@ fn Workshop.decide(edit self, seen: Job, change: pure fn(edit Job)) {
   if @on_bench() == seen { @work(seen.key(), change) }
 }
 
+// Saves a leaf at its first push, which fixes its pane and its design in every tab. Returns false
+// if the bench isn't as the player saw it.
+fn Workshop.begin_leaf(edit self, seen: Job, progress: Progress) -> Bool {
+  claim result == (old @on_bench() == seen)
+  claim if not result { identical(self, old self) }
+  claim if result and seen.accepts(progress.split) {
+    @on_bench() is some(now)
+      and now.key() == seen.key()
+      and now.chosen == seen.chosen
+      and now.progress == progress
+  }
+
+  is_as_seen = @on_bench() == seen
+  @decide(seen, (edit current) => current.keep_progress(progress))
+  is_as_seen
+}
+
+// Saves more of the leaf that's under way in `seen`, even if another tab has moved on.
+fn Workshop.carry_on(edit self, seen: Job, progress: Progress, is_lifted: Bool) {
+  // It's never saved for any other lantern or pane.
+  claim identical(self, old self) or @started(seen.key())?.chosen == seen.chosen
+  claim every key: Key {
+    key == seen.key() or @started(key) == (old self).started(key)
+  }
+
+  // Another pane can have been chosen only if the save of the leaf's first push was lost.
+  if @job_for(seen.key())?.chosen != seen.chosen { return }
+  @work(seen.key(), (edit current) => {
+    current.keep_progress(progress)
+    if is_lifted { current.lift(progress.split, marks: progress.marks) }
+  })
+}
+
 // `under_way` is the next leaf as it is now, which in the middle of a push is more than is saved.
 fn Workshop.take_back(edit self, seen: Job, under_way: Progress?) {
   claim if old @on_bench() != seen { identical(self, old self) }
@@ -89,10 +122,7 @@ fn Workshop.put_down(edit self, seen: Job, under_way: Progress?) -> Job? {
 
   is_as_seen = @on_bench() == seen
   if under_way is some(progress) {
-    @work(seen.key(), (edit current) => {
-      current.keep_progress(progress)
-      if progress.split.is_over() { current.lift(progress.split, marks: progress.marks) }
-    })
+    @carry_on(seen, progress, is_lifted: progress.split.is_over())
   }
 
   if is_as_seen { @on_bench() } else { none }
@@ -231,26 +261,19 @@ pub live is_bare = @is_on_own and @own_jobs.is_empty()
 // The lantern that's on the bench. Nothing shows it while the bench is bare.
 pub live job = @saved.value.on_bench() else Job(@saved.value.design)
 
-// A leaf belongs to the lantern that it was peeled for, even if another tab has moved on.
-pub fn keep_progress(progress: Progress) {
-  key = @job.key()
-  @saved.change(it => it.work(key, (edit current) => current.keep_progress(progress)))
-}
-
-// A design's leaf is saved from its first push, so that no tab can change the design under it.
-// Returns false if the lantern has changed since this tab set the leaf up.
 pub fn begin_leaf(progress: Progress) -> Bool {
   seen = @job
-  seen.own is none or @saved.change(it => {
-    is_as_seen = it.on_bench() == seen
-    it.decide(seen, (edit current) => current.keep_progress(progress))
-    is_as_seen
-  })
+  @saved.change(it => it.begin_leaf(seen, progress))
+}
+
+pub fn keep_progress(progress: Progress) {
+  seen = @job
+  @saved.change(it => it.carry_on(seen, progress, is_lifted: false))
 }
 
 pub fn lift(ended: Progress) {
-  key = @job.key()
-  @saved.change(it => it.work(key, (edit current) => current.lift(ended.split, marks: ended.marks)))
+  seen = @job
+  @saved.change(it => it.carry_on(seen, ended, is_lifted: true))
 }
 
 pub fn choose(pane: Int) {

@@ -58,8 +58,9 @@ test "a tab that missed another's leaf can't put those layers back by peeling it
   wait(200ms)
   expect tab.is_visible("Block 1 · 55 layers left")
 
+  tab.key_down("space")
   tab.store(:local, "workshop", peeled, is_heard: false)
-  push(tab, 6s)
+  wait(6s)
   expect tab.is_visible("Block 1 · 43 layers left") and tab.count(css(".verdict")) == 0
 }
 
@@ -111,8 +112,10 @@ test "a tab that missed a change of lantern keeps its leaf with the lantern that
   tab.click(role(:tab, "Tide"))
   tide = tab.stored(:local, "workshop")
   tab.click(role(:tab, "Ember"))
+  tab.key_down("space")
   tab.store(:local, "workshop", tide, is_heard: false)
-  push(tab, 6s)
+  wait(6s)
+  tab.key_up("space")
   tab.click(role(:tab, "Ember"))
   wait(1s)
   expect tab.is_visible("It tore off short") and tab.is_visible("Block 1 · 50 layers left")
@@ -180,6 +183,14 @@ fn carry_out(edit other: Workshop, missed: Missed) {
   }
 }
 
+fn stock(tab: BrowserTab) -> Text { tab.texts(css(".stock p")).join("") }
+
+table stock_after(missed: Missed) -> Str {
+  :another_lantern or :another_leaf => "Block 1 · 63 layers left"
+  :another_block                    => "Block 2 · 55 layers left"
+  :bare_bench                       => ""
+}
+
 test "whatever the blade is doing and the tab has missed, a fresh block only brings it up to date" {
   set_time_limit(240s)
   (blade, missed) = (each(Blade.all), each(Missed.all))
@@ -190,11 +201,7 @@ test "whatever the blade is doing and the tab has missed, a fresh block only bri
   wait(1s)
   after = saved_in(tab)
   expect after.on_bench() == before.on_bench()
-  expect tab.texts(css(".stock p")).join("") == match missed {
-    :another_lantern | :another_leaf => "Block 1 · 63 layers left"
-    :another_block => "Block 2 · 55 layers left"
-    :bare_bench => ""
-  }
+  expect stock(tab) == stock_after(missed)
 
   // Ember keeps its block, and any leaf that the other tab didn't give up.
   ember = after.job_for(:given(:ember)) else panic("Ember can't be deleted")
@@ -237,7 +244,7 @@ test "whatever a tab has missed, its first push only brings it up to date" {
   before = miss(tab, (edit other) => carry_out(edit other, missed))
   tab.key_down("space")
   wait(500ms)
-  expect not tab.is_visible("Pushing") and not tab.is_visible("honey, 5 layers")
+  expect not tab.is_visible("Pushing") and stock(tab) == stock_after(missed)
   tab.key_up("space")
   expect saved_in(tab) == before
 }
