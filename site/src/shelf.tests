@@ -76,6 +76,48 @@ test "all six tabs are in sight on a small screen, stars and all, with room for 
   }
 }
 
+// Every lantern has all of its stars, and the one on the bench has a verdict to take back.
+fn open_starry_bench() -> BrowserTab {
+  var jobs = Design.all.map(design => Job(design))
+  for edit job in jobs {
+    while not job.is_complete() {
+      job.lift(peel_leaf(job.block, job.wanted(), 1))
+      job.set_leaf()
+    }
+
+    job.replace_block()
+  }
+
+  tab = open_bench()
+  tab.store(:local, "workshop", json.fill(`{"jobs":?}`, jobs))
+  tab.reload()
+  expect tab.texts(css(".tally")) == ["★ 12/12", "★ 15/15", "★ 18/18", "★ 18/18", "★ 24/24"]
+  tab
+}
+
+// The tabs, the buttons beside them and the bench's own are all whole, on the first screen.
+fn expect_all_in_view(tab: BrowserTab, width: Int, height: Int) {
+  tab.resize(width, height)
+  for holder in ["html", ".shelf", ".shelf > *"] {
+    expect not tab.overflows_horizontally(css(holder))
+  }
+
+  boxes = tab.bounding_boxes(css(".workshop > header button, .push, .take-back"))
+  expect boxes.size == 10
+  for box in boxes {
+    expect box.x >= 0.0 and box.x + box.width <= F64(width)
+    expect box.y >= 0.0 and box.y + box.height <= F64(height)
+  }
+}
+
+test "with every star earned, all six tabs and the bench's buttons are whole in a small window" {
+  set_time_limit(120s)
+  tab = open_starry_bench()
+  for (width, height) in [(320, 568), (390, 800), (600, 400), (800, 380)] {
+    expect_all_in_view(tab, width, height)
+  }
+}
+
 fn filled(take job: Job, has_replaced: Bool) -> Job {
   while not job.is_complete() {
     if job.is_block_spent() { job.replace_block() }
