@@ -118,6 +118,16 @@ test "with every star earned, all six tabs and the bench's buttons are whole in 
   }
 }
 
+// The steps land on both sides of each width at which the layout changes.
+test "all six tabs are whole at any width from 320, in a window that's short or tall" {
+  set_time_limit(240s)
+  height = each(400, 568)
+  tab = open_starry_bench()
+  for step in 320..=1200 by 20 {
+    for width in [step, step + 19] { expect_all_in_view(tab, width, height) }
+  }
+}
+
 fn filled(take job: Job, has_replaced: Bool) -> Job {
   while not job.is_complete() {
     if job.is_block_spent() { job.replace_block() }
