@@ -103,7 +103,9 @@ canvas.lantern {
   right: 10px;
 }
 
+/* The tabs are sized to fit one row. In a wider typeface they take two, and are never cut off. */
 .shelf {
+  flex-wrap: wrap;
   min-width: 0;
   gap: 0;
   margin: 0 auto 0 16px;
@@ -249,7 +251,9 @@ dialog.showcase.editor {
   :root {
     --controls-height: 106px;
   }
+}
 
+@media (width < 600px), (width < 720px) and (height < 500px) {
   .shelf [role="tab"] {
     flex: 1 0 auto;
     padding-inline: 5px;
@@ -257,18 +261,38 @@ dialog.showcase.editor {
   }
 }
 
-/* A phone on its side has room for just one row over the bench. */
+/* Here "Your own" may take two lines, as the others do with their stars. */
+@media (width < 390px) {
+  .shelf [role="tab"] {
+    flex-basis: min-content;
+    padding-inline: 3px;
+    font-size: 0.75rem;
+    white-space: normal;
+  }
+}
+
 @media (height < 500px) {
   :root {
     --controls-height: 44px;
   }
 
   .workshop {
-    grid-template: "header" auto "main" max(calc(100svh - 62px), 300px) "lantern" auto / minmax(0, 1fr);
+    grid-template: "header" auto "main" max(calc(100svh - 94px), 300px) "lantern" auto / minmax(0, 1fr);
     gap: 4px;
     height: auto;
     max-height: none;
     padding-top: 2px;
+  }
+
+  .bench {
+    gap: 4px;
+  }
+}
+
+/* A phone on its side has room for just one row over the bench. */
+@media (height < 500px) and (width >= 540px) {
+  .workshop {
+    grid-template-rows: auto max(calc(100svh - 62px), 300px) auto;
   }
 
   .workshop > header {
@@ -280,8 +304,14 @@ dialog.showcase.editor {
     width: auto;
     margin-inline: 8px auto;
   }
+}
 
-  .bench {
-    gap: 4px;
+/* The title takes two lines there, to leave the tabs their room. */
+@media (height < 500px) and (540px <= width < 640px) {
+  .workshop > header h1 {
+    flex: 0 0 4em;
+    font-size: 1rem;
+    line-height: 1.1;
+    white-space: normal;
   }
 }

@@ -4,6 +4,12 @@
   white-space: pre;
 }
 
+@media (width < 390px) {
+  .tally {
+    font-size: 0.65rem;
+  }
+}
+
 .designs {
   display: grid;
   grid-template-columns: repeat(2, minmax(0, 1fr));

@@ -118,13 +118,13 @@ test "with every star earned, all six tabs and the bench's buttons are whole in 
   }
 }
 
-// The steps land on both sides of each width at which the layout changes.
+// The layout changes at multiples of ten, so the steps land on both sides of each change.
 test "all six tabs are whole at any width from 320, in a window that's short or tall" {
   set_time_limit(240s)
   height = each(400, 568)
   tab = open_starry_bench()
-  for step in 320..=1200 by 20 {
-    for width in [step, step + 19] { expect_all_in_view(tab, width, height) }
+  for step in 320..1200 by 10 {
+    for width in [step, step + 9] { expect_all_in_view(tab, width, height) }
   }
 }
 
