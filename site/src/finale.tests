@@ -77,6 +77,18 @@ test "the other lanterns have to wait for a leaf that's under way" {
   expect tab.is_disabled(role(:tab, "Tide"))
 }
 
+test "going on from the finale leaves a leaf under way, which is there on return for its pane" {
+  set_time_limit(120s)
+  tab = open_nearly_done(:ember)
+  for target in ["Set it in the lantern", "Back to the bench", "Fresh block"] { tab.click(target) }
+  tab.click(css(".panes button", showing: "honey"))
+  push(tab, 500ms)
+  for target in ["Look closer", "Go on to Tide"] { tab.click(target) }
+  push(tab, 500ms)
+  for target in ["Fresh block", "Give it up", role(:tab, "Ember ★ 12/12")] { tab.click(target) }
+  expect tab.is_visible("honey, 5 layers") and tab.texts(css("li[aria-current=true]")) == ["5"]
+}
+
 test "a lit lantern stays on show when another tab goes on to the next" {
   set_time_limit(120s)
   first = open_nearly_done(:ember)
