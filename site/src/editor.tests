@@ -264,6 +264,22 @@ test "deleting a design asks first, and leaves the others as they were" {
   expect tab.is_visible("Lanterns of your own")
 }
 
+test "when the last of three designs is deleted, the first takes the bench" {
+  set_time_limit(180s)
+  tab = open_bench()
+  tab.click(role(:tab, "Your own"))
+  for at, name in ["One", "Two", "Three"] {
+    tab.click(if at == 0 { "Design a lantern" } else { "New design" })
+    tab.type("Name", name)
+    tab.click("Save")
+  }
+
+  expect tab.texts(css(".designs [aria-pressed=true]")) == ["Three"]
+  for target in ["Change design", "Delete", "Delete it"] { tab.click(target) }
+  expect tab.texts(css(".designs [aria-pressed]")) == ["One", "Two"]
+  expect tab.texts(css(".designs [aria-pressed=true]")) == ["One"]
+}
+
 type Stage = pushing | paused | loose
 
 test "a design can't be changed or deleted while another tab has a leaf for it" {

@@ -1,7 +1,9 @@
 import test_tabs { BrowserTab, css, role, wait }
-import ./playing { open_bench, open_designs, plan_colors, push, rgb_of, tap, wait_for_aim }
+import ./playing {
+  open_bench, open_designs, plan_colors, push, put_on_bench, rgb_of, tap, wait_for_aim,
+}
 import ./rules/colors { color_of }
-import ./rules/samples { dusk, own_design, own_job }
+import ./rules/samples { dusk, flat_block, flaw, own_design, own_job }
 import ./rules/sheet { Sheet }
 
 with test_tabs
@@ -102,6 +104,21 @@ test "the keyboard can find out the name of each color on the chart" {
 
   tab.press("tab")
   expect tab.is_focused("Push the blade")
+}
+
+test "the coach talks the player up to garnets, under them, and back to the wanted layer" {
+  set_time_limit(120s)
+  tab = open_bench()
+  put_on_bench(tab, flat_block(flaws: [flaw(:garnet, 38, 39)]))
+  for (aim, taps, advice) in [
+    ("Level", 15, "Garnets ahead. Stop just short of them."),
+    ("Level", 11, "Garnets! Pause, and push as the blade tips down."),
+    ("Down: thicker", 1, "Stay on this layer until you're past the flaw."),
+    ("Level", 7, "Too thick. Pause, and push as the blade tips up."),
+  ] {
+    tap(tab, aim, taps)
+    expect tab.texts(role(:status)) == [advice]
+  }
 }
 
 test "the chart and the coach go by the band of the next column, and the verdict by every band" {

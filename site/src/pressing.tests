@@ -9,6 +9,45 @@ with test_tabs
 
 fn has_begun(tab: BrowserTab) -> Bool { tab.count(css("li[aria-current=true]")) == 1 }
 
+const places_to_press = [css(".plan"), css(".section"), "Push the blade"]
+
+test "a right click on either view or on the push button begins no leaf" {
+  set_time_limit(120s)
+  tab = open_bench()
+  wait(1s)
+  for place in places_to_press {
+    tab.right_click(place)
+    expect not has_begun(tab) and tab.is_visible("Hold to push")
+  }
+}
+
+test "a press goes on pushing when the mouse strays, and stops wherever it's let go" {
+  set_time_limit(120s)
+  tab = open_bench()
+  wait(1s)
+  tab.hover(each(places_to_press))
+  tab.pointer_down()
+  tab.point_at(css("h1"), 10.0, 10.0)
+  wait(300ms)
+  expect tab.is_visible("Pushing") and has_begun(tab)
+  tab.pointer_up()
+  expect tab.is_visible("Hold to push")
+}
+
+test "with a finger on the block and another on the button, the blade is pushed until both lift" {
+  set_time_limit(120s)
+  (first, last) = each((1, 2), (2, 1))
+  tab = open_bench()
+  wait(1s)
+  tab.finger_down(css(".plan"), 100.0, 30.0, finger: 1)
+  tab.finger_down("Push the blade", 100.0, 30.0, finger: 2)
+  tab.finger_up(finger: first)
+  wait(300ms)
+  expect tab.is_visible("Pushing")
+  tab.finger_up(finger: last)
+  expect tab.is_visible("Hold to push")
+}
+
 fn light_ember(tab: BrowserTab) {
   leaf = Sheet.even(12)
   put_on_bench(tab, flat_block(), loose: leaf, panes: [none, leaf, leaf, leaf])

@@ -4,9 +4,62 @@ import ./playing {
 }
 import ./rules/block { Block }
 import ./rules/samples { flat_block }
-import ./rules/sheet { Sheet }
+import ./rules/sheet { Layers, Sheet }
 
 with test_tabs
+
+// What the verdict says, a line at a time.
+fn findings(tab: BrowserTab) -> List<Text> { tab.texts(css(".findings :is(h2, p, small)")) }
+
+// README.md walks a newcomer through this.
+test "a first leaf that's pushed without a pause is pretty, but the wrong color" {
+  set_time_limit(120s)
+  tab = open_bench()
+  push(tab, 10s)
+  expect findings(tab) == [
+    "Pretty, but the wrong color",
+    "20% apricot · covers 100% of the pane",
+    "The next star is at 40%.",
+  ]
+
+  expect tab.is_focused("Peel another") and tab.is_visible("Block 1 · 43 layers left")
+}
+
+fn apricot_for(columns: Int, then: Layers) -> Sheet {
+  Sheet.of((column, _) => if column < columns { 12 } else { then })
+}
+
+test "the verdict's heading, figures and stars change just at their marks" {
+  set_time_limit(120s)
+  rows: List<(Sheet, Str, Int, Int, Int, Int?)> = [
+    (apricot_for(47, 11), "Pretty, but the wrong color", 39, 100, 0, 40),
+    (apricot_for(48, 11), "A streaky leaf", 40, 100, 1, 65),
+    (apricot_for(78, 11), "A good leaf", 65, 100, 2, 85),
+    (apricot_for(102, 11), "A beautiful leaf", 85, 100, 3, none),
+    (apricot_for(89, 0), "It tore off short", 74, 74, 2, 85),
+    (apricot_for(90, 0), "A good leaf", 75, 75, 2, 85),
+  ]
+
+  tab = open_bench()
+  for (leaf, heading, share, breadth, stars, next_star) in rows {
+    put_on_bench(tab, flat_block(), loose: leaf)
+    var lines: List<Text> = [heading, "{share}% apricot · covers {breadth}% of the pane"]
+    if next_star is some(mark) { lines.push("The next star is at {mark}%.") }
+    expect findings(tab) == lines and tab.count(css(".verdict .is-earned")) == stars
+  }
+}
+
+test "a leaf that's as good as the one in its pane is the default, and one just worse isn't" {
+  set_time_limit(120s)
+  tab = open_bench()
+  panes: List<Sheet?> = [apricot_for(78, 13), none, none, none]
+  for (columns, share, default) in [(78, 65, "Set it in the lantern"), (77, 64, "Peel another")] {
+    put_on_bench(tab, flat_block(), loose: apricot_for(columns, 11), panes: panes)
+    expect findings(tab)[1..]
+      == ["{share}% apricot · covers 100% of the pane", "The leaf that's there now is 65%."]
+    expect tab.is_focused(default)
+  }
+}
 
 // On the first block, a straight crack meets bubbles in 11 lanes at column 89. More bubbles, at
 // column 102, catch another 2 lanes. That spoils 11 × 31 + 2 × 18 = 377 of the 2,880 points.
@@ -83,6 +136,15 @@ test "a fresh block that's taken just as the leaf comes free leaves the player t
   expect tab.is_visible("The leaf comes free.")
   tab.click("Fresh block")
   expect tab.is_visible("It tore off short") and tab.is_visible("Block 2 · 55 layers left")
+}
+
+// README.md gives this among the limits.
+test "a double click on \"Fresh block\" takes two blocks, and begins no leaf" {
+  set_time_limit(120s)
+  tab = open_bench()
+  tab.double_click("Fresh block")
+  expect tab.is_visible("Block 3 · 55 layers left")
+  expect tab.count(css("li[aria-current=true]")) == 0 and tab.is_enabled("honey")
 }
 
 test "a block that's too thin can't be pushed, and offers a fresh one" {
