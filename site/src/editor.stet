@@ -11,9 +11,9 @@ import ./rules/designs { Design }
 import ./rules/draft { Draft, Problem }
 import ./rules/grade { grade }
 import ./rules/job { Job }
-import ./rules/own { fewest_panes, most_panes }
+import ./rules/own { Refusal, fewest_panes, most_designs, most_panes }
 import ./words { describe_problem, describe_removal, describe_thickness }
-import ./workshop { Refusal }
+import ./workshop
 
 pub view Editor(opening: Draft, on.close) {
   var draft = opening
@@ -122,7 +122,7 @@ fn field_with(problem: Problem) -> Text {
 fn explain(refusal: Refusal, draft: Draft) -> Text {
   reason = match refusal {
     :outside_limits => describe_problem(draft.problems().first() else return "", draft)
-    :no_room => "There are {workshop.most_designs} designs already, so delete one first."
+    :no_room => "There are {most_designs} designs already, so delete one first."
     :under_way => "This design has a leaf under way. Finish it, or give it up, first."
     :awaiting_verdict => "This design has a leaf awaiting its verdict. Decide on that first."
     :deleted => "That design has been deleted in another tab, and this one is now up to date."

@@ -5,6 +5,7 @@ import ./bench
 import ./rules/designs { Design }
 import ./rules/draft { Draft }
 import ./rules/grade { most_stars }
+import ./rules/own { most_designs }
 import ./workshop
 
 type Place = given(Design) | own
@@ -72,7 +73,7 @@ pub view OwnShelf(on.design: Draft) {
     >
       <Icon name={icons.pencil}/>"Change design"
     </button>
-    if workshop.own_jobs.size < workshop.most_designs {
+    if workshop.own_jobs.size < most_designs {
       <button class="tool" disabled={bench.is_occupied} on.click={on.design(Draft())}>
         <Icon name={icons.plus}/>"New design"
       </button>
@@ -85,7 +86,7 @@ pub view BareBench(on.design: Draft) {
     <h2>"Lanterns of your own"</h2>
     <p>
       "Give each pane bands of color, and steer the crack from one to the next. "
-      "There's room here for {workshop.most_designs} designs."
+      "There's room here for {most_designs} designs."
     </p>
     <button class="primary" on.click={on.design(Draft())}>"Design a lantern"</button>
   </section>

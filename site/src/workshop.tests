@@ -122,7 +122,7 @@ test "a tab that missed a change of lantern keeps its leaf with the lantern that
 }
 
 fn saved_in(tab: BrowserTab) -> Workshop {
-  text = tab.stored(:local, "workshop") else return Workshop {}
+  text = tab.stored(:local, "workshop") else return Workshop()
   json.try_decode<Workshop>(text) else panic("the save can't be read")
 }
 
@@ -134,9 +134,13 @@ fn miss(tab: BrowserTab, change: fn(edit Workshop)) -> Workshop {
   missed
 }
 
+fn work_at_the_bench(edit other: Workshop, change: pure fn(edit Job)) {
+  other.decide(other.on_bench() else panic("the bench is bare"), change)
+}
+
 fn begin_a_leaf_for(edit other: Workshop, design: Design) {
   other.take_up(:given(design))
-  other.work(:given(design), (edit current) => {
+  work_at_the_bench(edit other, (edit current) => {
     var peel = current.start_peel()
     peel.press()
     current.keep_progress(peel.progress())
@@ -176,10 +180,10 @@ fn carry_out(edit other: Workshop, missed: Missed) {
     :another_lantern => other.take_up(:given(:tide))
     :another_leaf => begin_a_leaf_for(edit other, :tide)
     :another_block => {
-      other.work(:given(:ember), (edit current) => current.replace_block())
+      work_at_the_bench(edit other, (edit current) => current.replace_block())
       begin_a_leaf_for(edit other, :ember)
     }
-    :bare_bench => other.is_on_own = true
+    :bare_bench => other.take_up_own()
   }
 }
 
@@ -212,7 +216,7 @@ test "whatever the blade is doing and the tab has missed, a fresh block only bri
 test "a verdict that a tab had missed takes the focus, even if choosing a pane brought it up" {
   set_time_limit(120s)
   tab = open_bench()
-  _ = miss(tab, (edit other) => other.work(:given(:ember), (edit current) => {
+  _ = miss(tab, (edit other) => work_at_the_bench(edit other, (edit current) => {
     current.lift(peel_leaf(current.block, current.wanted(), 1))
   }))
 
@@ -221,7 +225,7 @@ test "a verdict that a tab had missed takes the focus, even if choosing a pane b
 }
 
 fn choose_for_ember(edit other: Workshop, pane: Int) {
-  other.work(:given(:ember), (edit current) => current.choose(pane))
+  work_at_the_bench(edit other, (edit current) => current.choose(pane))
 }
 
 test "a first push in a tab that missed a choice of pane begins no leaf, and the next is for it" {
@@ -271,7 +275,7 @@ test "a leaf doesn't go to another pane even if its save is lost, however its pu
   )
 
   tab = open_honey(:pushing)
-  var other = Workshop {}
+  var other = Workshop()
   choose_for_ember(edit other, 3)
   tab.store(:local, "workshop", json.encode(other), is_heard: is_heard)
   wait(if ending == :run_to_the_end { 6s } else { 200ms })

@@ -2,6 +2,7 @@
 import json { Json }
 import ./bands { Bands }
 
+pub const most_designs = 4
 pub const longest_name = 24
 pub const fewest_panes = 4
 pub const most_panes = 8
@@ -13,3 +14,6 @@ pub data Own { serial: u32, name: Name, panes: List<Bands> }
   where fewest_panes <= panes.size <= most_panes and panes.all(bands => bands.is_gentle())
 
 Own is Json
+
+// Why a design wasn't saved or deleted.
+pub type Refusal = outside_limits | no_room | under_way | awaiting_verdict | behind | deleted

@@ -1,0 +1,252 @@
+// All of the lanterns that have been worked on, and which of them has the bench.
+import json { Json }
+import ./designs { Design }
+import ./draft { Draft }
+import ./job { Job, Key, keeps_the_offer }
+import ./own { Refusal, most_designs }
+import ./peel { Progress }
+
+// The player's designs are kept by serial number. The bench has `design`, unless `is_on_own`. Then
+// it has design number `own_serial`, or is bare if there are none.
+pub type Workshop {
+  pub readonly design: Design = :ember,
+  jobs: List<Job> = [],
+  pub readonly own_jobs: Map<u32, Job> = Map(),
+  designs_made: u32 = 0,
+  pub readonly is_on_own: Bool = false,
+  own_serial: u32 = 0,
+}
+  claim every kept in @jobs { kept.own is none }
+  claim every serial, kept in @own_jobs { kept.key() == :own(serial) and serial <= @designs_made }
+  claim @own_jobs.size <= most_designs and (@own_jobs.is_empty() or @own_jobs.has(@own_serial))
+
+pub Workshop is Json
+
+pub fn Workshop.new() -> Workshop { Workshop {} }
+
+pub fn Workshop.started(self, key: Key) -> Job? {
+  match key {
+    :given(design) => @jobs.first_where(kept => kept.design == design)
+    :own(serial) => @own_jobs.get(serial)
+  }
+}
+
+// It's none for a design that has been deleted.
+pub fn Workshop.job_for(self, key: Key) -> Job? {
+  claim if result is some(found) { found.key() == key } else { key is :own(_) }
+  claim if @started(key) is some(kept) { result == kept }
+
+  if @started(key) is some(kept) { return kept }
+  if key is :given(design) { Job(design) } else { none }
+}
+
+pub fn Workshop.on_bench(self) -> Job? {
+  @job_for(if @is_on_own { :own(@own_serial) } else { :given(@design) })
+}
+
+fn Workshop.work(edit self, key: Key, change: pure fn(edit Job)) {
+  var current = @job_for(key) else return
+  change(edit current)
+  @keep(current)
+}
+
+// Carries out a decision that the player made while looking at `seen`.
+pub fn Workshop.decide(edit self, seen: Job, change: pure fn(edit Job)) {
+  // Another tab may have changed the bench since, and what's there now isn't what they meant.
+  claim if old @on_bench() != seen { identical(self, old self) }
+
+  if @on_bench() == seen { @work(seen.key(), change) }
+}
+
+// Saves a leaf at its first push, which fixes its pane and its design in every tab. Returns false
+// if the bench isn't as the player saw it.
+pub fn Workshop.begin_leaf(edit self, seen: Job, progress: Progress) -> Bool {
+  claim result == (old @on_bench() == seen)
+  claim if not result { identical(self, old self) }
+  claim if result and seen.accepts(progress.split) {
+    @on_bench() is some(now)
+      and now.key() == seen.key()
+      and now.chosen == seen.chosen
+      and now.progress == progress
+  }
+
+  is_as_seen = @on_bench() == seen
+  @decide(seen, (edit current) => current.keep_progress(progress))
+  is_as_seen
+}
+
+// Saves more of the leaf that's under way in `seen`, even if another tab has moved on.
+pub fn Workshop.carry_on(edit self, seen: Job, progress: Progress, is_lifted: Bool) {
+  // It's never saved for any other lantern or pane.
+  claim identical(self, old self) or @started(seen.key())?.chosen == seen.chosen
+  claim every key: Key {
+    key == seen.key() or @started(key) == (old self).started(key)
+  }
+
+  // Another pane can have been chosen only if the save of the leaf's first push was lost.
+  if @job_for(seen.key())?.chosen != seen.chosen { return }
+  @work(seen.key(), (edit current) => {
+    current.keep_progress(progress)
+    if is_lifted { current.lift(progress.split, marks: progress.marks) }
+  })
+}
+
+// `under_way` is the next leaf as it is now, which in the middle of a push is more than is saved.
+pub fn Workshop.take_back(edit self, seen: Job, under_way: Progress?) {
+  claim if old @on_bench() != seen { identical(self, old self) }
+  claim if old @on_bench() == seen and seen.last_choice is not none {
+    @on_bench() is some(now) and now.key() == seen.key() and now.loose is not none
+  }
+
+  claim every key: Key {
+    key == seen.key() or @started(key) == (old self).started(key)
+  }
+
+  @decide(seen, (edit current) => {
+    if under_way is some(progress) { current.keep_progress(progress) }
+    current.take_back()
+  })
+}
+
+// Saves the leaf that's under way, and lifts it if it's free. Returns the lantern as that leaves
+// it, or none if the bench isn't as the player saw it, which a save would otherwise hide.
+pub fn Workshop.put_down(edit self, seen: Job, under_way: Progress?) -> Job? {
+  claim (result is none) == (old @on_bench() != seen)
+  claim if result is some(now) {
+    @on_bench() == now and now.key() == seen.key() and now.blocks_used == seen.blocks_used
+  }
+
+  claim every key: Key {
+    key == seen.key() or @started(key) == (old self).started(key)
+  }
+
+  is_as_seen = @on_bench() == seen
+  if under_way is some(progress) {
+    @carry_on(seen, progress, is_lifted: progress.split.is_over())
+  }
+
+  if is_as_seen { @on_bench() } else { none }
+}
+
+fn Workshop.keep(edit self, take latest: Job) {
+  require latest.own is none or @started(latest.key()) is not none
+
+  // No lantern goes back to an older block or to a new one, which would undo what was peeled.
+  claim @started(latest.key()) == latest
+  claim every key: Key {
+    key == latest.key() or @started(key) == (old self).started(key)
+  }
+
+  claim identical(self, Workshop { ..old self, jobs: @jobs, own_jobs: @own_jobs })
+
+  match latest.key() {
+    :given(design) => {
+      @jobs.retain(other => other.design != design)
+      @jobs.push(latest)
+    }
+    :own(serial) => @own_jobs[serial] = latest
+  }
+}
+
+pub fn Workshop.take_up(edit self, key: Key) {
+  @is_on_own = key is :own(_)
+  match key {
+    :given(design) => @design = design
+    :own(serial) => if @own_jobs.has(serial) { @own_serial = serial }
+  }
+}
+
+// Goes back to the design that was last on the bench.
+pub fn Workshop.take_up_own(edit self) { @is_on_own = true }
+
+// `shown` is the workshop as this tab last heard of it.
+pub fn Workshop.add_design(edit self, shown: Workshop, draft: Draft) -> Refusal? {
+  require @designs_made < u32.max_value()
+  spec serial = old @designs_made + 1
+  claim (result is none)
+    == (old self == shown and old @own_jobs.size < 4 and draft.to_own(serial) is not none)
+  claim if result is not none { identical(self, old self) }
+  claim if result is none and draft.to_own(serial) is some(own) {
+    (old self).started(:own(serial)) is none
+      and @started(:own(serial)) == Job.of_own(own, draft.difficulty)
+  }
+
+  claim every key: Key {
+    key == :own(serial) or @started(key) == (old self).started(key)
+  }
+
+  if @own_jobs.size == most_designs { return :no_room }
+  if self != shown { return :behind }
+  own = draft.to_own(@designs_made + 1) else return :outside_limits
+
+  // Another tab may have begun a leaf while the editor was open, and that keeps the bench.
+  is_bench_free = @on_bench()?.progress is none and @on_bench()?.set_aside is none
+  @designs_made = own.serial
+  @own_jobs[own.serial] = Job.of_own(own, draft.difficulty)
+  if @own_jobs.size == 1 { @own_serial = own.serial }
+  if is_bench_free { @take_up(:own(own.serial)) }
+  none
+}
+
+// What stands in the way of changing a design that the player saw as `seen`.
+fn Workshop.objection(self, shown: Workshop, seen: Job) -> Refusal? {
+  claim (result is none)
+    == (self == shown
+      and @started(seen.key()) == seen
+      and seen.progress is none
+      and seen.loose is none)
+
+  current = @started(seen.key()) else return :deleted
+  if current.progress is not none { return :under_way }
+  if current.loose is not none { return :awaiting_verdict }
+  if self != shown or current != seen { :behind } else { none }
+}
+
+fn serial_of(job: Job) -> u32 {
+  job.own?.serial else panic("the five lanterns can't be changed")
+}
+
+pub fn Workshop.change_design(edit self, shown: Workshop, draft: Draft, seen: Job) -> Refusal? {
+  proved require draft.seen == seen
+  spec own = draft.to_own(serial_of(seen))
+  claim (result is none) == ((old self).objection(shown, seen) is none and own is not none)
+  claim if result is not none { identical(self, old self) }
+  claim every key: Key {
+    key == seen.key() or @started(key) == (old self).started(key)
+  }
+
+  // The lantern gets the draft's name and bands. It keeps its block, its difficulty, and the leaf
+  // of each pane that's still in the draft.
+  claim if result is none {
+    @started(seen.key()) is some(changed)
+      and changed.own == own
+      and changed.block == seen.block
+      and changed.blocks_used == seen.blocks_used
+      and changed.design == seen.design
+      and keeps_the_offer(seen, changed, draft.origins())
+      and every at, pane in draft.panes {
+        changed.panes[at] == if pane.origin is some(was) { seen.panes[was] } else { none }
+      }
+  }
+
+  if @objection(shown, seen) is some(refusal) { return refusal }
+  redrawn = draft.to_own(serial_of(seen)) else return :outside_limits
+  var changed = copy seen
+  changed.redesign(redrawn, draft.origins())
+  @keep(changed)
+  none
+}
+
+pub fn Workshop.delete_design(edit self, shown: Workshop, seen: Job) -> Refusal? {
+  claim result == (old self).objection(shown, seen)
+  claim if result is none { @started(seen.key()) is none } else { identical(self, old self) }
+  claim every key: Key {
+    key == seen.key() or @started(key) == (old self).started(key)
+  }
+
+  if @objection(shown, seen) is some(refusal) { return refusal }
+  serial = serial_of(seen)
+  @own_jobs.retain((other, _) => other != serial)
+  if @own_serial == serial { @own_serial = @own_jobs.keys().first() else 0 }
+  none
+}
