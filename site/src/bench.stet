@@ -33,7 +33,7 @@ pub fn hold(hand: Hand) {
   if not @hands.has(hand) { @hands.push(hand) }
   is_first_push = not @peel.has_begun()
   @peel.press()
-  if is_first_push and not workshop.begin_leaf(@peel.progress()) { start_over() }
+  if is_first_push and workshop.begin_leaf(@peel.progress()) is none { start_over() }
 }
 
 // A click that uncovers the block may be the first of two, and the second isn't for the blade.

@@ -18,49 +18,44 @@ pub live is_bare = @is_on_own and @own_jobs.is_empty()
 // The lantern that's on the bench. Nothing shows it while the bench is bare.
 pub live job = @saved.value.on_bench() else Job(@saved.value.design)
 
-pub fn begin_leaf(progress: Progress) -> Bool {
+// Changes the newest save, which may be ahead of this tab. So the change is also given the lantern
+// that this tab is showing.
+fn save<T: Owned>(change: pure fn(edit Workshop, Job) -> T) -> T {
   seen = @job
-  @saved.change(it => it.begin_leaf(seen, progress))
+  @saved.change(it => change(edit it, seen))
+}
+
+fn decide(change: pure fn(edit Job)) { _ = save((edit it, seen) => it.decide(seen, change)) }
+
+pub fn choose(pane: Int) { decide((edit current) => current.choose(pane)) }
+
+pub fn set_leaf() { decide((edit current) => current.set_leaf()) }
+
+pub fn discard_leaf() { decide((edit current) => current.discard_leaf()) }
+
+pub fn begin_leaf(progress: Progress) -> Job? {
+  save((edit it, seen) => it.begin_leaf(seen, progress))
 }
 
 pub fn keep_progress(progress: Progress) {
-  seen = @job
-  @saved.change(it => it.carry_on(seen, progress, is_lifted: false))
+  save((edit it, seen) => it.carry_on(seen, progress, is_lifted: false))
 }
 
 pub fn lift(ended: Progress) {
-  seen = @job
-  @saved.change(it => it.carry_on(seen, ended, is_lifted: true))
-}
-
-pub fn choose(pane: Int) {
-  seen = @job
-  @saved.change(it => it.decide(seen, (edit current) => current.choose(pane)))
-}
-
-pub fn set_leaf() {
-  seen = @job
-  @saved.change(it => it.decide(seen, (edit current) => current.set_leaf()))
-}
-
-pub fn discard_leaf() {
-  seen = @job
-  @saved.change(it => it.decide(seen, (edit current) => current.discard_leaf()))
+  save((edit it, seen) => it.carry_on(seen, ended, is_lifted: true))
 }
 
 pub fn take_back(under_way: Progress?) {
-  seen = @job
-  @saved.change(it => it.take_back(seen, under_way))
+  _ = save((edit it, seen) => it.take_back(seen, under_way))
 }
 
 pub fn put_down(under_way: Progress?) -> Job? {
-  seen = @job
-  @saved.change(it => it.put_down(seen, under_way))
+  save((edit it, seen) => it.put_down(seen, under_way))
 }
 
 // This may wait for the player to confirm it, so it's told what they were asked about.
 pub fn replace_block(seen: Job) {
-  @saved.change(it => it.decide(seen, (edit current) => current.replace_block()))
+  _ = @saved.change(it => it.decide(seen, (edit current) => current.replace_block()))
 }
 
 pub fn take_up(key: Key) { @saved.change(it => it.take_up(key)) }

@@ -135,7 +135,7 @@ fn miss(tab: BrowserTab, change: fn(edit Workshop)) -> Workshop {
 }
 
 fn work_at_the_bench(edit other: Workshop, change: pure fn(edit Job)) {
-  other.decide(other.on_bench() else panic("the bench is bare"), change)
+  _ = other.decide(other.on_bench() else panic("the bench is bare"), change)
 }
 
 fn begin_a_leaf_for(edit other: Workshop, design: Design) {

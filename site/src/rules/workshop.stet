@@ -44,44 +44,54 @@ pub fn Workshop.on_bench(self) -> Job? {
   @job_for(if @is_on_own { :own(@own_serial) } else { :given(@design) })
 }
 
+// Whether every lantern but this one is just as it was.
+spec fn changes_only(key: Key, before: Workshop, after: Workshop) -> Bool {
+  every other: Key {
+    other == key or after.started(other) == before.started(other)
+  }
+}
+
+// `seen` is the lantern that the player was looking at. Another browser tab may have changed the
+// bench since, and then what's there now isn't what they meant.
+//
+// Each method that asks this answers with the lantern on the bench as it leaves it, or with none if
+// the bench wasn't as the player saw it.
+fn Workshop.is_as_seen(self, seen: Job) -> Bool { @on_bench() == seen }
+
 fn Workshop.work(edit self, key: Key, change: pure fn(edit Job)) {
   var current = @job_for(key) else return
   change(edit current)
   @keep(current)
 }
 
-// Carries out a decision that the player made while looking at `seen`.
-pub fn Workshop.decide(edit self, seen: Job, change: pure fn(edit Job)) {
-  // Another tab may have changed the bench since, and what's there now isn't what they meant.
-  claim if old @on_bench() != seen { identical(self, old self) }
+// Carries out a decision, unless the bench isn't as the player saw it.
+pub fn Workshop.decide(edit self, seen: Job, change: pure fn(edit Job)) -> Job? {
+  claim if old @on_bench() != seen { result is none and identical(self, old self) }
 
-  if @on_bench() == seen { @work(seen.key(), change) }
+  if not @is_as_seen(seen) { return none }
+  @work(seen.key(), change)
+  @on_bench()
 }
 
-// Saves a leaf at its first push, which fixes its pane and its design in every tab. Returns false
-// if the bench isn't as the player saw it.
-pub fn Workshop.begin_leaf(edit self, seen: Job, progress: Progress) -> Bool {
-  claim result == (old @on_bench() == seen)
-  claim if not result { identical(self, old self) }
-  claim if result and seen.accepts(progress.split) {
+// Saves a leaf at its first push, which fixes its pane and its bands in every tab.
+pub fn Workshop.begin_leaf(edit self, seen: Job, progress: Progress) -> Job? {
+  claim (result is none) == (old @on_bench() != seen)
+  claim if result is none { identical(self, old self) }
+  claim if result is not none and seen.accepts(progress.split) {
     @on_bench() is some(now)
       and now.key() == seen.key()
       and now.chosen == seen.chosen
       and now.progress == progress
   }
 
-  is_as_seen = @on_bench() == seen
   @decide(seen, (edit current) => current.keep_progress(progress))
-  is_as_seen
 }
 
 // Saves more of the leaf that's under way in `seen`, even if another tab has moved on.
 pub fn Workshop.carry_on(edit self, seen: Job, progress: Progress, is_lifted: Bool) {
   // It's never saved for any other lantern or pane.
   claim identical(self, old self) or @started(seen.key())?.chosen == seen.chosen
-  claim every key: Key {
-    key == seen.key() or @started(key) == (old self).started(key)
-  }
+  claim changes_only(seen.key(), old self, self)
 
   // Another pane can have been chosen only if the save of the leaf's first push was lost.
   if @job_for(seen.key())?.chosen != seen.chosen { return }
@@ -92,15 +102,14 @@ pub fn Workshop.carry_on(edit self, seen: Job, progress: Progress, is_lifted: Bo
 }
 
 // `under_way` is the next leaf as it is now, which in the middle of a push is more than is saved.
-pub fn Workshop.take_back(edit self, seen: Job, under_way: Progress?) {
-  claim if old @on_bench() != seen { identical(self, old self) }
+pub fn Workshop.take_back(edit self, seen: Job, under_way: Progress?) -> Job? {
+  claim (result is none) == (old @on_bench() != seen)
+  claim if result is none { identical(self, old self) }
   claim if old @on_bench() == seen and seen.last_choice is not none {
     @on_bench() is some(now) and now.key() == seen.key() and now.loose is not none
   }
 
-  claim every key: Key {
-    key == seen.key() or @started(key) == (old self).started(key)
-  }
+  claim changes_only(seen.key(), old self, self)
 
   @decide(seen, (edit current) => {
     if under_way is some(progress) { current.keep_progress(progress) }
@@ -108,24 +117,23 @@ pub fn Workshop.take_back(edit self, seen: Job, under_way: Progress?) {
   })
 }
 
-// Saves the leaf that's under way, and lifts it if it's free. Returns the lantern as that leaves
-// it, or none if the bench isn't as the player saw it, which a save would otherwise hide.
+// Saves the leaf that's under way, and lifts it if it's free. What has been peeled stays peeled, so
+// unlike a decision, this is done even if the bench isn't as the player saw it.
 pub fn Workshop.put_down(edit self, seen: Job, under_way: Progress?) -> Job? {
   claim (result is none) == (old @on_bench() != seen)
   claim if result is some(now) {
     @on_bench() == now and now.key() == seen.key() and now.blocks_used == seen.blocks_used
   }
 
-  claim every key: Key {
-    key == seen.key() or @started(key) == (old self).started(key)
-  }
+  claim changes_only(seen.key(), old self, self)
 
-  is_as_seen = @on_bench() == seen
+  // The save would hide the answer, so the question comes first.
+  was_as_seen = @is_as_seen(seen)
   if under_way is some(progress) {
     @carry_on(seen, progress, is_lifted: progress.split.is_over())
   }
 
-  if is_as_seen { @on_bench() } else { none }
+  if was_as_seen { @on_bench() } else { none }
 }
 
 fn Workshop.keep(edit self, take latest: Job) {
@@ -133,9 +141,7 @@ fn Workshop.keep(edit self, take latest: Job) {
 
   // No lantern goes back to an older block or to a new one, which would undo what was peeled.
   claim @started(latest.key()) == latest
-  claim every key: Key {
-    key == latest.key() or @started(key) == (old self).started(key)
-  }
+  claim changes_only(latest.key(), old self, self)
 
   claim identical(self, Workshop { ..old self, jobs: @jobs, own_jobs: @own_jobs })
 
@@ -171,9 +177,7 @@ pub fn Workshop.add_design(edit self, shown: Workshop, draft: Draft) -> Refusal?
       and @started(:own(serial)) == Job.of_own(own, draft.difficulty)
   }
 
-  claim every key: Key {
-    key == :own(serial) or @started(key) == (old self).started(key)
-  }
+  claim changes_only(:own(serial), old self, self)
 
   if @own_jobs.size == most_designs { return :no_room }
   if self != shown { return :behind }
@@ -211,9 +215,7 @@ pub fn Workshop.change_design(edit self, shown: Workshop, draft: Draft, seen: Jo
   spec own = draft.to_own(serial_of(seen))
   claim (result is none) == ((old self).objection(shown, seen) is none and own is not none)
   claim if result is not none { identical(self, old self) }
-  claim every key: Key {
-    key == seen.key() or @started(key) == (old self).started(key)
-  }
+  claim changes_only(seen.key(), old self, self)
 
   // The lantern gets the draft's name and bands. It keeps its block, its difficulty, and the leaf
   // of each pane that's still in the draft.
@@ -240,9 +242,7 @@ pub fn Workshop.change_design(edit self, shown: Workshop, draft: Draft, seen: Jo
 pub fn Workshop.delete_design(edit self, shown: Workshop, seen: Job) -> Refusal? {
   claim result == (old self).objection(shown, seen)
   claim if result is none { @started(seen.key()) is none } else { identical(self, old self) }
-  claim every key: Key {
-    key == seen.key() or @started(key) == (old self).started(key)
-  }
+  claim changes_only(seen.key(), old self, self)
 
   if @objection(shown, seen) is some(refusal) { return refusal }
   serial = serial_of(seen)
