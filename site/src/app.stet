@@ -11,7 +11,7 @@ import ./gauges { Chart, Controls }
 import ./lantern_view { Lantern, Preview }
 import ./panes { Panes, Stock }
 import ./rules/draft { Draft, has_a_leaf }
-import ./rules/job { Job }
+import ./rules/job { Job, under_way }
 import ./shelf { BareBench, OwnShelf, Shelf }
 import ./sounds
 import ./stage { Stage }
@@ -26,11 +26,10 @@ claim before Draft.remove_pane(draft, pane) {
   not has_a_leaf(draft, pane) or dialog.confirm returned true
 }
 
-// A block is given up only in the lantern that the player was looking at, and a leaf that's still
-// attached to it only with their yes.
+// A block is given up only in the lantern that the player was looking at, and a leaf that's under
+// way only with their yes.
 claim before workshop.replace_block(seen) {
-  bench.put_down() returned some(seen)
-    and ((seen.progress is none and seen.set_aside is none) or dialog.confirm returned true)
+  bench.put_down() returned some(seen) and (under_way(seen) is none or dialog.confirm returned true)
 }
 
 // The finale keeps the lantern that it opened with, whatever another tab puts on the bench.

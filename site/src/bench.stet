@@ -1,4 +1,4 @@
-// The peel that's under way, and the clock and the hands that drive it.
+// The blade and its crack, and the clock and the hands that drive them.
 import ./rules/job { Job }
 import ./rules/peel { Peel, Progress, tick_ms }
 import ./workshop
@@ -18,12 +18,9 @@ var hands: List<Hand> = []
 pub live can_push =
   not workshop.is_bare and workshop.job.loose is none and not workshop.job.is_block_spent()
 
-pub live is_busy = @peel.has_begun() and not workshop.is_bare
+// The blade isn't in a leaf that's set aside, though that's still under way.
+pub live is_blade_in = @peel.has_begun()
 pub live is_over = @peel.split.is_over()
-
-// A leaf that's set aside for a verdict is still under way, though the blade is out of it.
-live is_waiting = workshop.job.set_aside is not none and not workshop.is_bare
-pub live is_occupied = @is_busy or @is_waiting
 
 // The crack that freed the loose leaf, for the player to study while they decide on it.
 pub live finished = workshop.job.finished.map(ended => Peel.resume(ended, workshop.job.design.beat))
@@ -31,7 +28,7 @@ pub live finished = workshop.job.finished.map(ended => Peel.resume(ended, worksh
 pub fn hold(hand: Hand) {
   if not @can_push or (hand is :pointer(_) and ignore_second_click.running) { return }
   if not @hands.has(hand) { @hands.push(hand) }
-  is_first_push = not @peel.has_begun()
+  is_first_push = not @is_blade_in
   @peel.press()
   if is_first_push and workshop.begin_leaf(@peel.progress()) is none { start_over() }
 }
@@ -68,18 +65,18 @@ fn rest() {
   workshop.keep_progress(@peel.progress())
 }
 
-fn under_way() -> Progress? {
-  if @is_busy { @peel.progress() } else { none }
+fn crack_so_far() -> Progress? {
+  if @is_blade_in { @peel.progress() } else { none }
 }
 
 // This doesn't rest the blade first, since that save would hide that the tab had fallen behind.
-pub fn take_back() { workshop.take_back(under_way()) }
+pub fn take_back() { workshop.take_back(crack_so_far()) }
 
 // Lets go, and returns the lantern that the player is looking at, or none if the tab was behind.
 pub fn put_down() -> Job? {
   @hands = []
   @peel.release()
-  workshop.put_down(under_way())
+  workshop.put_down(crack_so_far())
 }
 
 // A key that's let go in another window is never reported. This also saves a push as the tab
@@ -95,7 +92,7 @@ task set_up_the_next_leaf {
   restart on workshop.job
 
   // This tab's own saves change the job too, and mustn't reset the blade.
-  is_saved = @peel.has_begun() and workshop.job.progress is not none
+  is_saved = @is_blade_in and workshop.job.progress is not none
   if is_saved and workshop.job.accepts(@peel.split) { return }
   start_over()
 }

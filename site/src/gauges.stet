@@ -16,7 +16,7 @@ pub view Chart() {
   live band = @bands.index_at(bench.peel.split.next_column())
   live wanted = @bands.layers[@band]
   live thickness = thickness_ahead(bench.peel.split)
-  live is_peeling = bench.is_busy and not bench.is_over
+  live is_peeling = bench.is_blade_in and not bench.is_over
 
   // A verdict is on the whole leaf, and not on the band that the blade is in.
   live shows_all = @bands.is_banded() and workshop.job.loose is not none

@@ -15,7 +15,7 @@ pub view Panes() {
         class.is-banded={wanted.is_banded()}
         data-tip={if wanted.is_banded() { name_bands(wanted) } else { none }}
         aria-pressed={pane == workshop.job.chosen}
-        disabled={bench.is_busy}
+        disabled={bench.is_blade_in}
         on.click={choose(pane)}
       >
         <span class="bands">
@@ -53,14 +53,16 @@ pub view Stock() {
 
 pub fn replace_block(click: PointerEvent) {
   seen = bench.put_down() else return
-  is_waiting = seen.set_aside is not none
-  is_attached = is_waiting or seen.progress is not none
 
   // A button that's pressed by a key gets a click too, but its count is 0.
-  if not is_attached and click.click_count > 0 { bench.ignore_second_click() }
-  is_sure = not is_attached
+  if not seen.has_leaf_under_way() and click.click_count > 0 { bench.ignore_second_click() }
+  is_sure = not seen.has_leaf_under_way()
     or await dialog.confirm(
-      if is_waiting { "Give up the leaf that's waiting?" } else { "Give up this leaf?" },
+      if seen.set_aside is none {
+        "Give up this leaf?"
+      } else {
+        "Give up the leaf that's waiting?"
+      },
       detail: "It's still attached to the old block.",
       accept: "Give it up",
     )

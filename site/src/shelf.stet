@@ -1,7 +1,6 @@
 // The row of lanterns to choose from, with the stars that each has earned.
 import icons { Icon }
 import widgets/tabs
-import ./bench
 import ./rules/designs { Design }
 import ./rules/draft { Draft }
 import ./rules/grade { most_stars }
@@ -24,7 +23,7 @@ pub view Shelf() {
     aria-label="Lanterns"
     items={places}
     selected={@selected}
-    disabled={if bench.is_occupied { @others } else { [] }}
+    disabled={if workshop.job.has_leaf_under_way() { @others } else { [] }}
     on.select={go_to(value)}
   >
     view label(place) {
@@ -59,7 +58,7 @@ pub view OwnShelf(on.design: Draft) {
       <button
         data-tip={job.title()}
         aria-pressed={job.key() == workshop.job.key()}
-        disabled={bench.is_occupied}
+        disabled={workshop.job.has_leaf_under_way()}
         on.click={workshop.take_up(job.key())}
       >
         <span>{job.title()}</span>
@@ -68,13 +67,17 @@ pub view OwnShelf(on.design: Draft) {
     }
     <button
       class="tool"
-      disabled={workshop.job.is_at_work()}
+      disabled={workshop.job.has_unsettled_leaf()}
       on.click={on.design(Draft.of(workshop.job))}
     >
       <Icon name={icons.pencil}/>"Change design"
     </button>
     if workshop.own_jobs.size < most_designs {
-      <button class="tool" disabled={bench.is_occupied} on.click={on.design(Draft())}>
+      <button
+        class="tool"
+        disabled={workshop.job.has_leaf_under_way()}
+        on.click={on.design(Draft())}
+      >
         <Icon name={icons.plus}/>"New design"
       </button>
     }

@@ -44,7 +44,7 @@ task crackle {
 task beat_time {
   restart on @tilt
 
-  if not bench.is_busy or bench.is_over or bench.peel.is_pushing { return }
+  if not bench.is_blade_in or bench.is_over or bench.peel.is_pushing { return }
   ring(note(2 + 2 * @tilt.rise), 0.035, 0.16)
 }
 

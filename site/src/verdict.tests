@@ -1,4 +1,4 @@
-import test_tabs { BrowserTab, css, wait }
+import test_tabs { BrowserTab, css, role, wait }
 import ./playing {
   Rgb, apricot, honey, leaf_color, open_bench, open_page, peel_straight, pixel, push, put_on_bench,
 }
@@ -189,6 +189,16 @@ test "the game goes on when the browser has no room to save it" {
   push(tab, 6s)
   tab.click("Set it in the lantern")
   expect tab.is_visible("Block 1 · 50 layers left") and tab.count(css(".panes .stars")) == 1
+}
+
+test "a leaf that can't be saved still keeps its lantern on the bench, and its pane" {
+  set_time_limit(120s)
+  tab = open_bench()
+  tab.set_storage_full(true)
+  tab.key_down("space")
+  expect tab.is_disabled(role(:tab, "Tide")) and tab.is_disabled("honey")
+  tab.key_up("space")
+  expect tab.is_disabled(role(:tab, "Tide")) and tab.is_disabled("honey")
 }
 
 // Labels are the only thing from the side that's this pale a red. The first slip is at column 24.

@@ -45,13 +45,9 @@ pub fn lift(ended: Progress) {
   save((edit it, seen) => it.carry_on(seen, ended, is_lifted: true))
 }
 
-pub fn take_back(under_way: Progress?) {
-  _ = save((edit it, seen) => it.take_back(seen, under_way))
-}
+pub fn take_back(crack: Progress?) { _ = save((edit it, seen) => it.take_back(seen, crack)) }
 
-pub fn put_down(under_way: Progress?) -> Job? {
-  save((edit it, seen) => it.put_down(seen, under_way))
-}
+pub fn put_down(crack: Progress?) -> Job? { save((edit it, seen) => it.put_down(seen, crack)) }
 
 // This may wait for the player to confirm it, so it's told what they were asked about.
 pub fn replace_block(seen: Job) {

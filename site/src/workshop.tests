@@ -210,7 +210,7 @@ test "whatever the blade is doing and the tab has missed, a fresh block only bri
   // Ember keeps its block, and any leaf that the other tab didn't give up.
   ember = after.job_for(:given(:ember)) else panic("Ember can't be deleted")
   expect ember.blocks_used == if missed == :another_block { 2 } else { 1 }
-  expect ember.is_at_work() == (blade != :untouched or missed == :another_block)
+  expect ember.has_unsettled_leaf() == (blade != :untouched or missed == :another_block)
 }
 
 test "a verdict that a tab had missed takes the focus, even if choosing a pane brought it up" {

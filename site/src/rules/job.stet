@@ -24,10 +24,10 @@ Choice is Json
 pub data Begun { pane: Int, progress: Progress }
 Begun is Json
 
-// For a lantern of the player's `own`, `design` is just its difficulty. `progress` is a leaf that's
-// under way, as it was at the last pause. `loose` is one that has come off the block, and has yet
-// to be set or thrown away, and `finished` is the crack that freed it, which older saves lack.
-// `set_aside` is a leaf that was under way when a verdict was taken back, and waits for the new
+// For a lantern of the player's `own`, `design` is just its difficulty. `progress` is the leaf that
+// the blade is in, as it was at the last pause. `loose` is one that has come off the block, and has
+// yet to be set or thrown away, and `finished` is the crack that freed it, which older saves lack.
+// `set_aside` is a leaf that the blade was in when a verdict was taken back, and waits for the new
 // one.
 pub type Job {
   pub readonly design: Design,
@@ -73,7 +73,8 @@ fn leaf_of(choice: Choice, panes: [Sheet?]) -> Sheet? {
   }
 }
 
-// The leaf that has been begun, whether it's on the bench or set aside.
+// A leaf is under way from its first push until it comes loose or is given up with its block,
+// whether the blade is in it or it's set aside.
 pub spec fn under_way(job: Job) -> Begun? {
   if job.progress is some(progress) { Begun { pane: job.chosen, progress } } else { job.set_aside }
 }
@@ -127,6 +128,16 @@ pub fn Job.is_block_spent(self) -> Bool {
 
 pub fn Job.is_complete(self) -> Bool { @panes.all(pane => pane is not none) }
 
+// Such a leaf is still attached to the block, and keeps its lantern on the bench.
+pub fn Job.has_leaf_under_way(self) -> Bool {
+  claim result == (under_way(self) is not none)
+
+  @progress is not none or @set_aside is not none
+}
+
+// A loose leaf doesn't keep the bench, but its design can't change until it has had its verdict.
+pub fn Job.has_unsettled_leaf(self) -> Bool { @has_leaf_under_way() or @loose is not none }
+
 // No grade is ever stored, so a pane's is always for its bands as they now stand.
 pub fn Job.grade_of(self, pane: Int) -> Grade? {
   require 0 <= pane < @panes.size
@@ -157,7 +168,8 @@ pub fn Job.start_peel(self) -> Peel {
   Peel(@block, @wanted().at(0), @design.beat)
 }
 
-// A leaf that's under way has to be finished for the pane that it was begun for.
+// The leaf that the blade is in has to be finished for the pane that it was begun for. One that's
+// set aside remembers its own pane, so any can be chosen for the loose leaf meanwhile.
 pub fn Job.choose(edit self, pane: Int) {
   require 0 <= pane < @panes.size
   claim identical(
@@ -336,9 +348,6 @@ fn Job.quarried(self, number: Int) -> Block {
   if @own is some(own) { cut_own_block(own, @design, number) } else { cut_block(@design, number) }
 }
 
-// Whether a leaf is under way or awaits its verdict.
-pub fn Job.is_at_work(self) -> Bool { @progress is not none or @loose is not none }
-
 // Whether the last choice is still on offer after a change of design, for the same pane wherever
 // that now is. It's only lost with the pane that its leaf was set in.
 pub spec fn keeps_the_offer(before: Job, after: Job, origins: [Int?]) -> Bool {
@@ -356,7 +365,7 @@ pub spec fn keeps_the_offer(before: Job, after: Job, origins: [Int?]) -> Bool {
 
 // Changes the design. `origins` says which pane each one was before, or none if it's new.
 pub fn Job.redesign(edit self, take own: Own, origins: [Int?]) {
-  proved require not @is_at_work() and origins.size == own.panes.size
+  proved require not @has_unsettled_leaf() and origins.size == own.panes.size
   proved require every origin in origins {
     if origin is some(was) { 0 <= was < @panes.size }
   }

@@ -87,7 +87,7 @@ pub fn Workshop.begin_leaf(edit self, seen: Job, progress: Progress) -> Job? {
   @decide(seen, (edit current) => current.keep_progress(progress))
 }
 
-// Saves more of the leaf that's under way in `seen`, even if another tab has moved on.
+// Saves more of the leaf that the blade is in, even if another tab has moved on.
 pub fn Workshop.carry_on(edit self, seen: Job, progress: Progress, is_lifted: Bool) {
   // It's never saved for any other lantern or pane.
   claim identical(self, old self) or @started(seen.key())?.chosen == seen.chosen
@@ -101,8 +101,8 @@ pub fn Workshop.carry_on(edit self, seen: Job, progress: Progress, is_lifted: Bo
   })
 }
 
-// `under_way` is the next leaf as it is now, which in the middle of a push is more than is saved.
-pub fn Workshop.take_back(edit self, seen: Job, under_way: Progress?) -> Job? {
+// `crack` is the leaf that the blade is in, which in the middle of a push is more than is saved.
+pub fn Workshop.take_back(edit self, seen: Job, crack: Progress?) -> Job? {
   claim (result is none) == (old @on_bench() != seen)
   claim if result is none { identical(self, old self) }
   claim if old @on_bench() == seen and seen.last_choice is not none {
@@ -112,14 +112,14 @@ pub fn Workshop.take_back(edit self, seen: Job, under_way: Progress?) -> Job? {
   claim changes_only(seen.key(), old self, self)
 
   @decide(seen, (edit current) => {
-    if under_way is some(progress) { current.keep_progress(progress) }
+    if crack is some(progress) { current.keep_progress(progress) }
     current.take_back()
   })
 }
 
-// Saves the leaf that's under way, and lifts it if it's free. What has been peeled stays peeled, so
-// unlike a decision, this is done even if the bench isn't as the player saw it.
-pub fn Workshop.put_down(edit self, seen: Job, under_way: Progress?) -> Job? {
+// Saves the leaf that the blade is in, and lifts it if it's free. What has been peeled stays
+// peeled, so unlike a decision, this is done even if the bench isn't as the player saw it.
+pub fn Workshop.put_down(edit self, seen: Job, crack: Progress?) -> Job? {
   claim (result is none) == (old @on_bench() != seen)
   claim if result is some(now) {
     @on_bench() == now and now.key() == seen.key() and now.blocks_used == seen.blocks_used
@@ -129,7 +129,7 @@ pub fn Workshop.put_down(edit self, seen: Job, under_way: Progress?) -> Job? {
 
   // The save would hide the answer, so the question comes first.
   was_as_seen = @is_as_seen(seen)
-  if under_way is some(progress) {
+  if crack is some(progress) {
     @carry_on(seen, progress, is_lifted: progress.split.is_over())
   }
 
@@ -184,11 +184,11 @@ pub fn Workshop.add_design(edit self, shown: Workshop, draft: Draft) -> Refusal?
   own = draft.to_own(@designs_made + 1) else return :outside_limits
 
   // Another tab may have begun a leaf while the editor was open, and that keeps the bench.
-  is_bench_free = @on_bench()?.progress is none and @on_bench()?.set_aside is none
+  is_bench_kept = @on_bench()?.has_leaf_under_way() else false
   @designs_made = own.serial
   @own_jobs[own.serial] = Job.of_own(own, draft.difficulty)
   if @own_jobs.size == 1 { @own_serial = own.serial }
-  if is_bench_free { @take_up(:own(own.serial)) }
+  if not is_bench_kept { @take_up(:own(own.serial)) }
   none
 }
 
@@ -201,8 +201,10 @@ fn Workshop.objection(self, shown: Workshop, seen: Job) -> Refusal? {
       and seen.loose is none)
 
   current = @started(seen.key()) else return :deleted
-  if current.progress is not none { return :under_way }
+
+  // The verdict comes first, since a leaf that's set aside can't be finished before it.
   if current.loose is not none { return :awaiting_verdict }
+  if current.has_leaf_under_way() { return :under_way }
   if self != shown or current != seen { :behind } else { none }
 }
 
