@@ -23,7 +23,7 @@ pub live is_blade_in = @peel.has_begun()
 pub live is_over = @peel.split.is_over()
 
 // The crack that freed the loose leaf, for the player to study while they decide on it.
-pub live finished = workshop.job.finished.map(ended => Peel.resume(ended, workshop.job.design.beat))
+pub live finished = workshop.job.finished.map(ended => Peel.resume(ended, workshop.job.preset.beat))
 
 pub fn hold(hand: Hand) {
   if not @can_push or (hand is :pointer(_) and ignore_second_click.running) { return }

@@ -7,11 +7,11 @@ import ./gauges { Swatch }
 import ./lantern_view { Preview }
 import ./rules/bands { Band, most_bands, thickest_band }
 import ./rules/colors { name_of }
-import ./rules/designs { Design }
 import ./rules/draft { Draft, Problem }
 import ./rules/grade { grade }
 import ./rules/job { Job }
 import ./rules/own { Refusal, fewest_panes, most_designs, most_panes }
+import ./rules/presets { Preset }
 import ./words { describe_problem, describe_removal, describe_thickness }
 import ./workshop
 
@@ -80,7 +80,7 @@ pub view Editor(opening: Draft, on.close) {
           <label>
             "Difficulty"
             <select disabled={@draft.seen is not none} value={edit @draft.difficulty}>
-              for design in Design.all { <option value={design.name}>{design.title}</option> }
+              for preset in Preset.all { <option value={preset.name}>{preset.title}</option> }
             </select>
           </label>
         </div>

@@ -16,7 +16,7 @@ const picture_height = 1200.0
 pub view Finale(job: Job, on.close) {
   live stars = job.stars()
   live possible = job.panes.size * most_stars
-  live following = if job.own is none { job.design.next() } else { none }
+  live following = if job.own is none { job.preset.next() } else { none }
 
   <dialog.Dialog class="showcase" aria-label="Your finished lantern" on.close={on.close()}>
     <div class="display"><Lantern job={job}/></div>
@@ -58,6 +58,6 @@ fn save_picture(job: Job) {
   easel = Easel { pen, width: picture_width, height: picture_height }
   draw_lantern(easel, paint_panes(job.bands(), job.panes), -0.5, 0.0)
   picture = await pen.canvas.blob("image/png") else return
-  name = if job.own is none { job.design.name } else { job.title() }
+  name = if job.own is none { job.preset.name } else { job.title() }
   Files.download(File([picture], "{name}-lantern.png", type: "image/png"))
 }

@@ -6,22 +6,22 @@ import ./playing {
   put_on_bench,
 }
 import ./rules/apprentice { peel_leaf }
-import ./rules/designs { Design }
+import ./rules/presets { Preset }
 import ./rules/samples { dusk, flat_block, own_job }
 import ./rules/sheet { Sheet }
 
 with test_tabs
 
 // Opens a lantern whose last leaf is loose, and whose other panes each have three stars.
-fn open_nearly_done(design: Design) -> BrowserTab {
-  var job = Job(design)
+fn open_nearly_done(preset: Preset) -> BrowserTab {
+  var job = Job(preset)
   for pane in 0..job.panes.size {
     job.set_leaf()
     job.lift(peel_leaf(job.block, job.wanted(), 1))
   }
 
   tab = open_bench()
-  tab.store(:local, "workshop", "\{\"design\":\"{design.name}\",\"jobs\":[{json.encode(job)}]}")
+  tab.store(:local, "workshop", "\{\"design\":\"{preset.name}\",\"jobs\":[{json.encode(job)}]}")
   tab.reload()
   tab
 }

@@ -1,18 +1,18 @@
 // The row of lanterns to choose from, with the stars that each has earned.
 import icons { Icon }
 import widgets/tabs
-import ./rules/designs { Design }
 import ./rules/draft { Draft }
 import ./rules/grade { most_stars }
 import ./rules/own { most_designs }
+import ./rules/presets { Preset }
 import ./workshop
 
-type Place = given(Design) | own
+type Place = given(Preset) | own
 
-const places: List<Place> = Design.all.map(design => Place.given(design)) + [Place.own]
+const places: List<Place> = Preset.all.map(preset => Place.given(preset)) + [Place.own]
 
 pub view Shelf() {
-  live selected: Place = if workshop.is_on_own { :own } else { :given(workshop.job.design) }
+  live selected: Place = if workshop.is_on_own { :own } else { :given(workshop.job.preset) }
 
   // A leaf that's under way has to be finished before another lantern takes the bench.
   live others = List.filled_by(places.size, at => at).filter(at => places[at] != @selected)
@@ -28,9 +28,9 @@ pub view Shelf() {
   >
     view label(place) {
       match place {
-        :given(design) => {
-          {design.title}
-          <Tally stars={workshop.stars_for(design)} panes={design.panes().size}/>
+        :given(preset) => {
+          {preset.title}
+          <Tally stars={workshop.stars_for(preset)} panes={preset.panes().size}/>
         }
         :own => "Your own"
       }
@@ -40,7 +40,7 @@ pub view Shelf() {
 
 fn go_to(place: Place) {
   match place {
-    :given(design) => workshop.take_up(:given(design))
+    :given(preset) => workshop.take_up(:given(preset))
     :own => workshop.take_up_own()
   }
 }

@@ -58,7 +58,7 @@ test "a leaf that's under way doesn't strand a tab that's taken to a bare bench"
 
 test "all six tabs are in sight on a small screen, stars and all, with room for a focus ring" {
   set_time_limit(120s)
-  var jobs = Design.all.map(design => Job(design))
+  var jobs = Preset.all.map(preset => Job(preset))
   for edit job in jobs {
     job.lift(peel_leaf(job.block, job.wanted(), 1))
     job.set_leaf()
@@ -78,7 +78,7 @@ test "all six tabs are in sight on a small screen, stars and all, with room for 
 
 // Every lantern has all of its stars, and the one on the bench has a verdict to take back.
 fn open_starry_bench() -> BrowserTab {
-  var jobs = Design.all.map(design => Job(design))
+  var jobs = Preset.all.map(preset => Job(preset))
   for edit job in jobs {
     while not job.is_complete() {
       job.lift(peel_leaf(job.block, job.wanted(), 1))
@@ -161,7 +161,7 @@ fn open_fullest_workshop(has_replaced: Bool) -> BrowserTab {
     "workshop",
     json.fill(
       `{"jobs":?,"own_jobs":?,"designs_made":4,"is_on_own":true,"own_serial":4}`,
-      Design.all.map(design => filled(Job(design), has_replaced)),
+      Preset.all.map(preset => filled(Job(preset), has_replaced)),
       designs,
     ),
   )

@@ -1,11 +1,11 @@
 // The workshop as the browser keeps it, between visits and across its tabs. Its rules are in
 // rules/workshop.stet.
 import storage
-import ./rules/designs { Design }
 import ./rules/draft { Draft }
 import ./rules/job { Job, Key }
 import ./rules/own { Refusal }
 import ./rules/peel { Progress }
+import ./rules/presets { Preset }
 import ./rules/workshop { Workshop }
 
 live saved = storage.slot("workshop", Workshop())
@@ -16,7 +16,7 @@ pub live own_jobs = @saved.value.own_jobs.values()
 pub live is_bare = @is_on_own and @own_jobs.is_empty()
 
 // The lantern that's on the bench. Nothing shows it while the bench is bare.
-pub live job = @saved.value.on_bench() else Job(@saved.value.design)
+pub live job = @saved.value.on_bench() else Job(@saved.value.preset)
 
 // Changes the newest save, which may be ahead of this tab. So the change is also given the lantern
 // that this tab is showing.
@@ -71,4 +71,4 @@ pub fn delete_design(seen: Job) -> Refusal? {
   @saved.change(it => it.delete_design(shown, seen))
 }
 
-pub fn stars_for(design: Design) -> Int { @saved.value.started(:given(design))?.stars() else 0 }
+pub fn stars_for(preset: Preset) -> Int { @saved.value.started(:given(preset))?.stars() else 0 }

@@ -138,8 +138,8 @@ fn work_at_the_bench(edit other: Workshop, change: pure fn(edit Job)) {
   _ = other.decide(other.on_bench() else panic("the bench is bare"), change)
 }
 
-fn begin_a_leaf_for(edit other: Workshop, design: Design) {
-  other.take_up(:given(design))
+fn begin_a_leaf_for(edit other: Workshop, preset: Preset) {
+  other.take_up(:given(preset))
   work_at_the_bench(edit other, (edit current) => {
     var peel = current.start_peel()
     peel.press()

@@ -1,7 +1,7 @@
 import ../rules/course { advised_tilt, tip_height }
-import ../rules/designs { Design }
 import ../rules/draft { Draft }
 import ../rules/peel { Progress }
+import ../rules/presets { Preset }
 import ../rules/quarry { cut_block, cut_own_block }
 import ../rules/samples { flat_block, flaw, stepped_block }
 
@@ -26,9 +26,9 @@ test "the camera keeps a diving crack and a high cliff in view" {
 // Bubbles drop some lanes far under the rest. On the first blocks of Orchard, Nocturne and
 // Carnival, those lanes used to meet flaws that were under the bottom of the picture.
 test "a straight crack meets no flaw that's outside the framing" {
-  for design in Design.all {
-    var block = cut_block(design, 1)
-    for wanted in design.panes() {
+  for preset in Preset.all {
+    var block = cut_block(preset, 1)
+    for wanted in preset.panes() {
       var split = Split(block, wanted)
       while not split.is_over() {
         if split.flaw_in_the_way(split.reached, 0) is some(met) {
@@ -61,9 +61,9 @@ test "under a scarred top, the side view keeps a straight crack on its layer" {
   expect Set.of(profile_of(split)[..100].map(slice => slice.floor)) == Set.of([37])
 }
 
-test "from the side, every column has the crack where its tip was" (design: Design, number: u8) {
-  var block = cut_block(design, number)
-  for wanted in design.panes() {
+test "from the side, every column has the crack where its tip was" (preset: Preset, number: u8) {
+  var block = cut_block(preset, number)
+  for wanted in preset.panes() {
     var split = Split(block, wanted)
     while not split.is_over() {
       split.advance(0)
@@ -93,7 +93,7 @@ test "a crack that dived and came back stays in frame" {
 
 // Each leaf leaves its steps and scars for the next, and the harder blocks have terraces too.
 test "over Aurora's six leaves, every warning of a band gives the step in the guide" {
-  difficulty = each(Design.all)
+  difficulty = each(Preset.all)
   aurora = Draft().to_own(1) else panic("the editor's first design can't be saved")
   var block = cut_own_block(aurora, difficulty, 1), steps = Set<Int>()
   for wanted in aurora.panes {

@@ -1,11 +1,11 @@
-import ./designs { Design }
 import ./grade { grade }
+import ./presets { Preset }
 import ./quarry { cut_block }
 
 test "every lantern can be made from its first block, with three stars for each pane" {
-  for design in Design.all {
-    var block = cut_block(design, 1)
-    for wanted in design.bands() {
+  for preset in Preset.all {
+    var block = cut_block(preset, 1)
+    for wanted in preset.bands() {
       split = peel_leaf(block, wanted, 1)
       expect grade(split.leaf, wanted).stars() == 3
       block = split.remainder()

@@ -1,9 +1,9 @@
 // A design as it stands in the editor, where it may be outside the limits until it's saved.
 import unicode
 import ./bands { Band, Bands, most_bands }
-import ./designs { Design }
 import ./job { Job }
 import ./own { Name, Own, fewest_panes, most_panes }
+import ./presets { Preset }
 import ./sheet { Sheet }
 
 // `origin` is which pane this was when the editor opened, or none for one that has been added.
@@ -12,7 +12,7 @@ pub data DraftPane { bands: Bands, origin: Int? = none }
 // `seen` is the lantern as it was when the editor opened, or none for a new design.
 pub type Draft {
   pub name: Text,
-  pub difficulty: Design,
+  pub difficulty: Preset,
   pub readonly seen: Job? = none,
   pub readonly panes: List<DraftPane>,
 }
@@ -53,7 +53,7 @@ pub fn Draft.of(job: Job) -> Draft {
 
   wanted = job.bands()
   panes = List.filled_by(wanted.size, at => DraftPane { bands: wanted[at], origin: at })
-  Draft { name: job.title(), difficulty: job.design, seen: job, panes }
+  Draft { name: job.title(), difficulty: job.preset, seen: job, panes }
 }
 
 pub fn Draft.bands(self) -> List<Bands> { @panes.map(pane => pane.bands) }

@@ -3,10 +3,10 @@ import json { Json }
 import ./bands { Bands }
 import ./block { Block, reaches_under }
 import ./course { surface_height }
-import ./designs { Design }
 import ./grade { Grade, grade, share_matching }
 import ./own { Own }
 import ./peel { Mark, Peel, Progress }
+import ./presets { Preset }
 import ./quarry { cut_block, cut_own_block }
 import ./sheet { Sheet, area }
 import ./split { Split, starts_level }
@@ -24,13 +24,13 @@ Choice is Json
 pub data Begun { pane: Int, progress: Progress }
 Begun is Json
 
-// For a lantern of the player's `own`, `design` is just its difficulty. `progress` is the leaf that
+// For a design of the player's `own`, `preset` is just its difficulty. `progress` is the leaf that
 // the blade is in, as it was at the last pause. `loose` is one that has come off the block, and has
 // yet to be set or thrown away, and `finished` is the crack that freed it, which older saves lack.
 // `set_aside` is a leaf that the blade was in when a verdict was taken back, and waits for the new
 // one.
 pub type Job {
-  pub readonly design: Design,
+  pub readonly preset: Preset,
   pub readonly own: Own? = none,
   pub readonly block: Block,
   pub readonly blocks_used: u32 = 1,
@@ -42,7 +42,7 @@ pub type Job {
   pub readonly last_choice: Choice? = none,
   pub readonly set_aside: Begun? = none,
 }
-  claim @panes.size == (@own?.panes.size else @design.panes().size) and 0 <= @chosen < @panes.size
+  claim @panes.size == (@own?.panes.size else @preset.panes().size) and 0 <= @chosen < @panes.size
   claim if @progress is some(begun) { begun.split.block == @block and @loose is none }
   claim if @finished is some(ended) { @loose == ended.split.leaf }
   claim if @last_choice is some(choice) {
@@ -63,7 +63,8 @@ pub type Job {
     under_way(self) == under_way(old self)
   }
 
-pub Job is Json
+// Saves have always called the preset "design".
+pub Job is Json { preset as "design" }
 
 // The leaf that a choice was about.
 fn leaf_of(choice: Choice, panes: [Sheet?]) -> Sheet? {
@@ -93,29 +94,29 @@ pub spec fn copies_of(leaf: Sheet, job: Job) -> Int {
     + (if kept == leaf { 1 } else { 0 })
 }
 
-pub fn Job.new(design: Design) -> Job {
-  Job { design, block: cut_block(design, 1), panes: List.filled(design.panes().size, none) }
+pub fn Job.new(preset: Preset) -> Job {
+  Job { preset, block: cut_block(preset, 1), panes: List.filled(preset.panes().size, none) }
 }
 
-pub fn Job.of_own(own: Own, difficulty: Design) -> Job {
+pub fn Job.of_own(own: Own, difficulty: Preset) -> Job {
   block = cut_own_block(own, difficulty, 1)
-  Job { design: difficulty, own, block, panes: List.filled(own.panes.size, none) }
+  Job { preset: difficulty, own, block, panes: List.filled(own.panes.size, none) }
 }
 
 // Which lantern a job is for: one of the five, or the player's design with this serial number.
-pub type Key = given(Design) | own(u32)
+pub type Key = given(Preset) | own(u32)
 
 pub fn Job.key(self) -> Key {
-  if @own is some(own) { :own(own.serial) } else { :given(@design) }
+  if @own is some(own) { :own(own.serial) } else { :given(@preset) }
 }
 
 pub fn Job.title(self) -> Text {
-  if @own is some(own) { own.name } else { @design.title }
+  if @own is some(own) { own.name } else { @preset.title }
 }
 
 // What each pane wants.
 pub fn Job.bands(self) -> List<Bands> {
-  if @own is some(own) { own.panes } else { @design.bands() }
+  if @own is some(own) { own.panes } else { @preset.bands() }
 }
 
 pub fn Job.wanted(self) -> Bands { @bands()[@chosen] }
@@ -162,10 +163,10 @@ pub fn Job.start_peel(self) -> Peel {
     none => starts_level(result.split, @bands()[@chosen].layers[0])
   }
 
-  claim result.beat == @design.beat and result.strain == 0 and not result.is_pushing
+  claim result.beat == @preset.beat and result.strain == 0 and not result.is_pushing
 
-  if @progress is some(begun) { return Peel.resume(begun, @design.beat) }
-  Peel(@block, @wanted().at(0), @design.beat)
+  if @progress is some(begun) { return Peel.resume(begun, @preset.beat) }
+  Peel(@block, @wanted().at(0), @preset.beat)
 }
 
 // The leaf that the blade is in has to be finished for the pane that it was begun for. One that's
@@ -312,7 +313,7 @@ pub fn Job.discard_leaf(edit self) {
 pub fn Job.take_back(edit self) {
   claim if old @last_choice is none { identical(self, old self) } else { @loose is not none }
   claim @last_choice is none and @block == old @block and @blocks_used == old @blocks_used
-  claim @design == old @design and @own == old @own
+  claim @preset == old @preset and @own == old @own
 
   // No leaf is lost or doubled.
   claim every leaf: Sheet { copies_of(leaf, self) == copies_of(leaf, old self) }
@@ -345,7 +346,7 @@ pub fn Job.replace_block(edit self) {
 }
 
 fn Job.quarried(self, number: Int) -> Block {
-  if @own is some(own) { cut_own_block(own, @design, number) } else { cut_block(@design, number) }
+  if @own is some(own) { cut_own_block(own, @preset, number) } else { cut_block(@preset, number) }
 }
 
 // Whether the last choice is still on offer after a change of design, for the same pane wherever

@@ -1,8 +1,8 @@
 // Cuts fresh blocks. A lantern's first block is the same for everyone, and so is its second.
 import random { Rng }
 import ./block { Block, Flaw, FlawKind, Span }
-import ./designs { Design }
 import ./own { Own }
+import ./presets { Preset }
 import ./sheet { Sheet, lanes }
 
 // A block has this many layers more than its lantern needs.
@@ -15,27 +15,27 @@ const fewest_clear_layers = 3
 
 data Terrace { column: Int, rise: Int }
 
-pub fn cut_block(design: Design, number: Int) -> Block {
-  var rng = random.stream(Int(design), number)
-  cut(edit rng, design, design.panes().sum() + spare_layers)
+pub fn cut_block(preset: Preset, number: Int) -> Block {
+  var rng = random.stream(Int(preset), number)
+  cut(edit rng, preset, preset.panes().sum() + spare_layers)
 }
 
 // Each design has a seam of its own in the quarry, after those of the five lanterns.
-pub fn cut_own_block(own: Own, difficulty: Design, number: Int) -> Block {
-  var rng = random.stream(Design.all.size + own.serial, number)
+pub fn cut_own_block(own: Own, difficulty: Preset, number: Int) -> Block {
+  var rng = random.stream(Preset.all.size + own.serial, number)
   needed = own.panes.sum(bands => bands.thickest())
   cut(edit rng, difficulty, min(needed + spare_layers, thickest_own_block))
 }
 
-fn cut(edit rng: Rng, design: Design, edge: Int) -> Block {
-  terraces = lay_terraces(edit rng, design.terraces)
+fn cut(edit rng: Rng, preset: Preset, edge: Int) -> Block {
+  terraces = lay_terraces(edit rng, preset.terraces)
   surface = Sheet.of((column, _) => {
     edge + terraces.sum(terrace => if column >= terrace.column { terrace.rise } else { 0 })
   })
 
   var flaws = List<Flaw>()
   for column in stack_columns {
-    flaws.append(stack_flaws(edit rng, column, edge - design.terraces, design.clear_layers))
+    flaws.append(stack_flaws(edit rng, column, edge - preset.terraces, preset.clear_layers))
   }
 
   Block { surface, flaws }

@@ -1,15 +1,15 @@
 import ./samples { dusk, own_design }
 import ./sheet { columns }
 
-test "a fresh block is thick enough for its whole lantern" (design: Design, number: u16) {
-  expect cut_block(design, number).thinnest() >= design.panes().sum() + 10
+test "a fresh block is thick enough for its whole lantern" (preset: Preset, number: u16) {
+  expect cut_block(preset, number).thinnest() >= preset.panes().sum() + 10
 }
 
 test "flaws are inside the block, clear of its ends and of each other" (
-  design: Design,
+  preset: Preset,
   number: u16,
 ) {
-  block = cut_block(design, number)
+  block = cut_block(preset, number)
   thinnest = block.thinnest()
   for i, flaw in block.flaws {
     expect flaw.columns.first >= 20 and flaw.columns.last < columns and flaw.lanes.last < lanes
@@ -27,7 +27,7 @@ test "blocks differ, but each is always cut the same way" {
 }
 
 test "a design's block has 14 layers to spare at its near edge, but 110 at most" (
-  difficulty: Design,
+  difficulty: Preset,
   number: u16,
 ) {
   for (own, edge) in [
@@ -49,7 +49,7 @@ fn count_terraces(block: Block) -> Int {
 }
 
 test "a design's difficulty gives its terraces and flaws, and its block is no other lantern's" {
-  blocks = Design.all.map(difficulty => cut_own_block(dusk, difficulty, 1))
+  blocks = Preset.all.map(difficulty => cut_own_block(dusk, difficulty, 1))
   expect blocks.map(count_terraces) == [0, 1, 2, 3, 3]
   expect blocks[0].flaws.size * 3 / 2 < blocks[4].flaws.size
   expect blocks[0] != cut_block(:ember, 1)

@@ -1,15 +1,15 @@
 // All of the lanterns that have been worked on, and which of them has the bench.
 import json { Json }
-import ./designs { Design }
 import ./draft { Draft }
 import ./job { Job, Key, keeps_the_offer }
 import ./own { Refusal, most_designs }
 import ./peel { Progress }
+import ./presets { Preset }
 
-// The player's designs are kept by serial number. The bench has `design`, unless `is_on_own`. Then
+// The player's designs are kept by serial number. The bench has `preset`, unless `is_on_own`. Then
 // it has design number `own_serial`, or is bare if there are none.
 pub type Workshop {
-  pub readonly design: Design = :ember,
+  pub readonly preset: Preset = :ember,
   jobs: List<Job> = [],
   pub readonly own_jobs: Map<u32, Job> = Map(),
   designs_made: u32 = 0,
@@ -20,13 +20,14 @@ pub type Workshop {
   claim every serial, kept in @own_jobs { kept.key() == :own(serial) and serial <= @designs_made }
   claim @own_jobs.size <= most_designs and (@own_jobs.is_empty() or @own_jobs.has(@own_serial))
 
-pub Workshop is Json
+// Saves have always called the preset "design".
+pub Workshop is Json { preset as "design" }
 
 pub fn Workshop.new() -> Workshop { Workshop {} }
 
 pub fn Workshop.started(self, key: Key) -> Job? {
   match key {
-    :given(design) => @jobs.first_where(kept => kept.design == design)
+    :given(preset) => @jobs.first_where(kept => kept.preset == preset)
     :own(serial) => @own_jobs.get(serial)
   }
 }
@@ -37,11 +38,11 @@ pub fn Workshop.job_for(self, key: Key) -> Job? {
   claim if @started(key) is some(kept) { result == kept }
 
   if @started(key) is some(kept) { return kept }
-  if key is :given(design) { Job(design) } else { none }
+  if key is :given(preset) { Job(preset) } else { none }
 }
 
 pub fn Workshop.on_bench(self) -> Job? {
-  @job_for(if @is_on_own { :own(@own_serial) } else { :given(@design) })
+  @job_for(if @is_on_own { :own(@own_serial) } else { :given(@preset) })
 }
 
 // Whether every lantern but this one is just as it was.
@@ -146,8 +147,8 @@ fn Workshop.keep(edit self, take latest: Job) {
   claim identical(self, Workshop { ..old self, jobs: @jobs, own_jobs: @own_jobs })
 
   match latest.key() {
-    :given(design) => {
-      @jobs.retain(other => other.design != design)
+    :given(preset) => {
+      @jobs.retain(other => other.preset != preset)
       @jobs.push(latest)
     }
     :own(serial) => @own_jobs[serial] = latest
@@ -157,7 +158,7 @@ fn Workshop.keep(edit self, take latest: Job) {
 pub fn Workshop.take_up(edit self, key: Key) {
   @is_on_own = key is :own(_)
   match key {
-    :given(design) => @design = design
+    :given(preset) => @preset = preset
     :own(serial) => if @own_jobs.has(serial) { @own_serial = serial }
   }
 }
@@ -226,7 +227,7 @@ pub fn Workshop.change_design(edit self, shown: Workshop, draft: Draft, seen: Jo
       and changed.own == own
       and changed.block == seen.block
       and changed.blocks_used == seen.blocks_used
-      and changed.design == seen.design
+      and changed.preset == seen.preset
       and keeps_the_offer(seen, changed, draft.origins())
       and every at, pane in draft.panes {
         changed.panes[at] == if pane.origin is some(was) { seen.panes[was] } else { none }

@@ -1,4 +1,5 @@
-// The lanterns that can be made, from the gentlest to the hardest.
+// The five lanterns that come with the game, from the gentlest to the hardest. Each is also a
+// difficulty, for a design of the player's own.
 import json { Json }
 import ./bands { Bands }
 import ./peel { Beat }
@@ -6,7 +7,7 @@ import ./sheet { Layers }
 
 // `terraces` is how many steps a fresh block has in its surface, and `clear_layers` is how many lie
 // between one flaw and the next above it, on average.
-pub table Design | title: Str | beat: Beat | terraces: Int | clear_layers: Int {
+pub table Preset | title: Str | beat: Beat | terraces: Int | clear_layers: Int {
   ember          | "Ember"    | 70         | 0             | 12
   tide           | "Tide"     | 60         | 1             | 9
   orchard        | "Orchard"  | 52         | 2             | 8
@@ -14,10 +15,10 @@ pub table Design | title: Str | beat: Beat | terraces: Int | clear_layers: Int {
   carnival       | "Carnival" | 38         | 3             | 5
 }
 
-Design is Json
+Preset is Json
 
 // The thickness that each pane calls for.
-pub fn Design.panes(self) -> List<Layers> {
+pub fn Preset.panes(self) -> List<Layers> {
   match self {
     :ember => [12, 5, 13, 11]
     :tide => [8, 9, 15, 10, 7]
@@ -27,6 +28,6 @@ pub fn Design.panes(self) -> List<Layers> {
   }
 }
 
-pub fn Design.bands(self) -> List<Bands> { @panes().map(thickness => Bands.even(thickness)) }
+pub fn Preset.bands(self) -> List<Bands> { @panes().map(thickness => Bands.even(thickness)) }
 
-pub fn Design.next(self) -> Design? { Design.all.get(Int(self) + 1) }
+pub fn Preset.next(self) -> Preset? { Preset.all.get(Int(self) + 1) }
