@@ -7,10 +7,10 @@ import ./gauges { Swatch }
 import ./lantern_view { Preview }
 import ./rules/bands { Band, most_bands, thickest_band }
 import ./rules/colors { name_of }
+import ./rules/design { Refusal, fewest_panes, most_designs, most_panes }
 import ./rules/draft { Draft, Problem }
 import ./rules/grade { grade }
 import ./rules/job { Job }
-import ./rules/own { Refusal, fewest_panes, most_designs, most_panes }
 import ./rules/presets { Preset }
 import ./words { describe_problem, describe_removal, describe_thickness }
 import ./workshop

@@ -1,7 +1,7 @@
 import test_tabs { BrowserTab, css, wait }
 import ./playing { open_bench, open_page, put_designs, put_on_bench }
 import ./rules/block { Block }
-import ./rules/own { Own }
+import ./rules/design { Design }
 import ./rules/samples { dusk, flat_block, own_job }
 import ./rules/sheet { Sheet }
 
@@ -104,7 +104,7 @@ fn bring_up(button: Button) -> BrowserTab {
       tab.click("Fresh block")
     }
     :save | :leave_editor | :delete => {
-      put_designs(tab, [own_job(dusk), own_job(Own { ..dusk, serial: 2 })])
+      put_designs(tab, [own_job(dusk), own_job(Design { ..dusk, serial: 2 })])
       tab.click("Change design")
       if button == :delete { tab.click("Delete") }
     }

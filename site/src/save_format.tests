@@ -75,7 +75,7 @@ fn streak_at(column: Column, lane: Lane) -> Int {
 
 // Its first leaf has been taken back, and its second is set aside.
 fn written_aurora() -> RawJson {
-  block = Job.of_own(Draft().to_own(1) else panic("the draft is refused"), :ember).block
+  block = Job.of_design(Draft().to_design(1) else panic("the draft is refused"), :ember).block
   leaf = Sheet.of((column, lane) => max(11 - slips_by(column) + streak_at(column, lane), 0))
   front = List.filled(13, some(87)) + [none, none, none, 87, 84, 84, 84, 85, 85, 86, 86]
   marks = written_slips([24, 34, 44, 54, 64])

@@ -1,9 +1,9 @@
 // The row of lanterns to choose from, with the stars that each has earned.
 import icons { Icon }
 import widgets/tabs
+import ./rules/design { most_designs }
 import ./rules/draft { Draft }
 import ./rules/grade { most_stars }
-import ./rules/own { most_designs }
 import ./rules/presets { Preset }
 import ./workshop
 

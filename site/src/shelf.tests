@@ -2,13 +2,13 @@ import json
 import test_tabs { BrowserTab, css, role, wait }
 import ./playing { open_bench, open_designs, push }
 import ./rules/apprentice { peel_leaf }
+import ./rules/design { Design }
 import ./rules/job { Job }
-import ./rules/own { Own }
 import ./rules/samples { dusk, own_design, own_job }
 
 with test_tabs
 
-const dawn = Own { ..own_design([[5], [6], [7], [8], [9]], serial: 2), name: "Dawn" }
+const dawn = Design { ..own_design([[5], [6], [7], [8], [9]], serial: 2), name: "Dawn" }
 
 test "with no designs, the sixth tab has nothing to peel, and the others are as they were" {
   set_time_limit(120s)
@@ -148,10 +148,13 @@ fn filled(take job: Job, has_replaced: Bool) -> Job {
 // Every lantern is full, and each design has eight panes of five bands.
 fn open_fullest_workshop(has_replaced: Bool) -> BrowserTab {
   designs = List.filled_by(4, at => {
-    own = own_design(List.filled(8, [20, 17, 14, 17, 20]), serial: u32(at + 1))
+    design = own_design(List.filled(8, [20, 17, 14, 17, 20]), serial: u32(at + 1))
     (
       at + 1,
-      filled(Job.of_own(Own { ..own, name: "W".repeat(23) + "{at}" }, :carnival), has_replaced),
+      filled(
+        Job.of_design(Design { ..design, name: "W".repeat(23) + "{at}" }, :carnival),
+        has_replaced,
+      ),
     )
   })
 

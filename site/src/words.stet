@@ -3,8 +3,8 @@ import ./rules/bands { Bands, steepest_step }
 import ./rules/block { FlawKind }
 import ./rules/colors { name_of }
 import ./rules/course { Advice }
+import ./rules/design { fewest_panes, longest_name, most_panes }
 import ./rules/draft { Draft, Problem }
-import ./rules/own { fewest_panes, longest_name, most_panes }
 import ./rules/peel { Tilt }
 import ./rules/sheet { Layers }
 

@@ -1,9 +1,9 @@
 // The workshop as the browser keeps it, between visits and across its tabs. Its rules are in
 // rules/workshop.stet.
 import storage
+import ./rules/design { Refusal }
 import ./rules/draft { Draft }
 import ./rules/job { Job, Key }
-import ./rules/own { Refusal }
 import ./rules/peel { Progress }
 import ./rules/presets { Preset }
 import ./rules/workshop { Workshop }

@@ -94,7 +94,7 @@ test "a crack that dived and came back stays in frame" {
 // Each leaf leaves its steps and scars for the next, and the harder blocks have terraces too.
 test "over Aurora's six leaves, every warning of a band gives the step in the guide" {
   difficulty = each(Preset.all)
-  aurora = Draft().to_own(1) else panic("the editor's first design can't be saved")
+  aurora = Draft().to_design(1) else panic("the editor's first design can't be saved")
   var block = cut_own_block(aurora, difficulty, 1), steps = Set<Int>()
   for wanted in aurora.panes {
     var split = Split(block, wanted.at(0))

@@ -1,8 +1,8 @@
 // A design as it stands in the editor, where it may be outside the limits until it's saved.
 import unicode
 import ./bands { Band, Bands, most_bands }
+import ./design { Design, Name, fewest_panes, longest_name, most_panes }
 import ./job { Job }
-import ./own { Name, Own, fewest_panes, most_panes }
 import ./presets { Preset }
 import ./sheet { Sheet }
 
@@ -124,7 +124,7 @@ pub fn Draft.problems(self) -> List<Problem> {
   var problems = List<Problem>()
   characters = unicode.trim(@name).char_count()
   if characters == 0 { problems.push(:no_name) }
-  if characters > own.longest_name { problems.push(:long_name(characters)) }
+  if characters > longest_name { problems.push(:long_name(characters)) }
   if not (fewest_panes <= @panes.size <= most_panes) { problems.push(:pane_count(@panes.size)) }
   for at, pane in @panes {
     for band in 1..pane.bands.layers.size {
@@ -136,7 +136,7 @@ pub fn Draft.problems(self) -> List<Problem> {
 }
 
 // The design to save, unless the draft is outside the limits.
-pub fn Draft.to_own(self, serial: u32) -> Own? {
+pub fn Draft.to_design(self, serial: u32) -> Design? {
   claim (result is not none)
     == (1 <= unicode.trim(@name).char_count() <= 24
       and 4 <= @panes.size <= 8
@@ -148,5 +148,5 @@ pub fn Draft.to_own(self, serial: u32) -> Own? {
   name = try Name.of(unicode.trim(@name))
   panes = @bands()
   is_fair = fewest_panes <= panes.size <= most_panes and panes.all(bands => bands.is_gentle())
-  if is_fair { Own { serial, name, panes } } else { none }
+  if is_fair { Design { serial, name, panes } } else { none }
 }

@@ -11,7 +11,7 @@ fn draft_of(panes: List<List<Band>>, name: Str = "Dusk") -> Draft {
 }
 
 fn save(edit job: Job, draft: Draft) {
-  job.redesign(draft.to_own(1) else panic("the draft is refused"), draft.origins())
+  job.redesign(draft.to_design(1) else panic("the draft is refused"), draft.origins())
 }
 
 fn set_a_leaf(edit job: Job) {
@@ -20,7 +20,7 @@ fn set_a_leaf(edit job: Job) {
 }
 
 test "the editor's first design can be saved, and made from one block with every star" {
-  var job = Job.of_own(Draft().to_own(1) else panic("the draft is refused"), :ember)
+  var job = Job.of_design(Draft().to_design(1) else panic("the draft is refused"), :ember)
   while not job.is_complete() { set_a_leaf(edit job) }
   expect job.stars() == 18 and job.bands().all(bands => bands.is_banded())
 }
@@ -42,12 +42,12 @@ test "a name is trimmed, and then has 1 to 24 characters" {
     expect draft_of(List.filled(4, [5]), name: name).problems().first() == problem
   }
 
-  expect draft_of(List.filled(4, [5]), name: " Blue hour ").to_own(1)?.name == "Blue hour"
+  expect draft_of(List.filled(4, [5]), name: " Blue hour ").to_design(1)?.name == "Blue hour"
 }
 
 test "a design has 4 to 8 panes, and a pane 1 to 5 bands" {
   for count in 3..=9 {
-    expect (draft_of(List.filled(count, [5])).to_own(1) is none) == (count is 3 | 9)
+    expect (draft_of(List.filled(count, [5])).to_design(1) is none) == (count is 3 | 9)
   }
 
   var draft = draft_of([[5, 6]])
@@ -60,7 +60,7 @@ test "a design has 4 to 8 panes, and a pane 1 to 5 bands" {
 test "a draft is refused just when it has a problem to show" (name: Text, panes: List<Bands>) {
   for count in 0..=min(panes.size, 9) {
     draft = draft_of(panes[..count].map(bands => bands.layers), name: name)
-    expect (draft.to_own(1) is none) == not draft.problems().is_empty()
+    expect (draft.to_design(1) is none) == not draft.problems().is_empty()
   }
 }
 
@@ -123,14 +123,14 @@ test "through any edits, each pane keeps its own bands and leaf" (edits: List<Ed
     }
 
     var job = copy before
-    job.redesign(draft.to_own(1) else continue, draft.origins())
+    job.redesign(draft.to_design(1) else continue, draft.origins())
     expect job.bands().map(bands => bands.layers) == model.map(pane => pane.0)
     expect job.panes == model.map(pane => pane.1) and job.block == before.block
   }
 }
 
 test "the chosen pane stays chosen when an earlier one goes, and else the neediest is" {
-  var job = Job.of_own(own_design([[3], [4], [5], [6], [7], [8]]), :ember)
+  var job = Job.of_design(own_design([[3], [4], [5], [6], [7], [8]]), :ember)
   set_a_leaf(edit job)
   job.choose(4)
   for (removed, wanted) in [(1, 7), (3, 5)] {

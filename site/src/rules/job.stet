@@ -3,8 +3,8 @@ import json { Json }
 import ./bands { Bands }
 import ./block { Block, reaches_under }
 import ./course { surface_height }
+import ./design { Design }
 import ./grade { Grade, grade, share_matching }
-import ./own { Own }
 import ./peel { Mark, Peel, Progress }
 import ./presets { Preset }
 import ./quarry { cut_block, cut_own_block }
@@ -31,7 +31,7 @@ Begun is Json
 // one.
 pub type Job {
   pub readonly preset: Preset,
-  pub readonly own: Own? = none,
+  pub readonly own: Design? = none,
   pub readonly block: Block,
   pub readonly blocks_used: u32 = 1,
   pub readonly panes: List<Sheet?>,
@@ -98,25 +98,25 @@ pub fn Job.new(preset: Preset) -> Job {
   Job { preset, block: cut_block(preset, 1), panes: List.filled(preset.panes().size, none) }
 }
 
-pub fn Job.of_own(own: Own, difficulty: Preset) -> Job {
-  block = cut_own_block(own, difficulty, 1)
-  Job { preset: difficulty, own, block, panes: List.filled(own.panes.size, none) }
+pub fn Job.of_design(design: Design, difficulty: Preset) -> Job {
+  block = cut_own_block(design, difficulty, 1)
+  Job { preset: difficulty, own: design, block, panes: List.filled(design.panes.size, none) }
 }
 
 // Which lantern a job is for: one of the five, or the player's design with this serial number.
 pub type Key = given(Preset) | own(u32)
 
 pub fn Job.key(self) -> Key {
-  if @own is some(own) { :own(own.serial) } else { :given(@preset) }
+  if @own is some(design) { :own(design.serial) } else { :given(@preset) }
 }
 
 pub fn Job.title(self) -> Text {
-  if @own is some(own) { own.name } else { @preset.title }
+  if @own is some(design) { design.name } else { @preset.title }
 }
 
 // What each pane wants.
 pub fn Job.bands(self) -> List<Bands> {
-  if @own is some(own) { own.panes } else { @preset.bands() }
+  if @own is some(design) { design.panes } else { @preset.bands() }
 }
 
 pub fn Job.wanted(self) -> Bands { @bands()[@chosen] }
@@ -346,7 +346,11 @@ pub fn Job.replace_block(edit self) {
 }
 
 fn Job.quarried(self, number: Int) -> Block {
-  if @own is some(own) { cut_own_block(own, @preset, number) } else { cut_block(@preset, number) }
+  if @own is some(design) {
+    cut_own_block(design, @preset, number)
+  } else {
+    cut_block(@preset, number)
+  }
 }
 
 // Whether the last choice is still on offer after a change of design, for the same pane wherever
@@ -365,8 +369,8 @@ pub spec fn keeps_the_offer(before: Job, after: Job, origins: [Int?]) -> Bool {
 }
 
 // Changes the design. `origins` says which pane each one was before, or none if it's new.
-pub fn Job.redesign(edit self, take own: Own, origins: [Int?]) {
-  proved require not @has_unsettled_leaf() and origins.size == own.panes.size
+pub fn Job.redesign(edit self, take design: Design, origins: [Int?]) {
+  proved require not @has_unsettled_leaf() and origins.size == design.panes.size
   proved require every origin in origins {
     if origin is some(was) { 0 <= was < @panes.size }
   }
@@ -374,7 +378,7 @@ pub fn Job.redesign(edit self, take own: Own, origins: [Int?]) {
   // The block and the difficulty stay as they are, and each leaf stays whole in its own pane.
   claim identical(self, Job {
     ..old self,
-    own,
+    own: design,
     panes: @panes,
     chosen: @chosen,
     last_choice: @last_choice,
@@ -389,7 +393,7 @@ pub fn Job.redesign(edit self, take own: Own, origins: [Int?]) {
   still_chosen = origins.find(@chosen)
   last_choice = @last_choice.take()
   @panes = origins.map(origin => @panes[try origin])
-  @own = own
+  @own = design
   @chosen = 0
   @chosen = still_chosen else @neediest_pane()
 

@@ -86,14 +86,14 @@ test "a saved leaf can be carried on, but not cut short or steered another way" 
 }
 
 test "a design's leaf goes in at its first band, and rocks as its difficulty does" {
-  var job = Job.of_own(dusk, :nocturne)
+  var job = Job.of_design(dusk, :nocturne)
   job.choose(1)
   begun = tapped(job, 1, :level)
   expect begun.split.leaf.at(0, 0) == 8 and begun.beat == 45
 }
 
 test "a block is too thin for a pane whose thickest band is thicker than its near edge" {
-  var job = Job { ..Job.of_own(dusk, :ember), block: Block { surface: Sheet.even(12) } }
+  var job = Job { ..Job.of_design(dusk, :ember), block: Block { surface: Sheet.even(12) } }
   var spent = List<Bool>()
   for pane in 0..4 {
     job.choose(pane)
@@ -106,7 +106,7 @@ test "a block is too thin for a pane whose thickest band is thicker than its nea
 }
 
 test "a design reads back as it was saved, and one that's outside the limits is refused" {
-  job = Job.of_own(dusk, :tide)
+  job = Job.of_design(dusk, :tide)
   text = json.encode(job)
   expect json.try_decode<Job>(text) == job
   for (fair, unfair) in [("[8,11]", "[8,12]"), ("[5]", "[21]"), ("[5]", "[]"), ("Dusk", "")] {

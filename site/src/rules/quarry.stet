@@ -1,7 +1,7 @@
 // Cuts fresh blocks. A lantern's first block is the same for everyone, and so is its second.
 import random { Rng }
 import ./block { Block, Flaw, FlawKind, Span }
-import ./own { Own }
+import ./design { Design }
 import ./presets { Preset }
 import ./sheet { Sheet, lanes }
 
@@ -21,9 +21,9 @@ pub fn cut_block(preset: Preset, number: Int) -> Block {
 }
 
 // Each design has a seam of its own in the quarry, after those of the five lanterns.
-pub fn cut_own_block(own: Own, difficulty: Preset, number: Int) -> Block {
-  var rng = random.stream(Preset.all.size + own.serial, number)
-  needed = own.panes.sum(bands => bands.thickest())
+pub fn cut_own_block(design: Design, difficulty: Preset, number: Int) -> Block {
+  var rng = random.stream(Preset.all.size + design.serial, number)
+  needed = design.panes.sum(bands => bands.thickest())
   cut(edit rng, difficulty, min(needed + spare_layers, thickest_own_block))
 }
 

@@ -30,13 +30,13 @@ test "a design's block has 14 layers to spare at its near edge, but 110 at most"
   difficulty: Preset,
   number: u16,
 ) {
-  for (own, edge) in [
+  for (design, edge) in [
     (dusk, 55),
     (own_design(List.filled(4, [1])), 18),
     (own_design([[20], [20], [20], [20], [12, 15, 14]]), 109),
     (own_design(List.filled(8, [20])), 110),
   ] {
-    expect cut_own_block(own, difficulty, number).surface.across(0).all(layers => layers == edge)
+    expect cut_own_block(design, difficulty, number).surface.across(0).all(layers => layers == edge)
   }
 
   expect cut_block(:carnival, number).surface.at(0, 0) == 116
@@ -53,5 +53,5 @@ test "a design's difficulty gives its terraces and flaws, and its block is no ot
   expect blocks.map(count_terraces) == [0, 1, 2, 3, 3]
   expect blocks[0].flaws.size * 3 / 2 < blocks[4].flaws.size
   expect blocks[0] != cut_block(:ember, 1)
-  expect blocks[0] != cut_own_block(Own { ..dusk, serial: 2 }, :ember, 1)
+  expect blocks[0] != cut_own_block(Design { ..dusk, serial: 2 }, :ember, 1)
 }

@@ -2,8 +2,8 @@
 import json
 import ./bands { Band, Bands }
 import ./block { Block, Flaw, FlawKind, Span }
+import ./design { Design }
 import ./job { Job }
-import ./own { Own }
 import ./sheet { Layers, Sheet }
 
 pub fn flat_block(flaws: List<Flaw> = []) -> Block { Block { surface: Sheet.even(50), flaws } }
@@ -23,8 +23,8 @@ pub fn flaw(kind: FlawKind, lowest: Layers, highest: Layers) -> Flaw {
   }
 }
 
-pub fn own_design(panes: List<List<Band>>, serial: u32 = 1) -> Own {
-  Own { serial, name: "Dusk", panes: panes.map(layers => Bands { layers }) }
+pub fn own_design(panes: List<List<Band>>, serial: u32 = 1) -> Design {
+  Design { serial, name: "Dusk", panes: panes.map(layers => Bands { layers }) }
 }
 
 // Its thickest bands add up to 41 layers.
@@ -32,9 +32,9 @@ pub const dusk = own_design([[11, 12, 13], [8, 11], [12, 11, 10, 9, 8], [5]])
 
 // A design at Ember's pace, with these leaves in its first panes, and a block that has no flaws.
 // Only a save can make such a lantern.
-pub fn own_job(own: Own, leaves: List<Sheet?> = [], surface: Sheet = Sheet.even(55)) -> Job {
-  panes = List.filled_by(own.panes.size, pane => try leaves.get(pane))
+pub fn own_job(design: Design, leaves: List<Sheet?> = [], surface: Sheet = Sheet.even(55)) -> Job {
+  panes = List.filled_by(design.panes.size, pane => try leaves.get(pane))
   block = Block { surface }
-  saved = json.fill(`{"design":"ember","own":?,"block":?,"panes":?}`, own, block, panes)
+  saved = json.fill(`{"design":"ember","own":?,"block":?,"panes":?}`, design, block, panes)
   json.try_decode<Job>(saved) else panic("the sample isn't a lantern")
 }

@@ -1,8 +1,8 @@
 // All of the lanterns that have been worked on, and which of them has the bench.
 import json { Json }
+import ./design { Refusal, most_designs }
 import ./draft { Draft }
 import ./job { Job, Key, keeps_the_offer }
-import ./own { Refusal, most_designs }
 import ./peel { Progress }
 import ./presets { Preset }
 
@@ -171,25 +171,25 @@ pub fn Workshop.add_design(edit self, shown: Workshop, draft: Draft) -> Refusal?
   require @designs_made < u32.max_value()
   spec serial = old @designs_made + 1
   claim (result is none)
-    == (old self == shown and old @own_jobs.size < 4 and draft.to_own(serial) is not none)
+    == (old self == shown and old @own_jobs.size < 4 and draft.to_design(serial) is not none)
   claim if result is not none { identical(self, old self) }
-  claim if result is none and draft.to_own(serial) is some(own) {
+  claim if result is none and draft.to_design(serial) is some(design) {
     (old self).started(:own(serial)) is none
-      and @started(:own(serial)) == Job.of_own(own, draft.difficulty)
+      and @started(:own(serial)) == Job.of_design(design, draft.difficulty)
   }
 
   claim changes_only(:own(serial), old self, self)
 
   if @own_jobs.size == most_designs { return :no_room }
   if self != shown { return :behind }
-  own = draft.to_own(@designs_made + 1) else return :outside_limits
+  design = draft.to_design(@designs_made + 1) else return :outside_limits
 
   // Another tab may have begun a leaf while the editor was open, and that keeps the bench.
   is_bench_kept = @on_bench()?.has_leaf_under_way() else false
-  @designs_made = own.serial
-  @own_jobs[own.serial] = Job.of_own(own, draft.difficulty)
-  if @own_jobs.size == 1 { @own_serial = own.serial }
-  if not is_bench_kept { @take_up(:own(own.serial)) }
+  @designs_made = design.serial
+  @own_jobs[design.serial] = Job.of_design(design, draft.difficulty)
+  if @own_jobs.size == 1 { @own_serial = design.serial }
+  if not is_bench_kept { @take_up(:own(design.serial)) }
   none
 }
 
@@ -215,8 +215,8 @@ fn serial_of(job: Job) -> u32 {
 
 pub fn Workshop.change_design(edit self, shown: Workshop, draft: Draft, seen: Job) -> Refusal? {
   proved require draft.seen == seen
-  spec own = draft.to_own(serial_of(seen))
-  claim (result is none) == ((old self).objection(shown, seen) is none and own is not none)
+  spec design = draft.to_design(serial_of(seen))
+  claim (result is none) == ((old self).objection(shown, seen) is none and design is not none)
   claim if result is not none { identical(self, old self) }
   claim changes_only(seen.key(), old self, self)
 
@@ -224,7 +224,7 @@ pub fn Workshop.change_design(edit self, shown: Workshop, draft: Draft, seen: Jo
   // of each pane that's still in the draft.
   claim if result is none {
     @started(seen.key()) is some(changed)
-      and changed.own == own
+      and changed.own == design
       and changed.block == seen.block
       and changed.blocks_used == seen.blocks_used
       and changed.preset == seen.preset
@@ -235,7 +235,7 @@ pub fn Workshop.change_design(edit self, shown: Workshop, draft: Draft, seen: Jo
   }
 
   if @objection(shown, seen) is some(refusal) { return refusal }
-  redrawn = draft.to_own(serial_of(seen)) else return :outside_limits
+  redrawn = draft.to_design(serial_of(seen)) else return :outside_limits
   var changed = copy seen
   changed.redesign(redrawn, draft.origins())
   @keep(changed)

@@ -10,10 +10,10 @@ pub const most_panes = 8
 pub type Name = Text where 1 <= it.char_count() <= longest_name
 
 // No two designs ever have the same serial number, even if the first has been deleted.
-pub data Own { serial: u32, name: Name, panes: List<Bands> }
+pub data Design { serial: u32, name: Name, panes: List<Bands> }
   where fewest_panes <= panes.size <= most_panes and panes.all(bands => bands.is_gentle())
 
-Own is Json
+Design is Json
 
 // Why a design wasn't saved or deleted.
 pub type Refusal = outside_limits | no_room | under_way | awaiting_verdict | behind | deleted
