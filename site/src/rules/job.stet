@@ -274,23 +274,28 @@ fn Job.close_verdict(edit self, is_set: Bool) {
     @chosen = begun.pane
     @progress = begun.progress
   } else if is_set {
-    @chosen = @neediest_pane()
+    @chosen = neediest_pane(@panes, @bands())
   }
 }
 
-fn Job.neediest_pane(self) -> Int {
-  claim 0 <= result < @panes.size
+fn neediest_pane(panes: [Sheet?], bands: [Bands]) -> Int {
+  require panes.size > 0
+  claim 0 <= result < panes.size
 
   var neediest = 0
-  for pane in 1..@panes.size {
-    if @true_color(pane) < @true_color(neediest) { neediest = pane }
+  for pane in 1..panes.size {
+    if true_color(panes[pane], bands[pane]) < true_color(panes[neediest], bands[neediest]) {
+      neediest = pane
+    }
   }
 
   neediest
 }
 
 // An empty pane counts as worse than any leaf.
-fn Job.true_color(self, pane: Int) -> Int { @grade_of(pane)?.true_color else -1 }
+fn true_color(held: Sheet?, wanted: Bands) -> Int {
+  if held is some(leaf) { grade(leaf, wanted).true_color } else { -1 }
+}
 
 // The layers of a leaf that's thrown away don't go back into the block.
 pub fn Job.discard_leaf(edit self) {
@@ -394,8 +399,7 @@ pub fn Job.redesign(edit self, take design: Design, origins: [Int?]) {
   last_choice = @last_choice.take()
   @panes = origins.map(origin => @panes[try origin])
   @own = design
-  @chosen = 0
-  @chosen = still_chosen else @neediest_pane()
+  @chosen = still_chosen else neediest_pane(@panes, design.panes)
 
   // The last choice follows its pane. If that's removed, a leaf that was set there goes with it.
   choice = last_choice else return
