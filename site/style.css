@@ -126,6 +126,11 @@ canvas.lantern {
   }
 }
 
+/* A verdict and a spent block both fade in. */
+@keyframes appear {
+  from { opacity: 0; }
+}
+
 .dialogs {
   display: contents;
 }

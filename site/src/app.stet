@@ -9,12 +9,13 @@ import ./editor { Editor }
 import ./finale { Finale }
 import ./gauges { Chart, Controls }
 import ./lantern_view { Lantern, Preview }
-import ./panes { Panes, Stock }
+import ./panes { Panes }
 import ./rules/draft { Draft, has_a_leaf }
 import ./rules/job { Job, under_way }
 import ./shelf { BareBench, OwnShelf, Shelf }
 import ./sounds
 import ./stage { Stage }
+import ./stock { Stock }
 import ./title { Title }
 import ./verdict { Verdict }
 import ./workshop

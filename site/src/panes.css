@@ -54,15 +54,3 @@ small {
   text-align: left;
   text-overflow: ellipsis;
 }
-
-.stock {
-  display: flex;
-  align-items: center;
-  justify-content: space-between;
-  color: var(--faint);
-  font-size: 0.82rem;
-}
-
-p {
-  margin: 0;
-}

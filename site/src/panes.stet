@@ -1,9 +1,7 @@
-// The lantern's panes, to choose among, and the block that they're peeled from.
-import widgets/dialog
+// The lantern's panes, to choose among.
 import ./bench
 import ./gauges { Swatch }
-import ./rules/course { surface_height }
-import ./verdict { Stars }
+import ./stars { Stars }
 import ./words { name_bands }
 import ./workshop
 
@@ -40,31 +38,4 @@ fn choose(pane: Int) {
   was_loose = workshop.job.loose is not none
   workshop.choose(pane)
   if was_loose or workshop.job.loose is none { Window.focus("pane-{pane}") }
-}
-
-pub view Stock() {
-  live layers = surface_height(workshop.job.block, 0)
-
-  <div class="stock">
-    <p>"Block {workshop.job.blocks_used} · {@layers.with_noun("layer", "layers")} left"</p>
-    <button class="ghost small" on.click={await replace_block(event)}>"Fresh block"</button>
-  </div>
-}
-
-pub fn replace_block(click: PointerEvent) {
-  seen = bench.put_down() else return
-
-  // A button that's pressed by a key gets a click too, but its count is 0.
-  if not seen.has_leaf_under_way() and click.click_count > 0 { bench.ignore_second_click() }
-  is_sure = not seen.has_leaf_under_way()
-    or await dialog.confirm(
-      if seen.set_aside is none {
-        "Give up this leaf?"
-      } else {
-        "Give up the leaf that's waiting?"
-      },
-      detail: "It's still attached to the old block.",
-      accept: "Give it up",
-    )
-  if is_sure { workshop.replace_block(seen) }
 }

@@ -5,7 +5,7 @@ import ./art/plan { draw_loose_leaf, draw_plan }
 import ./art/profile { framing }
 import ./art/section { draw_section }
 import ./bench
-import ./verdict { SpentBlock }
+import ./stock { SpentBlock }
 import ./workshop
 
 pub view Stage() {

@@ -1,20 +1,9 @@
-// The cards that show while there's nothing to push.
-import ./panes { replace_block }
+// The verdict on a loose leaf: how good it is, and the choice of setting it or throwing it away.
 import ./rules/colors { name_of }
-import ./rules/grade { Grade, grade, most_stars, star_marks }
+import ./rules/grade { Grade, grade, star_marks }
 import ./rules/sheet { Sheet }
+import ./stars { Stars }
 import ./workshop
-
-// This covers the side view, where there's no crack to see.
-pub view SpentBlock() {
-  <section class="spent" aria-label="A spent block">
-    <h2>"This block is too thin for {name_of(workshop.job.wanted().thickest())}"</h2>
-    <p>"Every leaf that you peeled took its layers with it."</p>
-    <button class="primary" autofocus on.click={await replace_block(event)}>
-      "Take a fresh block"
-    </button>
-  </section>
-}
 
 // This takes the place of the controls, so both views stay clear. Its buttons are at the far end
 // from the blade's, where a late push can't land on them.
@@ -65,10 +54,4 @@ fn headline(earned: Grade) -> Str {
     1 => "A streaky leaf"
     else => "Pretty, but the wrong color"
   }
-}
-
-pub view Stars(count: Int) {
-  <span class="stars" role="img" aria-label="{count} of {most_stars} stars">
-    for star in 0..most_stars { <span class.is-earned={star < count}>"★"</span> }
-  </span>
 }
