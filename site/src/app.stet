@@ -10,6 +10,7 @@ import ./finale { Finale }
 import ./gauges { Chart, Controls }
 import ./lantern_view { Lantern, Preview }
 import ./panes { Panes }
+import ./pressing
 import ./rules/draft { Draft, has_a_leaf }
 import ./rules/job { Job, under_way }
 import ./shelf { BareBench, OwnShelf, Shelf }
@@ -98,7 +99,7 @@ view Page() {
       }
     </aside>
     // A click may close any of these. They keep the click to themselves, but not its pointerup.
-    <div class="dialogs" on.pointerup={bench.ignore_second_click()}>
+    <div class="dialogs" on.pointerup={pressing.ignore_for_a_moment()}>
       if @overlay == :title { <Title on.close={@overlay = none}/> }
       if @overlay is some(:finale(job)) { <Finale job={job} on.close={@overlay = none}/> }
       if @overlay is some(:editor(draft)) { <Editor opening={draft} on.close={@overlay = none}/> }

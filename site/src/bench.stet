@@ -6,8 +6,6 @@ import ./workshop
 // A hidden tab gets no frames, so a longer gap between two counts as only this long.
 const longest_frame_ms = 100.0
 
-const double_click_time = 500ms
-
 pub type Hand = key(Text) | pointer(Int)
 
 pub var peel = workshop.job.start_peel()
@@ -26,18 +24,11 @@ pub live is_over = @peel.split.is_over()
 pub live finished = workshop.job.finished.map(ended => Peel.resume(ended, workshop.job.preset.beat))
 
 pub fn hold(hand: Hand) {
-  if not @can_push or (hand is :pointer(_) and ignore_second_click.running) { return }
+  if not @can_push { return }
   if not @hands.has(hand) { @hands.push(hand) }
   is_first_push = not @is_blade_in
   @peel.press()
   if is_first_push and workshop.begin_leaf(@peel.progress()) is none { start_over() }
-}
-
-// A click that uncovers the block may be the first of two, and the second isn't for the blade.
-pub action ignore_second_click() {
-  restart if running
-
-  await sleep(double_click_time)
 }
 
 fn start_over() {

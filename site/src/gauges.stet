@@ -1,7 +1,9 @@
 // The color chart over the block, and the button and the gauges under it.
+import browser
 import icons { Icon }
 import widgets/list_keys
 import ./bench
+import ./pressing { push_while_pressed }
 import ./rules/bands { thickest_band }
 import ./rules/colors { color_of }
 import ./rules/course { advise, thickness_ahead, warning_strain }
@@ -99,12 +101,8 @@ view PushButton() {
     aria-label="Push the blade"
     disabled={not bench.can_push}
     autofocus={bench.can_push}
-    on.pointerdown={if event.button == 0 { bench.hold(:pointer(event.id)) }}
-    on.pointermove={}
-    on.pointerup={bench.let_go(:pointer(event.id))}
-    on.pointercancel={bench.let_go(:pointer(event.id))}
+    on.mount={push_while_pressed(element)}
     on.keydown.enter={if not event.repeat { bench.hold(:key(event.code)) }}
-    on.contextmenu.prevent={}
   >
     <Icon name={icons.move_right}/>
     <span>

@@ -5,6 +5,7 @@ import ./art/plan { draw_loose_leaf, draw_plan }
 import ./art/profile { framing }
 import ./art/section { draw_section }
 import ./bench
+import ./pressing { push_while_pressed }
 import ./stock { SpentBlock }
 import ./workshop
 
@@ -28,16 +29,8 @@ pub view Stage() {
   </div>
 }
 
-// With a handler for moves, the figure hears the pointer go up even after it has strayed outside.
 view Picture(caption: Str, children: view(), ...figure) {
-  <figure
-    ...
-    on.pointerdown={if event.button == 0 { bench.hold(:pointer(event.id)) }}
-    on.pointermove={}
-    on.pointerup={bench.let_go(:pointer(event.id))}
-    on.pointercancel={bench.let_go(:pointer(event.id))}
-    on.contextmenu.prevent={}
-  >
+  <figure ... on.mount={push_while_pressed(element)}>
     <figcaption>{caption}</figcaption>
     children()
   </figure>

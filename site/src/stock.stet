@@ -1,6 +1,7 @@
 // What's left of the block, and the two buttons that take a fresh one.
 import widgets/dialog
 import ./bench
+import ./pressing
 import ./rules/colors { name_of }
 import ./rules/course { surface_height }
 import ./workshop
@@ -27,11 +28,8 @@ pub view SpentBlock() {
 
 fn replace_block(click: PointerEvent) {
   seen = bench.put_down() else return
-
-  // A button that's pressed by a key gets a click too, but its count is 0.
-  if not seen.has_leaf_under_way() and click.click_count > 0 { bench.ignore_second_click() }
-  is_sure = not seen.has_leaf_under_way()
-    or await dialog.confirm(
+  if seen.has_leaf_under_way() {
+    is_sure = await dialog.confirm(
       if seen.set_aside is none {
         "Give up this leaf?"
       } else {
@@ -40,5 +38,11 @@ fn replace_block(click: PointerEvent) {
       detail: "It's still attached to the old block.",
       accept: "Give it up",
     )
-  if is_sure { workshop.replace_block(seen) }
+    if not is_sure { return }
+  } else if click.click_count > 0 {
+    // A button that's pressed by a key gets a click too, but its count is 0.
+    pressing.ignore_for_a_moment()
+  }
+
+  workshop.replace_block(seen)
 }
