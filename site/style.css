@@ -103,29 +103,6 @@ canvas.lantern {
   right: 10px;
 }
 
-/* The tabs are sized to fit one row. In a wider typeface they take two, and are never cut off. */
-.shelf {
-  flex-wrap: wrap;
-  min-width: 0;
-  gap: 0;
-  margin: 0 auto 0 16px;
-}
-
-/* A tab's focus ring is drawn inside it, so its name needs room on either side. */
-.shelf [role="tab"] {
-  padding-inline: 10px;
-}
-
-/* All six tabs stay in sight, so where there's less room each one's stars go under its name. */
-@media (width < 1100px) {
-  .shelf [role="tab"] {
-    flex-direction: column;
-    justify-content: center;
-    gap: 0;
-    line-height: 1.15;
-  }
-}
-
 /* A verdict and a spent block both fade in. */
 @keyframes appear {
   from { opacity: 0; }
@@ -199,38 +176,6 @@ dialog.showcase.editor {
   padding-inline: 18px;
 }
 
-/* On a narrow screen the bench fills the first screenful, and the lantern is under it. */
-@media (width < 860px) {
-  .workshop {
-    grid-template: "header" auto "main" max(calc(100svh - 200px), 440px) "lantern" auto / minmax(0, 1fr);
-    height: auto;
-    max-height: none;
-    padding: 8px 10px 16px;
-  }
-
-  .workshop > header {
-    flex-wrap: wrap;
-    gap: 0 4px;
-  }
-
-  .workshop > header h1 {
-    flex: 1;
-    font-size: 1.35rem;
-  }
-
-  .shelf {
-    order: 1;
-    width: 100%;
-    margin: 0;
-  }
-
-  .alcove {
-    flex: none;
-    order: 1;
-    height: 400px;
-  }
-}
-
 @media (width < 860px) and (orientation: portrait) {
   dialog.showcase {
     grid-template: minmax(170px, 1fr) minmax(0, auto) / minmax(0, 1fr);
@@ -252,27 +197,48 @@ dialog.showcase.editor {
   }
 }
 
+/* In a narrow or a short window the bench fills the first screenful, and the lantern is under it.
+   The bench's height is the window's, less the header above it and a strip below it, which shows
+   that there's more to scroll to. src/shelf.css places the tabs within the header. */
+@media (width < 860px), (height < 500px) {
+  .workshop {
+    --bench-height: max(100svh - var(--above-bench) - var(--below-bench), var(--least-bench));
+
+    grid-template: "header" auto "main" var(--bench-height) "lantern" auto / minmax(0, 1fr);
+    height: auto;
+    max-height: none;
+  }
+}
+
+@media (width < 860px) {
+  .workshop {
+    --above-bench: 90px; /* The title's row and the tabs' row, with the padding and the gap. */
+    --below-bench: 110px; /* Room for two rows of panes, and the top of the stock. */
+    --least-bench: 440px;
+
+    padding: 8px 10px 16px;
+  }
+
+  .workshop > header {
+    flex-wrap: wrap;
+    gap: 0 4px;
+  }
+
+  .workshop > header h1 {
+    flex: 1;
+    font-size: 1.35rem;
+  }
+
+  .alcove {
+    flex: none;
+    order: 1;
+    height: 400px;
+  }
+}
+
 @media (width < 600px) {
   :root {
     --controls-height: 106px;
-  }
-}
-
-@media (width < 600px), (width < 720px) and (height < 500px) {
-  .shelf [role="tab"] {
-    flex: 1 0 auto;
-    padding-inline: 5px;
-    font-size: 0.8rem;
-  }
-}
-
-/* Here "Your own" may take two lines, as the others do with their stars. */
-@media (width < 390px) {
-  .shelf [role="tab"] {
-    flex-basis: min-content;
-    padding-inline: 3px;
-    font-size: 0.75rem;
-    white-space: normal;
   }
 }
 
@@ -282,10 +248,11 @@ dialog.showcase.editor {
   }
 
   .workshop {
-    grid-template: "header" auto "main" max(calc(100svh - 94px), 300px) "lantern" auto / minmax(0, 1fr);
+    --above-bench: 76px; /* The same two rows, with less padding and a smaller gap. */
+    --below-bench: 18px; /* Just the top edge of what comes next. */
+    --least-bench: 300px;
+
     gap: 4px;
-    height: auto;
-    max-height: none;
     padding-top: 2px;
   }
 
@@ -297,17 +264,11 @@ dialog.showcase.editor {
 /* A phone on its side has room for just one row over the bench. */
 @media (height < 500px) and (width >= 540px) {
   .workshop {
-    grid-template-rows: auto max(calc(100svh - 62px), 300px) auto;
+    --above-bench: 44px; /* The one row that the title and the tabs share, with padding and gap. */
   }
 
   .workshop > header {
     flex-wrap: nowrap;
-  }
-
-  .shelf {
-    order: 0;
-    width: auto;
-    margin-inline: 8px auto;
   }
 }
 
