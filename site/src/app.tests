@@ -1,5 +1,6 @@
 import test_tabs { css, wait }
-import ./playing { apricot, leaf_color, lemon, mint, open_bench, open_page, push }
+import ./helpers/pixels { apricot, leaf_color, lemon, mint }
+import ./helpers/playing { open_bench, open_page, push }
 
 with test_tabs
 

@@ -1,5 +1,6 @@
 import test_tabs { BrowserTab, css, role, wait }
-import ./playing { apricot, honey, leaf_color, open_bench, open_page, push, wait_for_aim }
+import ./helpers/pixels { apricot, honey, leaf_color }
+import ./helpers/playing { open_bench, open_page, push, wait_for_aim }
 
 with test_tabs
 

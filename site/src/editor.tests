@@ -1,5 +1,6 @@
 import test_tabs { BrowserTab, css, role, wait }
-import ./playing { Rgb, honey, lemon, open_bench, open_designs, open_page, pixel, push, tap }
+import ./helpers/pixels { honey, lantern_colors, lemon, line_down }
+import ./helpers/playing { open_bench, open_designs, open_page, push, tap }
 import ./rules/job { Job }
 import ./rules/samples { dusk, own_design, own_job }
 import ./rules/sheet { Sheet }
@@ -124,28 +125,20 @@ test "a new design doesn't take the bench from a leaf that another tab has begun
   expect second.is_visible("Block 1 · 88 layers left")
 }
 
-fn preview_colors(tab: BrowserTab) -> List<Rgb> {
-  wait(300ms)
-  size = tab.bounding_box(css("dialog canvas"))
-  var colors = List<Rgb>()
-  for step in 20..45 {
-    colors.push(pixel(tab, "dialog canvas", size.width * 0.54, size.height * F64(step) / 60.0))
-  }
-
-  colors
-}
-
 test "the keyboard alone can pick a band, which the preview shows, and save the design" {
   set_time_limit(120s)
   tab = open_editor()
   tab.set_reduced_motion(true)
-  expect preview_colors(tab).has(lemon) and not preview_colors(tab).has(honey)
+  first_pane = line_down(0.54, 20, 45, out_of: 60)
+  before = lantern_colors(tab, first_pane, canvas: "dialog canvas")
+  expect before.has(lemon) and not before.has(honey)
   for key in ["tab", "tab", "enter", "home", "down", "down", "down", "down", "enter"] {
     tab.press(key)
   }
 
   expect tab.is_focused("Pane 1, band 1: honey, 5 layers")
-  expect preview_colors(tab).has(honey) and not preview_colors(tab).has(lemon)
+  after = lantern_colors(tab, first_pane, canvas: "dialog canvas")
+  expect after.has(honey) and not after.has(lemon)
   for key in ["space", "m", "i", "enter", "shift+tab", "shift+tab", "enter"] { tab.press(key) }
   expect tab.texts(css(".wanted strong")) == ["mint, 10 layers"] and tab.is_enabled("New design")
 }

@@ -1,10 +1,8 @@
 import json
 import test_tabs { BrowserTab, css, role, wait }
-import ./picture { colors_down }
-import ./playing {
-  Rgb, apricot, honey, lemon, magenta, mint, open_bench, open_designs, open_page, pixel, push,
-  put_on_bench,
-}
+import ./helpers/pixels { Rgb, apricot, honey, lantern_colors, lemon, line_across, magenta, mint }
+import ./helpers/playing { open_bench, open_designs, open_page, push, put_on_bench }
+import ./helpers/png { colors_down }
 import ./rules/apprentice { peel_leaf }
 import ./rules/presets { Preset }
 import ./rules/samples { dusk, flat_block, own_job }
@@ -98,17 +96,6 @@ test "a lit lantern stays on show when another tab goes on to the next" {
   expect first.texts(css(".placard h2")) == ["Ember is lit"]
 }
 
-fn colors_across(tab: BrowserTab, lantern: Str) -> List<Rgb> {
-  wait(200ms)
-  size = tab.bounding_box(css(lantern))
-  var colors = List<Rgb>()
-  for step in 14..27 {
-    colors.push(pixel(tab, lantern, size.width * F64(step) / 40.0, size.height * 0.55))
-  }
-
-  colors
-}
-
 test "wherever a lantern shows, the keyboard can reach it and turn it both ways" {
   set_time_limit(120s)
   (opener, lantern) = each(
@@ -126,11 +113,12 @@ test "wherever a lantern shows, the keyboard can reach it and turn it both ways"
     if not tab.is_focused(css(lantern)) { tab.press("tab") }
   }
 
-  before = colors_across(tab, lantern)
+  waist = line_across(0.55, 14, 27, out_of: 40)
+  before = lantern_colors(tab, waist, canvas: lantern)
   tab.press("right")
-  expect colors_across(tab, lantern) != before
+  expect lantern_colors(tab, waist, canvas: lantern) != before
   tab.press("left")
-  expect colors_across(tab, lantern) == before
+  expect lantern_colors(tab, waist, canvas: lantern) == before
 }
 
 test "a design's finale and picture have the player's name for it, and no lantern after it" {

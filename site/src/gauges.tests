@@ -1,7 +1,6 @@
 import test_tabs { BrowserTab, css, role, wait }
-import ./playing {
-  open_bench, open_designs, plan_colors, push, put_on_bench, rgb_of, tap, wait_for_aim,
-}
+import ./helpers/pixels { plan_colors, rgb_of }
+import ./helpers/playing { open_bench, open_designs, push, put_on_bench, tap, wait_for_aim }
 import ./rules/colors { color_of }
 import ./rules/samples { dusk, flat_block, flaw, own_design, own_job }
 import ./rules/sheet { Sheet }

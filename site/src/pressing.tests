@@ -1,5 +1,5 @@
 import test_tabs { BrowserTab, css, wait }
-import ./playing { open_bench, open_page, put_designs, put_on_bench }
+import ./helpers/playing { open_bench, open_page, put_designs, put_on_bench }
 import ./rules/block { Block }
 import ./rules/design { Design }
 import ./rules/samples { dusk, flat_block, own_job }

@@ -1,7 +1,7 @@
 // Players' saves have to go on loading, so these are written out, and not made by the saved types.
 import json { RawJson }
 import test_tabs { BrowserTab, css, role, wait }
-import ./playing { open_bench, push }
+import ./helpers/playing { open_bench, push }
 import ./rules/block { Block, Span }
 import ./rules/draft { Draft }
 import ./rules/job { Job }

@@ -1,6 +1,6 @@
 import json
 import test_tabs { BrowserTab, css, role, wait }
-import ./playing { open_bench, open_designs, push }
+import ./helpers/playing { open_bench, open_designs, push }
 import ./rules/apprentice { peel_leaf }
 import ./rules/design { Design }
 import ./rules/job { Job }

@@ -1,8 +1,9 @@
 import test_tabs { BrowserTab, css, wait }
-import ./playing {
-  Rgb, apricot, honey, leaf_color, lemon, mint, open_bench, plan_colors, push, put_on_bench,
-  magenta, open_designs, rgb_of, tap, wait_for_aim,
+import ./helpers/pixels {
+  Rgb, Spot, across_to, apricot, colors_at, honey, leaf_color, lemon, line_down, magenta, mint,
+  plan_colors, rgb_of, side_view,
 }
+import ./helpers/playing { open_bench, open_designs, push, put_on_bench, tap, wait_for_aim }
 import ./rules/block { Flaw, Span }
 import ./rules/samples { dusk, flat_block, own_job }
 import ./rules/sheet { Column, Lane, Layers, Sheet }
@@ -13,15 +14,8 @@ const bubble = Rgb { red: 36, green: 80, blue: 110 }
 
 // The colors along the side view, at this share of the way down it, between two columns.
 fn side_colors(tab: BrowserTab, down: F64, from: Int, to: Int) -> List<Rgb> {
-  size = tab.bounding_box(css(".section canvas"))
-  var colors = List<Rgb>()
-  for column in from..to {
-    x = size.width * (0.12 + 0.85 * F64(column) / 120.0)
-    color = tab.color_at(css(".section canvas"), x, size.height * down)
-    colors.push(Rgb { red: color.r, green: color.g, blue: color.b })
-  }
-
-  colors
+  spots = List.filled_by(to - from, at => Spot { across: across_to(F64(from + at)), down })
+  colors_at(tab, side_view, spots)
 }
 
 // The block is 55 layers high. For apricot the view spans heights 38.5 to 60.375, and the guide is
@@ -101,12 +95,8 @@ test "while a leaf is peeled, its streak shows behind the flaw that made it" {
 
 // The leaf is prized up behind the crack, so this looks all the way down the picture.
 fn leaf_colors_from_the_side(tab: BrowserTab, column: Int) -> List<Rgb> {
-  var colors = List<Rgb>()
-  for step in 0..120 {
-    colors.append(side_colors(tab, F64(step) / 120.0, column, column + 1))
-  }
-
-  colors.filter(color => color == lemon or color == mint)
+  line = line_down(across_to(F64(column)), 0, 120, out_of: 120)
+  colors_at(tab, side_view, line).filter(color => color == lemon or color == mint)
 }
 
 test "from the side, each stretch of a leaf is edged with the color that it has from above" {
@@ -184,8 +174,7 @@ test "on a short screen, the leaf's top stays in the picture as it rises and onc
   put_on_bench(tab, flat_block())
   for time in [4s, 6s] {
     push(tab, time)
-    var colors = List<Rgb>()
-    for step in 0..20 { colors.append(side_colors(tab, F64(step) / 100.0, 5, 6)) }
+    colors = colors_at(tab, side_view, line_down(across_to(5.0), 0, 20, out_of: 100))
     expect colors.has(apricot) and colors[0] != apricot
   }
 }

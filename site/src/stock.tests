@@ -1,5 +1,6 @@
 import test_tabs { css, wait }
-import ./playing { apricot, leaf_color, open_bench, push }
+import ./helpers/pixels { apricot, leaf_color }
+import ./helpers/playing { open_bench, push }
 
 with test_tabs
 

@@ -1,7 +1,6 @@
 import test_tabs { BrowserTab, css, role, wait }
-import ./playing {
-  Rgb, honey, leaf_color, open_bench, open_designs, open_page, pixel, push, put_on_bench,
-}
+import ./helpers/pixels { Rgb, colors_by_the_first_slip, honey, leaf_color, slip_label }
+import ./helpers/playing { open_bench, open_designs, open_page, push, put_on_bench }
 import ./rules/apprentice { peel_leaf }
 import ./rules/block { Block }
 import ./rules/samples { dusk, own_design, own_job }
@@ -26,29 +25,22 @@ fn chosen(tab: BrowserTab) -> Text { tab.texts(css(".panes [aria-pressed=true] .
 
 fn leaves_set(tab: BrowserTab) -> Int { tab.count(css(".panes .stars")) }
 
-// The colors on a line down the side view, through the first slip and its label.
-fn side_view(tab: BrowserTab) -> List<Rgb> {
+// The colors through the crack and a label, once the side view has come to rest.
+fn crack_colors(tab: BrowserTab) -> List<Rgb> {
   wait(3s)
-  size = tab.bounding_box(css(".section canvas"))
-  var colors = List<Rgb>()
-  for down in 5..95 {
-    y = size.height * F64(down) / 100.0
-    colors.push(pixel(tab, ".section canvas", size.width * 0.29 + 1.0, y))
-  }
-
-  colors
+  colors_by_the_first_slip(tab, 1.0, 5)
 }
 
 test "a leaf that's taken back has its figures, crack and labels, and can go in any pane" {
   set_time_limit(120s)
   tab = open_verdict()
-  crack = side_view(tab)
-  expect crack.has(Rgb { red: 255, green: 145, blue: 132 })
+  crack = crack_colors(tab)
+  expect crack.has(slip_label)
   expect figures(tab) == apricot_figures and not tab.is_visible("Take it back")
   tab.click("Peel another")
-  expect side_view(tab) != crack
+  expect crack_colors(tab) != crack
   tab.click("Take it back")
-  expect figures(tab) == apricot_figures and side_view(tab) == crack
+  expect figures(tab) == apricot_figures and crack_colors(tab) == crack
   expect not tab.is_visible("Take it back") and tab.is_visible("Block 1 · 43 layers left")
 
   tab.click("honey")

@@ -1,7 +1,6 @@
 import test_tabs { BrowserTab, css, role, wait }
-import ./playing {
-  Rgb, apricot, honey, leaf_color, open_bench, open_page, peel_straight, pixel, push, put_on_bench,
-}
+import ./helpers/pixels { apricot, colors_by_the_first_slip, honey, leaf_color, slip_label }
+import ./helpers/playing { open_bench, open_page, peel_straight, push, put_on_bench }
 import ./rules/block { Block }
 import ./rules/samples { flat_block }
 import ./rules/sheet { Layers, Sheet }
@@ -154,15 +153,9 @@ test "a leaf that can't be saved still keeps its lantern on the bench, and its p
   expect tab.is_disabled(role(:tab, "Tide")) and tab.is_disabled("honey")
 }
 
-// Labels are the only thing from the side that's this pale a red. The first slip is at column 24.
 fn shows_a_slip(tab: BrowserTab) -> Bool {
-  size = tab.bounding_box(css(".section canvas"))
-  for across in -3..=3 {
-    x = size.width * (0.12 + 0.85 * 24.0 / 120.0) + F64(across)
-    for down in 70..95 {
-      color = pixel(tab, ".section canvas", x, size.height * F64(down) / 100.0)
-      if color == Rgb { red: 255, green: 145, blue: 132 } { return true }
-    }
+  for pixels_right in -3..=3 {
+    if colors_by_the_first_slip(tab, F64(pixels_right), 70).has(slip_label) { return true }
   }
 
   false

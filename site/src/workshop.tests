@@ -1,6 +1,6 @@
 import json
 import test_tabs { BrowserTab, css, role, wait }
-import ./playing { open_bench, open_page, push }
+import ./helpers/playing { open_bench, open_page, push }
 import ./rules/apprentice { peel_leaf }
 import ./rules/samples { flat_block }
 import ./rules/sheet { Sheet }

@@ -1,6 +1,7 @@
 // The player steers by what's drawn, so the blade and its arrow have to point where a push will go.
-import test_tabs { BrowserTab, css, wait }
-import ../playing { Rgb, apricot, lemon, magenta, open_bench, pixel, put_on_bench, wait_for_aim }
+import test_tabs { BrowserTab, wait }
+import ../helpers/pixels { Rgb, apricot, lemon, magenta, side_color }
+import ../helpers/playing { open_bench, put_on_bench, wait_for_aim }
 import ../rules/block { Block }
 import ../rules/samples { flat_block }
 import ../rules/sheet { Sheet }
@@ -9,14 +10,7 @@ with test_tabs
 
 const steel = Rgb { red: 152, green: 164, blue: 179 }
 
-// The crack is at height 38, and the side view spans heights 33.5 to 55.375.
-fn color_at(tab: BrowserTab, column: F64, height: F64) -> Rgb {
-  size = tab.bounding_box(css(".section canvas"))
-  x = size.width * (0.12 + 0.85 * column / 120.0)
-  pixel(tab, ".section canvas", x, size.height * (55.375 - height) / 21.875)
-}
-
-// Each tap opens one column, so this leaves the crack's tip just past column 20.
+// Each tap opens one column, so this leaves the crack's tip just past column 20, at height 38.
 fn open_with_the_blade_in(block: Block) -> BrowserTab {
   tab = open_bench()
   tab.resize(1280, 900)
@@ -36,7 +30,7 @@ test "the arrow points to the layer that a push would take, in the color that it
   tab = open_with_the_blade_in(flat_block())
   for (aim, height, color) in [("Up: thinner", 39.0, lemon), ("Down: thicker", 37.0, magenta)] {
     wait_for_the_middle_of(tab, aim)
-    expect color_at(tab, 27.3, height) == color
+    expect side_color(tab, 27.3, height) == color
   }
 }
 
@@ -45,14 +39,14 @@ test "at the bottom of the block, the arrow doesn't promise a thicker leaf" {
   set_time_limit(120s)
   tab = open_with_the_blade_in(Block { surface: Sheet.even(12) })
   wait_for_the_middle_of(tab, "Down: thicker")
-  expect color_at(tab, 27.3, 37.0) == apricot
+  expect side_color(tab, 27.3, 37.0) == apricot
 }
 
 // The highest that the underside of the blade's point reaches, a little way behind the crack's tip.
 fn height_of_the_point(tab: BrowserTab) -> F64 {
   for step in reverse 0..80 {
     height = 36.0 + F64(step) * 0.075
-    if color_at(tab, 12.0, height) == steel { return height }
+    if side_color(tab, 12.0, height) == steel { return height }
   }
 
   panic("the blade isn't drawn")

@@ -1,6 +1,9 @@
 // A flaw may throw the crack only if it can be seen, so these read each kind back from both views.
-import test_tabs { BrowserTab, css, wait }
-import ../playing { Rgb, open_bench, pixel, plan_colors, push, put_on_bench }
+import test_tabs { BrowserTab, wait }
+import ../helpers/pixels {
+  Rgb, across_to, colors_at, line_down, plan_colors, plan_view, side_color, side_view,
+}
+import ../helpers/playing { open_bench, push, put_on_bench }
 import ../rules/block { Flaw, Span }
 import ../rules/samples { flat_block }
 import ../rules/sheet { Column, Lane, Layers, lanes }
@@ -75,14 +78,12 @@ test "from above, a flaw within a layer of the crack shows in every lane that it
   }
 }
 
-// The block is 50 layers high, so the side view spans heights 33.5 to 55.375.
+// The color in the middle of each flaw.
 fn colors_from_the_side(tab: BrowserTab, flaws: [Flaw]) -> List<Rgb> {
-  size = tab.bounding_box(css(".section canvas"))
   var colors = List<Rgb>()
   for flaw in flaws {
-    x = size.width * (0.12 + 0.85 * F64(flaw.columns.first + 2) / 120.0)
-    y = size.height * (55.375 - F64(flaw.heights.first + flaw.heights.last) / 2.0) / 21.875
-    colors.push(pixel(tab, ".section canvas", x, y))
+    height = F64(flaw.heights.first + flaw.heights.last) / 2.0
+    colors.push(side_color(tab, F64(flaw.columns.first + 2), height))
   }
 
   colors
@@ -128,19 +129,12 @@ test "garnets that only a dropped part of the crack will meet come into both vie
     flaw_at(:bubble, 8, 33, 34),
     garnets,
   ]))
-  expect not shows_garnets_in(tab, ".plan canvas", 42)
-    and not shows_garnets_in(tab, ".section canvas", 42)
+  expect not shows_garnets_in(tab, plan_view, 42) and not shows_garnets_in(tab, side_view, 42)
   push(tab, 1s)
   wait(1s)
-  expect shows_garnets_in(tab, ".plan canvas", 42) and shows_garnets_in(tab, ".section canvas", 42)
+  expect shows_garnets_in(tab, plan_view, 42) and shows_garnets_in(tab, side_view, 42)
 }
 
 fn shows_garnets_in(tab: BrowserTab, canvas: Str, column: Column) -> Bool {
-  size = tab.bounding_box(css(canvas))
-  x = size.width * (0.12 + 0.85 * F64(column) / 120.0)
-  for step in 1..60 {
-    if pixel(tab, canvas, x, size.height * F64(step) / 60.0) == garnet_heart { return true }
-  }
-
-  false
+  colors_at(tab, canvas, line_down(across_to(F64(column)), 1, 60, out_of: 60)).has(garnet_heart)
 }

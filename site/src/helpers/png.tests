@@ -1,7 +1,7 @@
 // Reads a picture that the page has saved. A test can only ask the browser for a canvas's pixels,
 // so this undoes a PNG's compression (RFC 1951) and its filters by itself.
 import cursor/low_bits { Reader }
-import ./playing { Rgb }
+import ./pixels { Rgb }
 
 // The colors down one column of the picture, from the top.
 pub fn colors_down(png: [u8], x: Int) -> List<Rgb> {

@@ -1,26 +1,9 @@
-// What the page tests share: a player's hands and eyes.
+// A player's hands.
 import json
 import test_tabs { BrowserTab, css, open_blank_tab, wait }
-import ./art/easel { Frame }
-import ./art/grain { corner }
-import ./rules/block { Block }
-import ./rules/colors { color_of }
-import ./rules/job { Job }
-import ./rules/sheet { Column, Lane, Layers, Sheet }
-
-pub data Rgb { red: Int, green: Int, blue: Int }
-
-// These are the colors of 10, 11, 12 and 13 layers, and of 5.
-pub const mint = Rgb { red: 183, green: 255, blue: 143 }
-pub const lemon = Rgb { red: 255, green: 233, blue: 0 }
-pub const apricot = Rgb { red: 255, green: 149, blue: 89 }
-pub const magenta = Rgb { red: 228, green: 39, blue: 204 }
-pub const honey = Rgb { red: 234, green: 179, blue: 54 }
-
-pub fn rgb_of(thickness: Layers) -> Rgb {
-  color = color_of(thickness)
-  Rgb { red: color.red, green: color.green, blue: color.blue }
-}
+import ../rules/block { Block }
+import ../rules/job { Job }
+import ../rules/sheet { Sheet }
 
 pub fn open_page(has_touch_screen: Bool = false) -> BrowserTab {
   tab = open_blank_tab()
@@ -103,35 +86,4 @@ pub fn peel_straight(tab: BrowserTab) {
     push(tab, 1400ms)
     wait(1s)
   }
-}
-
-pub fn pixel(tab: BrowserTab, canvas: Str, x: F64, y: F64) -> Rgb {
-  color = tab.color_at(css(canvas), x, y)
-  Rgb { red: color.r, green: color.g, blue: color.b }
-}
-
-// The color halfway across the view from above, in this column of the block.
-pub fn leaf_color(tab: BrowserTab, column: Int) -> Rgb {
-  size = tab.bounding_box(css(".plan canvas"))
-  along = 0.12 + 0.85 * (F64(column) + 0.5) / 120.0
-  pixel(tab, ".plan canvas", size.width * along, size.height / 2.0)
-}
-
-// The colors from above, in the middle of each of these points of the bent grid.
-pub fn plan_colors(tab: BrowserTab, points: [(Column, Lane)]) -> List<Rgb> {
-  size = tab.bounding_box(css(".plan canvas"))
-  frame = Frame {
-    left: size.width * 0.12,
-    top: size.height * 0.09,
-    width: size.width * 0.85,
-    height: size.height * 0.82,
-  }
-
-  var colors = List<Rgb>()
-  for (column, lane) in points {
-    (near, far) = (corner(frame, column, lane), corner(frame, column + 1, lane + 1))
-    colors.push(pixel(tab, ".plan canvas", (near.x + far.x) / 2.0, (near.y + far.y) / 2.0))
-  }
-
-  colors
 }
