@@ -1,6 +1,7 @@
 import test_tabs { BrowserTab, css, role, wait }
 import ./helpers/pixels { honey, lantern_colors, lemon, line_down }
-import ./helpers/playing { open_bench, open_designs, open_page, push, tap }
+import ./helpers/playing { open_bench, open_page, push, tap }
+import ./helpers/saves { open_jobs }
 import ./rules/job { Job }
 import ./rules/samples { dusk, own_design, own_job }
 import ./rules/sheet { Sheet }
@@ -100,7 +101,7 @@ test "there's no way to three panes, nine panes, no bands or six, and Cancel cha
 
 test "two editors that are open at once can't make a fifth design between them" {
   set_time_limit(120s)
-  first = open_designs(
+  first = open_jobs(
     List.filled_by(3, at => own_job(own_design(List.filled(4, [5]), serial: u32(at + 1))))
   )
   second = open_page()
@@ -175,7 +176,7 @@ fn finish_three_bands(tab: BrowserTab) {
 
 test "a leaf is graded afresh as its pane's bands change, and the block stays as it is" {
   set_time_limit(180s)
-  tab = open_designs([own_job(dusk)])
+  tab = open_jobs([own_job(dusk)])
   tab.press("space")
   expect tab.is_disabled("Change design")
   finish_three_bands(tab)
@@ -211,7 +212,7 @@ fn five_set_panes(serial: u32 = 1) -> Job {
 
 test "removing a pane that holds a leaf asks first, and the rest keep their own" {
   set_time_limit(120s)
-  tab = open_designs([five_set_panes()])
+  tab = open_jobs([five_set_panes()])
   tab.click("Change design")
   for answer in ["Keep it", "Remove it"] {
     expect tab.count(css("dialog li")) == 5
@@ -242,7 +243,7 @@ test "removing a pane that holds a leaf asks first, and the rest keep their own"
 
 test "deleting a design asks first, and leaves the others as they were" {
   set_time_limit(120s)
-  tab = open_designs([own_job(dusk), five_set_panes(serial: 2)])
+  tab = open_jobs([own_job(dusk), five_set_panes(serial: 2)])
   tab.click("Change design")
   before = tab.stored(:local, "workshop")
   for answer in ["Keep it", "Delete it"] {
@@ -278,7 +279,7 @@ type Stage = pushing | paused | loose
 test "a design can't be changed or deleted while another tab has a leaf for it" {
   set_time_limit(480s)
   stage = each(Stage.all)
-  first = open_designs([own_job(dusk)])
+  first = open_jobs([own_job(dusk)])
   first.click("Change design")
   pick(first, 1, 1, "mint, 10")
 
@@ -308,7 +309,7 @@ test "a design can't be changed or deleted while another tab has a leaf for it" 
 
 test "a pane that was empty when it was removed doesn't take a leaf that's been set since" {
   set_time_limit(120s)
-  first = open_designs([own_job(own_design([[5], [6], [7], [8], [9]]))])
+  first = open_jobs([own_job(own_design([[5], [6], [7], [8], [9]]))])
   first.click("Change design")
   first.click("Remove pane 1")
   second = open_page()
@@ -340,7 +341,7 @@ test "in a tab that has missed a change, another only brings it up to date" {
     ["New design", "Add a pane", "Save"],
   )
 
-  tab = open_designs([own_job(dusk)])
+  tab = open_jobs([own_job(dusk)])
   miss_a_change(tab, ["Take the last band from pane 1", "Save"])
   for target in presses { tab.click(target) }
   expect refusal(tab)
@@ -352,7 +353,7 @@ test "in a tab that has missed a change, another only brings it up to date" {
 
 test "a design that another tab has deleted isn't brought back by a save" {
   set_time_limit(120s)
-  tab = open_designs([own_job(dusk)])
+  tab = open_jobs([own_job(dusk)])
   miss_a_change(tab, ["Delete", "Delete it"])
   tab.click("Change design")
   tab.click("Save")
@@ -362,7 +363,7 @@ test "a design that another tab has deleted isn't brought back by a save" {
 
 test "a tab that has missed a change doesn't begin a leaf for the old bands" {
   set_time_limit(120s)
-  tab = open_designs([own_job(dusk)])
+  tab = open_jobs([own_job(dusk)])
   miss_a_change(tab, [css("#band-0-0"), role(:option, "mint, 10"), "Save"])
   push(tab, 300ms)
   expect tab.is_enabled("Change design") and tab.count(css("li[aria-current=true]")) == 0
@@ -372,7 +373,7 @@ test "a tab that has missed a change doesn't begin a leaf for the old bands" {
 
 test "the editor survives someone who presses things at random" {
   set_time_limit(180s)
-  tab = open_designs([five_set_panes()])
+  tab = open_jobs([five_set_panes()])
   tab.set_frame_rate(2)
   tab.click("Change design")
   tab.run_random_steps(40)

@@ -1,11 +1,10 @@
-import json
 import test_tabs { BrowserTab, css, role, wait }
 import ./helpers/pixels { Rgb, apricot, honey, lantern_colors, lemon, line_across, magenta, mint }
-import ./helpers/playing { open_bench, open_designs, open_page, push, put_on_bench }
+import ./helpers/playing { open_bench, open_page, push }
 import ./helpers/png { colors_down }
-import ./rules/apprentice { peel_leaf }
+import ./helpers/saves { open_jobs, put_on_bench }
 import ./rules/presets { Preset }
-import ./rules/samples { dusk, flat_block, own_job }
+import ./rules/samples { dusk, flat_block, own_job, peel_and_set, peel_loose }
 import ./rules/sheet { Sheet }
 
 with test_tabs
@@ -13,15 +12,9 @@ with test_tabs
 // Opens a lantern whose last leaf is loose, and whose other panes each have three stars.
 fn open_nearly_done(preset: Preset) -> BrowserTab {
   var job = Job(preset)
-  for pane in 0..job.panes.size {
-    job.set_leaf()
-    job.lift(peel_leaf(job.block, job.wanted(), 1))
-  }
-
-  tab = open_bench()
-  tab.store(:local, "workshop", "\{\"design\":\"{preset.name}\",\"jobs\":[{json.encode(job)}]}")
-  tab.reload()
-  tab
+  for _ in 1..job.panes.size { peel_and_set(edit job) }
+  peel_loose(edit job)
+  open_jobs([job])
 }
 
 test "the last leaf lights the lantern, and the next one can be begun" {
@@ -125,8 +118,8 @@ test "a design's finale and picture have the player's name for it, and no lanter
   set_time_limit(120s)
   var job = own_job(dusk, leaves: dusk.panes[..3].map(bands => some(bands.perfect_leaf())))
   job.choose(3)
-  job.lift(peel_leaf(job.block, job.wanted(), 1))
-  tab = open_designs([job])
+  peel_loose(edit job)
+  tab = open_jobs([job])
   tab.click("Set it in the lantern")
   expect tab.is_visible("Dusk is lit") and tab.is_visible("12 of 12 stars, from 1 block of mica.")
   expect tab.texts(css(".placard button")) == ["Save a picture", "Back to the bench"]

@@ -1,6 +1,7 @@
 import test_tabs { BrowserTab, css, role, wait }
 import ./helpers/pixels { plan_colors, rgb_of }
-import ./helpers/playing { open_bench, open_designs, push, put_on_bench, tap, wait_for_aim }
+import ./helpers/playing { open_bench, push, tap, wait_for_aim }
+import ./helpers/saves { open_jobs, put_on_bench }
 import ./rules/colors { color_of }
 import ./rules/samples { dusk, flat_block, flaw, own_design, own_job }
 import ./rules/sheet { Sheet }
@@ -122,7 +123,7 @@ test "the coach talks the player up to garnets, under them, and back to the want
 
 test "the chart and the coach go by the band of the next column, and the verdict by every band" {
   set_time_limit(120s)
-  tab = open_designs([own_job(dusk)])
+  tab = open_jobs([own_job(dusk)])
   tab.click("cobalt, lemon")
   tap(tab, "Level", 59)
   expect tab.texts(css(".wanted > *")) == ["Pane 2, band 1 of 2, wants", "cobalt, 8 layers"]
@@ -173,7 +174,7 @@ test "the coach's step to a new band counts the step in the block too" {
     (stepped, "mint, aqua", "Next is aqua: 2 layers down. Stop at the step."),
   )
 
-  tab = open_designs([own_job(own_design([[8, 11], [10, 9], [5], [6]]), surface: surface)])
+  tab = open_jobs([own_job(own_design([[8, 11], [10, 9], [5], [6]]), surface: surface)])
   tab.click(pane)
   tap(tab, "Level", 55)
   expect tab.texts(role(:status)) == [warning]
@@ -181,7 +182,7 @@ test "the coach's step to a new band counts the step in the block too" {
 
 test "a pane's button shows its bands in order" {
   set_time_limit(120s)
-  tab = open_designs([own_job(dusk)])
+  tab = open_jobs([own_job(dusk)])
   for pane, bands in [[11, 12, 13].list(), [8, 11], [12, 11, 10, 9, 8], [5]] {
     button = ".panes button:nth-child({pane + 1})"
     expect tab.count(css("{button} .swatch")) == bands.size

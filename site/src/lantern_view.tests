@@ -1,6 +1,7 @@
 import test_tabs { css, role }
 import ./helpers/pixels { Rgb, Spot, apricot, honey, lantern_colors, line_down, magenta, mint }
-import ./helpers/playing { open_bench, open_designs, push, put_on_bench }
+import ./helpers/playing { open_bench, push }
+import ./helpers/saves { open_jobs, put_on_bench }
 import ./rules/samples { flat_block, own_design, own_job }
 import ./rules/sheet { Sheet }
 
@@ -67,7 +68,7 @@ test "a lantern that doesn't turn by itself can be turned with the keyboard" {
 // The dashes are a little faint, so this goes by which of their three lights are bright.
 test "an empty pane shows its bands, with the first at its foot" {
   set_time_limit(120s)
-  tab = open_designs([own_job(own_design(List.filled(4, [13, 16])))])
+  tab = open_jobs([own_job(own_design(List.filled(4, [13, 16])))])
   tab.set_reduced_motion(true)
   tab.resize(1600, 1200)
   tab.reload()

@@ -1,5 +1,6 @@
 import test_tabs { BrowserTab, css, wait }
-import ./helpers/playing { open_bench, open_page, put_designs, put_on_bench }
+import ./helpers/playing { open_bench, open_page }
+import ./helpers/saves { load_jobs, put_on_bench }
 import ./rules/block { Block }
 import ./rules/design { Design }
 import ./rules/samples { dusk, flat_block, own_job }
@@ -104,7 +105,7 @@ fn bring_up(button: Button) -> BrowserTab {
       tab.click("Fresh block")
     }
     :save | :leave_editor | :delete => {
-      put_designs(tab, [own_job(dusk), own_job(Design { ..dusk, serial: 2 })])
+      load_jobs(tab, [own_job(dusk), own_job(Design { ..dusk, serial: 2 })])
       tab.click("Change design")
       if button == :delete { tab.click("Delete") }
     }

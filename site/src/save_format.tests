@@ -2,6 +2,7 @@
 import json { RawJson }
 import test_tabs { BrowserTab, css, role, wait }
 import ./helpers/playing { open_bench, push }
+import ./helpers/saves { load }
 import ./rules/block { Block, Span }
 import ./rules/draft { Draft }
 import ./rules/job { Job }
@@ -123,8 +124,7 @@ test "the page writes a save with an offer, a design and a waiting leaf in just 
 test "a save with an offer, a design and a waiting leaf loads with all three" {
   set_time_limit(120s)
   tab = open_bench()
-  tab.store(:local, "workshop", written_workshop())
-  tab.reload()
+  load(tab, written_workshop())
   expect tab.texts(css(".figures")) == ["20% true to its bands · covers 99% of the pane"]
   expect tab.is_visible("Your next leaf is waiting.")
   expect tab.is_disabled(role(:tab, "Ember")) and tab.is_disabled("Change design")

@@ -1,10 +1,9 @@
-import json
 import test_tabs { BrowserTab, css, role, wait }
-import ./helpers/playing { open_bench, open_designs, push }
-import ./rules/apprentice { peel_leaf }
+import ./helpers/playing { open_bench, push }
+import ./helpers/saves { open_jobs }
 import ./rules/design { Design }
 import ./rules/job { Job }
-import ./rules/samples { dusk, own_design, own_job }
+import ./rules/samples { dusk, filled, own_design, own_job, peel_and_set }
 
 with test_tabs
 
@@ -24,7 +23,7 @@ test "with no designs, the sixth tab has nothing to peel, and the others are as 
 
 test "each design has its own block and leaves, apart from the lantern that gives its difficulty" {
   set_time_limit(120s)
-  tab = open_designs([own_job(dusk, leaves: [dusk.panes[0].perfect_leaf()]), own_job(dawn)])
+  tab = open_jobs([own_job(dusk, leaves: [dusk.panes[0].perfect_leaf()]), own_job(dawn)])
   expect tab.texts(css(".designs [aria-pressed]")) == ["Dusk ★ 3/12", "Dawn"]
   tab.click("Dawn")
   push(tab, 1s)
@@ -59,14 +58,8 @@ test "a leaf that's under way doesn't strand a tab that's taken to a bare bench"
 test "all six tabs are in sight on a small screen, stars and all, with room for a focus ring" {
   set_time_limit(120s)
   var jobs = Preset.all.map(preset => Job(preset))
-  for edit job in jobs {
-    job.lift(peel_leaf(job.block, job.wanted(), 1))
-    job.set_leaf()
-  }
-
-  tab = open_bench()
-  tab.store(:local, "workshop", json.fill(`{"jobs":?}`, jobs))
-  tab.reload()
+  for edit job in jobs { peel_and_set(edit job) }
+  tab = open_jobs(jobs)
   for (width, height) in [(800, 380), (390, 800), (360, 640), (900, 700), (1100, 700)] {
     tab.resize(width, height)
     expect not tab.overflows_horizontally(css(".shelf"))
@@ -78,19 +71,7 @@ test "all six tabs are in sight on a small screen, stars and all, with room for 
 
 // Every lantern has all of its stars, and the one on the bench has a verdict to take back.
 fn open_starry_bench() -> BrowserTab {
-  var jobs = Preset.all.map(preset => Job(preset))
-  for edit job in jobs {
-    while not job.is_complete() {
-      job.lift(peel_leaf(job.block, job.wanted(), 1))
-      job.set_leaf()
-    }
-
-    job.replace_block()
-  }
-
-  tab = open_bench()
-  tab.store(:local, "workshop", json.fill(`{"jobs":?}`, jobs))
-  tab.reload()
+  tab = open_jobs(Preset.all.map(preset => filled(Job(preset))))
   expect tab.texts(css(".tally")) == ["★ 12/12", "★ 15/15", "★ 18/18", "★ 18/18", "★ 24/24"]
   tab
 }
@@ -128,48 +109,22 @@ test "all six tabs are whole at any width from 320, in a window that's short or 
   }
 }
 
-fn filled(take job: Job, has_replaced: Bool) -> Job {
-  while not job.is_complete() {
-    if job.is_block_spent() { job.replace_block() }
-    job.lift(peel_leaf(job.block, job.wanted(), 0))
-    job.set_leaf()
-  }
-
-  job.replace_block()
-  if has_replaced {
-    job.lift(peel_leaf(job.block, job.wanted(), 0))
-    job.set_leaf()
-    job.replace_block()
-  }
-
-  job
-}
-
-// Every lantern is full, and each design has eight panes of five bands.
+// Every lantern is full, each design has eight panes of five bands, and the last has the bench.
 fn open_fullest_workshop(has_replaced: Bool) -> BrowserTab {
   designs = List.filled_by(4, at => {
     design = own_design(List.filled(8, [20, 17, 14, 17, 20]), serial: u32(at + 1))
-    (
-      at + 1,
-      filled(
-        Job.of_design(Design { ..design, name: "W".repeat(23) + "{at}" }, :carnival),
-        has_replaced,
-      ),
-    )
+    Job.of_design(Design { ..design, name: "W".repeat(23) + "{at}" }, :carnival)
   })
 
-  tab = open_bench()
-  tab.store(
-    :local,
-    "workshop",
-    json.fill(
-      `{"jobs":?,"own_jobs":?,"designs_made":4,"is_on_own":true,"own_serial":4}`,
-      Preset.all.map(preset => filled(Job(preset), has_replaced)),
-      designs,
-    ),
-  )
-  tab.reload()
-  tab
+  var jobs = (Preset.all.map(preset => Job(preset)) + designs).map(job => filled(job, foresight: 0))
+  if has_replaced {
+    for edit job in jobs {
+      peel_and_set(edit job, foresight: 0)
+      job.replace_block()
+    }
+  }
+
+  open_jobs(jobs, on_bench: jobs.size - 1)
 }
 
 test "the fullest workshop loads, can be peeled in, and takes a fifth of the browser's room at most" {

@@ -3,7 +3,8 @@ import ./helpers/pixels {
   Rgb, Spot, across_to, apricot, colors_at, honey, leaf_color, lemon, line_down, magenta, mint,
   plan_colors, rgb_of, side_view,
 }
-import ./helpers/playing { open_bench, open_designs, push, put_on_bench, tap, wait_for_aim }
+import ./helpers/playing { open_bench, push, tap, wait_for_aim }
+import ./helpers/saves { open_jobs, put_on_bench }
 import ./rules/block { Flaw, Span }
 import ./rules/samples { dusk, flat_block, own_job }
 import ./rules/sheet { Column, Lane, Layers, Sheet }
@@ -140,7 +141,7 @@ test "wherever the crack stops, the leaf has its color all over, and the block a
 // The block is 55 layers high, and the view spans heights 37.5 to 60.625.
 test "the guide follows each band, in that band's color" {
   set_time_limit(120s)
-  tab = open_designs([own_job(dusk)])
+  tab = open_jobs([own_job(dusk)])
   for band, (height, color) in [(44.0, lemon), (43.0, apricot), (42.0, magenta)] {
     for stretch in 0..3 {
       colors = side_colors(tab, (60.625 - height) / 23.125, stretch * 40 + 30, stretch * 40 + 39)
@@ -155,7 +156,7 @@ test "the arrow's fork shows the way to the band of the next column, in its colo
   set_time_limit(120s)
   var job = own_job(dusk)
   job.choose(1)
-  tab = open_designs([job])
+  tab = open_jobs([job])
   down = (60.125 - 46.0) / 20.625
   for (taps, is_lit) in [(59, false), (1, true)] {
     tap(tab, "Level", taps)

@@ -1,9 +1,9 @@
 import test_tabs { BrowserTab, css, role, wait }
 import ./helpers/pixels { Rgb, colors_by_the_first_slip, honey, leaf_color, slip_label }
-import ./helpers/playing { open_bench, open_designs, open_page, push, put_on_bench }
-import ./rules/apprentice { peel_leaf }
+import ./helpers/playing { open_bench, open_page, push }
+import ./helpers/saves { open_jobs, put_on_bench }
 import ./rules/block { Block }
-import ./rules/samples { dusk, own_design, own_job }
+import ./rules/samples { dusk, own_design, own_job, peel_and_set, peel_loose }
 import ./rules/sheet { Sheet }
 
 with test_tabs
@@ -231,8 +231,8 @@ test "a new design doesn't take the bench from a leaf that's waiting in another 
 test "a banded leaf that's taken back is judged by all of its bands, and locks its design again" {
   set_time_limit(120s)
   var job = own_job(dusk)
-  job.lift(peel_leaf(job.block, job.wanted(), 1))
-  tab = open_designs([job])
+  peel_loose(edit job)
+  tab = open_jobs([job])
   tab.click("Peel another")
   expect tab.texts(css(".wanted > *")) == ["Pane 1, band 1 of 3, wants", "lemon, 11 layers"]
   expect tab.is_enabled("Change design")
@@ -249,9 +249,8 @@ test "the offer outlasts a change of design, and the editor says when a removal 
   leaves = [some(Sheet.even(3)), Sheet.even(9)].list()
   var job = own_job(own_design([[3], [4], [5], [6], [7], [8]]), leaves: leaves)
   job.choose(1)
-  job.lift(peel_leaf(job.block, job.wanted(), 1))
-  job.set_leaf()
-  tab = open_designs([job])
+  peel_and_set(edit job)
+  tab = open_jobs([job])
   tab.set_frame_rate(1)
   loss = "Once you save the design, that leaf is gone for good."
   for target in ["Change design", "Remove pane 1"] { tab.click(target) }

@@ -1,6 +1,7 @@
 import test_tabs { BrowserTab, css, role, wait }
 import ./helpers/pixels { apricot, colors_by_the_first_slip, honey, leaf_color, slip_label }
-import ./helpers/playing { open_bench, open_page, peel_straight, push, put_on_bench }
+import ./helpers/playing { open_bench, open_page, peel_straight, push }
+import ./helpers/saves { load, put_on_bench }
 import ./rules/block { Block }
 import ./rules/samples { flat_block }
 import ./rules/sheet { Layers, Sheet }
@@ -128,8 +129,7 @@ test "a leaf that's peeled in one tab is gone from the block in another" {
 test "a save that can't be read gives a fresh start" {
   set_time_limit(120s)
   tab = open_bench()
-  tab.store(:local, "workshop", `{"design":"ember","jobs":[{"design":"ember"}]}`)
-  tab.reload()
+  load(tab, `{"design":"ember","jobs":[{"design":"ember"}]}`)
   expect tab.is_visible("Block 1 · 55 layers left")
 }
 

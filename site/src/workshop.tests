@@ -1,8 +1,8 @@
 import json
 import test_tabs { BrowserTab, css, role, wait }
 import ./helpers/playing { open_bench, open_page, push }
-import ./rules/apprentice { peel_leaf }
-import ./rules/samples { flat_block }
+import ./helpers/saves { load }
+import ./rules/samples { flat_block, peel_loose }
 import ./rules/sheet { Sheet }
 
 with test_tabs
@@ -216,9 +216,10 @@ test "whatever the blade is doing and the tab has missed, a fresh block only bri
 test "a verdict that a tab had missed takes the focus, even if choosing a pane brought it up" {
   set_time_limit(120s)
   tab = open_bench()
-  _ = miss(tab, (edit other) => work_at_the_bench(edit other, (edit current) => {
-    current.lift(peel_leaf(current.block, current.wanted(), 1))
-  }))
+  _ = miss(
+    tab,
+    (edit other) => work_at_the_bench(edit other, (edit current) => peel_loose(edit current)),
+  )
 
   tab.click("honey")
   expect tab.has_text(css(".figures"), "apricot") and tab.is_focused("Set it in the lantern")
@@ -307,8 +308,7 @@ test "a save from before there were designs still loads" {
   )
 
   tab = open_bench()
-  tab.store(:local, "workshop", "\{\"design\":\"ember\",\"jobs\":[{ember},{tide}]}")
-  tab.reload()
+  load(tab, "\{\"design\":\"ember\",\"jobs\":[{ember},{tide}]}")
   expect tab.is_visible(role(:tab, "Ember ★ 3/12")) and tab.is_visible("Block 2 · 50 layers left")
   expect tab.texts(css(".figures")) == ["0% honey · covers 100% of the pane"]
 
@@ -329,7 +329,6 @@ test "a save from before a verdict could be taken back loads, with nothing to ta
 
   rest = `"own_jobs":[],"designs_made":0,"is_on_own":false,"own_serial":0`
   tab = open_bench()
-  tab.store(:local, "workshop", "\{\"design\":\"ember\",\"jobs\":[{ember}],{rest}}")
-  tab.reload()
+  load(tab, "\{\"design\":\"ember\",\"jobs\":[{ember}],{rest}}")
   expect tab.is_visible(role(:tab, "Ember ★ 3/12")) and not tab.is_visible("Take it back")
 }

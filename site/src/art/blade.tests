@@ -1,7 +1,8 @@
 // The player steers by what's drawn, so the blade and its arrow have to point where a push will go.
 import test_tabs { BrowserTab, wait }
 import ../helpers/pixels { Rgb, apricot, lemon, magenta, side_color }
-import ../helpers/playing { open_bench, put_on_bench, wait_for_aim }
+import ../helpers/playing { open_bench, wait_for_aim }
+import ../helpers/saves { put_on_bench }
 import ../rules/block { Block }
 import ../rules/samples { flat_block }
 import ../rules/sheet { Sheet }

@@ -3,7 +3,8 @@ import test_tabs { BrowserTab, wait }
 import ../helpers/pixels {
   Rgb, across_to, colors_at, line_down, plan_colors, plan_view, side_color, side_view,
 }
-import ../helpers/playing { open_bench, push, put_on_bench }
+import ../helpers/playing { open_bench, push }
+import ../helpers/saves { put_on_bench }
 import ../rules/block { Flaw, Span }
 import ../rules/samples { flat_block }
 import ../rules/sheet { Column, Lane, Layers, lanes }

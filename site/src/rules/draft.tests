@@ -1,6 +1,5 @@
-import ./apprentice { peel_leaf }
 import ./course { surface_height }
-import ./samples { dusk, own_design, own_job }
+import ./samples { dusk, own_design, own_job, peel_and_set, peel_loose }
 
 fn draft_of(panes: List<List<Band>>, name: Str = "Dusk") -> Draft {
   Draft {
@@ -14,14 +13,9 @@ fn save(edit job: Job, draft: Draft) {
   job.redesign(draft.to_design(1) else panic("the draft is refused"), draft.origins())
 }
 
-fn set_a_leaf(edit job: Job) {
-  job.lift(peel_leaf(job.block, job.wanted(), 1))
-  job.set_leaf()
-}
-
 test "the editor's first design can be saved, and made from one block with every star" {
   var job = Job.of_design(Draft().to_design(1) else panic("the draft is refused"), :ember)
-  while not job.is_complete() { set_a_leaf(edit job) }
+  while not job.is_complete() { peel_and_set(edit job) }
   expect job.stars() == 18 and job.bands().all(bands => bands.is_banded())
 }
 
@@ -66,7 +60,7 @@ test "a draft is refused just when it has a problem to show" (name: Text, panes:
 
 test "a leaf is graded afresh when its pane's bands change, and the block stays as it is" {
   var job = own_job(dusk)
-  set_a_leaf(edit job)
+  peel_and_set(edit job)
   perfect = copy job
   expect job.grade_of(0)?.true_color == 100 and surface_height(job.block, 0) == 44
 
@@ -131,7 +125,7 @@ test "through any edits, each pane keeps its own bands and leaf" (edits: List<Ed
 
 test "the chosen pane stays chosen when an earlier one goes, and else the neediest is" {
   var job = Job.of_design(own_design([[3], [4], [5], [6], [7], [8]]), :ember)
-  set_a_leaf(edit job)
+  peel_and_set(edit job)
   job.choose(4)
   for (removed, wanted) in [(1, 7), (3, 5)] {
     var draft = Draft.of(job)
@@ -145,7 +139,7 @@ test "the chosen pane stays chosen when an earlier one goes, and else the needie
 fn after_a_choice(is_set: Bool) -> Job {
   var job = own_job(own_design([[3], [4], [5], [6], [7]]), leaves: [none, none, Sheet.even(9)])
   job.choose(2)
-  job.lift(peel_leaf(job.block, job.wanted(), 1))
+  peel_loose(edit job)
   if is_set { job.set_leaf() } else { job.discard_leaf() }
   job
 }

@@ -1,7 +1,5 @@
 import ./apprentice { peel_leaf }
-import ./samples { dusk }
-
-fn peel_one(edit job: Job) { job.lift(peel_leaf(job.block, job.wanted(), 1)) }
+import ./samples { dusk, peel_and_set, peel_loose }
 
 fn mica_in(sheet: Sheet) -> Int { sheet.points.sum() }
 
@@ -10,8 +8,7 @@ test "four leaves fill the first lantern, and with the block they add up to what
   quarried = mica_in(job.block.surface)
   for pane in 0..4 {
     expect job.chosen == pane and not job.is_complete()
-    peel_one(edit job)
-    job.set_leaf()
+    peel_and_set(edit job)
   }
 
   expect job.is_complete() and job.stars() == 12
@@ -29,7 +26,7 @@ test "the same leaf can't be lifted twice" {
 
 test "a loose leaf can be set in another pane, and is graded for that one" {
   var job = Job(:ember)
-  peel_one(edit job)
+  peel_loose(edit job)
   job.choose(1)
   job.set_leaf()
   expect job.grade_of(0) is none and job.grade_of(1)?.true_color == 0 and job.chosen == 0
@@ -39,7 +36,7 @@ test "a block is spent once it's thinner than the pane needs, and can be replace
   var job = Job(:ember)
   for _ in 0..4 {
     expect not job.is_block_spent()
-    peel_one(edit job)
+    peel_loose(edit job)
     job.discard_leaf()
   }
 
@@ -52,7 +49,7 @@ test "a block is spent once it's thinner than the pane needs, and can be replace
 
 test "a job reads back as it was saved, and one with a pane too few is refused" {
   var job = Job(:ember)
-  peel_one(edit job)
+  peel_loose(edit job)
   expect json.try_decode<Job>(json.encode(job)) == job
   expect json.try_decode<Job>(json.encode(job).replace("ember", "tide")) is none
 }
@@ -121,9 +118,8 @@ fn decide(edit job: Job, is_set: Bool) {
 test "either choice can be taken back after a save, even one over another leaf, but only once" {
   (is_set, pane) = (each(true, false), each(0, 1))
   var job = Job(:ember)
-  peel_one(edit job)
-  job.set_leaf()
-  peel_one(edit job)
+  peel_and_set(edit job)
+  peel_loose(edit job)
   job.choose(pane)
   verdict = copy job
   decide(edit job, is_set)
@@ -137,7 +133,7 @@ test "either choice can be taken back after a save, even one over another leaf, 
 
 test "a choice outlasts its block, and is final once the next leaf is loose" {
   var job = Job(:ember)
-  peel_one(edit job)
+  peel_loose(edit job)
   first = copy job.loose
   job.discard_leaf()
   job.replace_block()
@@ -145,7 +141,7 @@ test "a choice outlasts its block, and is final once the next leaf is loose" {
   expect job.loose == first and job.block == cut_block(:ember, 2)
 
   job.set_leaf()
-  peel_one(edit job)
+  peel_loose(edit job)
   second = copy job
   job.take_back()
   expect job == second and job.panes[0] == first
@@ -153,8 +149,7 @@ test "a choice outlasts its block, and is final once the next leaf is loose" {
 
 test "a leaf that's under way waits for the new verdict, and carries on for its own pane" {
   var job = Job(:ember)
-  peel_one(edit job)
-  job.set_leaf()
+  peel_and_set(edit job)
   job.choose(3)
   (begun, further) = (tapped(job, 5, :up), tapped(job, 120, :up))
   job.keep_progress(begun.progress())

@@ -1,5 +1,6 @@
-// Blocks for tests to peel, and designs to peel them for.
+// Blocks for tests to peel, designs to peel them for, and lanterns that are part of the way there.
 import json
+import ./apprentice { peel_leaf }
 import ./bands { Band, Bands }
 import ./block { Block, Flaw, FlawKind, Span }
 import ./design { Design }
@@ -37,4 +38,31 @@ pub fn own_job(design: Design, leaves: List<Sheet?> = [], surface: Sheet = Sheet
   block = Block { surface }
   saved = json.fill(`{"design":"ember","own":?,"block":?,"panes":?}`, design, block, panes)
   json.try_decode<Job>(saved) else panic("the sample isn't a lantern")
+}
+
+// Ember, with its first pane chosen, which wants 12 layers. Only a save can make this one too.
+pub fn ember_job(block: Block, loose: Sheet?, panes: List<Sheet?>) -> Job {
+  saved = json.fill(`{"design":"ember","block":?,"panes":?,"loose":?}`, block, panes, loose)
+  json.try_decode<Job>(saved) else panic("the sample isn't a lantern")
+}
+
+// The apprentice peels a leaf for the chosen pane. With no `foresight`, it hits every flaw.
+pub fn peel_loose(edit job: Job, foresight: Int = 1) {
+  job.lift(peel_leaf(job.block, job.wanted(), foresight))
+}
+
+pub fn peel_and_set(edit job: Job, foresight: Int = 1) {
+  peel_loose(edit job, foresight: foresight)
+  job.set_leaf()
+}
+
+// The lantern with a leaf in every pane, and a fresh block.
+pub fn filled(take job: Job, foresight: Int = 1) -> Job {
+  while not job.is_complete() {
+    if job.is_block_spent() { job.replace_block() }
+    peel_and_set(edit job, foresight: foresight)
+  }
+
+  job.replace_block()
+  job
 }
