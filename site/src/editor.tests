@@ -1,10 +1,11 @@
 import test_tabs { BrowserTab, css, role, wait }
 import ./helpers/pixels { honey, lantern_colors, lemon, line_down }
-import ./helpers/playing { open_bench, open_page, push, tap }
-import ./helpers/saves { open_jobs }
+import ./helpers/playing { click_each, open_bench, open_page, push, tap }
+import ./helpers/saves { miss, open_jobs, rehearse, saved_text }
 import ./rules/job { Job }
 import ./rules/samples { dusk, own_design, own_job }
 import ./rules/sheet { Sheet }
+import ./rules/workshop as rules { Workshop }
 
 with test_tabs
 
@@ -49,12 +50,12 @@ test "a step that's too steep is refused with its pane named, and a gentler one 
   for _ in 0..2 { tab.click("Take the last band from pane 2") }
   pick(tab, 2, 1, "cobalt, 8")
   pick(tab, 2, 2, "apricot, 12")
-  before = tab.stored(:local, "workshop")
+  before = saved_text(tab)
   tab.click("Save")
   expect refusal(tab)
     == "Nothing was changed. Pane 2 goes from 8 to 12 layers at band 2. Neighbors can differ by 3 at most."
   expect tab.is_focused("Pane 2, band 2: apricot, 12 layers")
-  expect tab.stored(:local, "workshop") == before
+  expect saved_text(tab) == before
 
   pick(tab, 2, 2, "lemon, 11")
   expect refusal(tab) == ""
@@ -83,7 +84,7 @@ test "a name of only spaces, or of 25 characters, is refused" {
 test "there's no way to three panes, nine panes, no bands or six, and Cancel changes nothing" {
   set_time_limit(120s)
   tab = open_editor()
-  before = tab.stored(:local, "workshop")
+  before = saved_text(tab)
   for (button, presses, counted, count) in [
     ("Add a pane", 2, "dialog li", 8),
     ("Remove pane 1", 4, "dialog li", 4),
@@ -96,7 +97,7 @@ test "there's no way to three panes, nine panes, no bands or six, and Cancel cha
   }
 
   tab.click("Cancel")
-  expect tab.is_visible("Lanterns of your own") and tab.stored(:local, "workshop") == before
+  expect tab.is_visible("Lanterns of your own") and saved_text(tab) == before
 }
 
 test "two editors that are open at once can't make a fifth design between them" {
@@ -221,10 +222,7 @@ test "removing a pane that holds a leaf asks first, and the rest keep their own"
   }
 
   // Nothing goes until it's saved.
-  for target in ["Add a pane", "Remove pane 4", "Remove it", "Add a pane", "Remove pane 5"] {
-    tab.click(target)
-  }
-
+  click_each(tab, ["Add a pane", "Remove pane 4", "Remove it", "Add a pane", "Remove pane 5"])
   expect tab.count(css("dialog li")) == 4 and tab.count(css(".band:focus")) == 1
   tab.click("Cancel")
   expect grades(tab) == ["100%", "90%", "80%", "70%", "60%"]
@@ -245,16 +243,16 @@ test "deleting a design asks first, and leaves the others as they were" {
   set_time_limit(120s)
   tab = open_jobs([own_job(dusk), five_set_panes(serial: 2)])
   tab.click("Change design")
-  before = tab.stored(:local, "workshop")
+  before = saved_text(tab)
   for answer in ["Keep it", "Delete it"] {
-    expect tab.stored(:local, "workshop") == before
+    expect saved_text(tab) == before
     tab.click("Delete")
     tab.click(answer)
   }
 
   expect tab.texts(css(".designs [aria-pressed]")) == ["Dusk ★ 11/15"]
   expect grades(tab) == ["100%", "90%", "80%", "70%", "60%"]
-  for target in ["Change design", "Delete", "Delete it"] { tab.click(target) }
+  click_each(tab, ["Change design", "Delete", "Delete it"])
   expect tab.is_visible("Lanterns of your own")
 }
 
@@ -269,7 +267,7 @@ test "when the last of three designs is deleted, the first takes the bench" {
   }
 
   expect tab.texts(css(".designs [aria-pressed=true]")) == ["Three"]
-  for target in ["Change design", "Delete", "Delete it"] { tab.click(target) }
+  click_each(tab, ["Change design", "Delete", "Delete it"])
   expect tab.texts(css(".designs [aria-pressed]")) == ["One", "Two"]
   expect tab.texts(css(".designs [aria-pressed=true]")) == ["One"]
 }
@@ -291,7 +289,7 @@ test "a design can't be changed or deleted while another tab has a leaf for it" 
   if stage != :pushing { second.key_up("space") }
 
   for presses in [["Save"].list(), ["Delete", "Delete it"]] {
-    for target in presses { first.click(target) }
+    click_each(first, presses)
     expect refusal(first)
       == if stage == :loose {
         "Nothing was changed. This design has a leaf awaiting its verdict. Decide on that first."
@@ -322,15 +320,12 @@ test "a pane that was empty when it was removed doesn't take a leaf that's been 
   expect grades(second) == ["20%"] and bands_shown(second).size == 5
 }
 
-// Leaves the tab showing the design as it was, after a change that it hasn't heard of.
-fn miss_a_change(tab: BrowserTab, presses: [Str]) {
-  before = tab.stored(:local, "workshop")
-  tab.click("Change design")
-  for target in presses { tab.click(target) }
-  after = tab.stored(:local, "workshop")
-  tab.store(:local, "workshop", before)
-  wait(200ms)
-  tab.store(:local, "workshop", after, is_heard: false)
+// What another tab would save, after these presses in the editor.
+fn save_after(tab: BrowserTab, presses: [Str]) -> Workshop {
+  rehearse(tab, () => {
+    tab.click("Change design")
+    click_each(tab, presses)
+  })
 }
 
 test "in a tab that has missed a change, another only brings it up to date" {
@@ -342,8 +337,8 @@ test "in a tab that has missed a change, another only brings it up to date" {
   )
 
   tab = open_jobs([own_job(dusk)])
-  miss_a_change(tab, ["Take the last band from pane 1", "Save"])
-  for target in presses { tab.click(target) }
+  miss(tab, save_after(tab, ["Take the last band from pane 1", "Save"]))
+  click_each(tab, presses)
   expect refusal(tab)
     == "Nothing was changed. This tab had fallen behind another, and is now up to date."
   tab.click("Cancel")
@@ -354,7 +349,7 @@ test "in a tab that has missed a change, another only brings it up to date" {
 test "a design that another tab has deleted isn't brought back by a save" {
   set_time_limit(120s)
   tab = open_jobs([own_job(dusk)])
-  miss_a_change(tab, ["Delete", "Delete it"])
+  miss(tab, save_after(tab, ["Delete", "Delete it"]))
   tab.click("Change design")
   tab.click("Save")
   expect tab.has_text(css(".toast"), "That design has been deleted in another tab")
@@ -364,7 +359,7 @@ test "a design that another tab has deleted isn't brought back by a save" {
 test "a tab that has missed a change doesn't begin a leaf for the old bands" {
   set_time_limit(120s)
   tab = open_jobs([own_job(dusk)])
-  miss_a_change(tab, [css("#band-0-0"), role(:option, "mint, 10"), "Save"])
+  miss(tab, save_after(tab, [css("#band-0-0"), role(:option, "mint, 10"), "Save"]))
   push(tab, 300ms)
   expect tab.is_enabled("Change design") and tab.count(css("li[aria-current=true]")) == 0
   push(tab, 300ms)

@@ -1,6 +1,6 @@
 import test_tabs { BrowserTab, css, role, wait }
 import ./helpers/pixels { Rgb, apricot, honey, lantern_colors, lemon, line_across, magenta, mint }
-import ./helpers/playing { open_bench, open_page, push }
+import ./helpers/playing { click_each, open_bench, open_page, push }
 import ./helpers/png { colors_down }
 import ./helpers/saves { open_jobs, put_on_bench }
 import ./rules/presets { Preset }
@@ -71,12 +71,12 @@ test "the other lanterns have to wait for a leaf that's under way" {
 test "going on from the finale leaves a leaf under way, which is there on return for its pane" {
   set_time_limit(120s)
   tab = open_nearly_done(:ember)
-  for target in ["Set it in the lantern", "Back to the bench", "Fresh block"] { tab.click(target) }
+  click_each(tab, ["Set it in the lantern", "Back to the bench", "Fresh block"])
   tab.click(css(".panes button", showing: "honey"))
   push(tab, 500ms)
-  for target in ["Look closer", "Go on to Tide"] { tab.click(target) }
+  click_each(tab, ["Look closer", "Go on to Tide"])
   push(tab, 500ms)
-  for target in ["Fresh block", "Give it up", role(:tab, "Ember ★ 12/12")] { tab.click(target) }
+  click_each(tab, ["Fresh block", "Give it up", role(:tab, "Ember ★ 12/12")])
   expect tab.is_visible("honey, 5 layers") and tab.texts(css("li[aria-current=true]")) == ["5"]
 }
 

@@ -1,6 +1,6 @@
 import test_tabs { BrowserTab, css, role, wait }
 import ./helpers/pixels { plan_colors, rgb_of }
-import ./helpers/playing { open_bench, push, tap, wait_for_aim }
+import ./helpers/playing { click_each, open_bench, push, tap, wait_for_aim }
 import ./helpers/saves { open_jobs, put_on_bench }
 import ./rules/colors { color_of }
 import ./rules/samples { dusk, flat_block, flaw, own_design, own_job }
@@ -147,7 +147,7 @@ test "the chart and the coach go by the band of the next column, and the verdict
 test "the coach says to stay level where the last leaf's step gives the next band" {
   set_time_limit(120s)
   tab = open_bench()
-  for target in [role(:tab, "Your own"), "Design a lantern", "Save"] { tab.click(target) }
+  click_each(tab, [role(:tab, "Your own"), "Design a lantern", "Save"])
   tap(tab, "Level", 30)
   for _ in 0..3 {
     tap(tab, "Down: thicker", 1)

@@ -1,8 +1,8 @@
 // Players' saves have to go on loading, so these are written out, and not made by the saved types.
 import json { RawJson }
 import test_tabs { BrowserTab, css, role, wait }
-import ./helpers/playing { open_bench, push }
-import ./helpers/saves { load }
+import ./helpers/playing { click_each, open_bench, push }
+import ./helpers/saves { load, saved_text }
 import ./rules/block { Block, Span }
 import ./rules/draft { Draft }
 import ./rules/job { Job }
@@ -109,16 +109,13 @@ test "the page writes a save with an offer, a design and a waiting leaf in just 
   set_time_limit(120s)
   tab = open_bench()
   push(tab, 10s)
-  for target in ["Peel another", role(:tab, "Your own"), "Design a lantern", "Save"] {
-    tab.click(target)
-  }
-
+  click_each(tab, ["Peel another", role(:tab, "Your own"), "Design a lantern", "Save"])
   push(tab, 10s)
   tab.click("Set it in the lantern")
   wait(300ms)
   push(tab, 500ms)
   tab.click("Take it back")
-  expect tab.stored(:local, "workshop") == written_workshop()
+  expect saved_text(tab) == written_workshop()
 }
 
 test "a save with an offer, a design and a waiting leaf loads with all three" {
@@ -134,10 +131,7 @@ test "a save with an offer, a design and a waiting leaf loads with all three" {
   expect tab.texts(css("li[aria-current=true]")) == ["10"]
   expect tab.is_visible("Block 1 · 77 layers left")
 
-  for target in ["Fresh block", "Give it up", role(:tab, "Ember"), "Take it back"] {
-    tab.click(target)
-  }
-
+  click_each(tab, ["Fresh block", "Give it up", role(:tab, "Ember"), "Take it back"])
   expect tab.texts(css(".findings :is(h2, p, small)")) == [
     "Pretty, but the wrong color",
     "20% apricot · covers 100% of the pane",

@@ -1,6 +1,6 @@
 import test_tabs { BrowserTab, css, role, wait }
 import ./helpers/playing { open_bench, push }
-import ./helpers/saves { open_jobs }
+import ./helpers/saves { hear, open_jobs, saved_in, saved_text }
 import ./rules/design { Design }
 import ./rules/job { Job }
 import ./rules/samples { dusk, filled, own_design, own_job, peel_and_set }
@@ -45,11 +45,11 @@ test "a leaf that's under way doesn't strand a tab that's taken to a bare bench"
   set_time_limit(120s)
   tab = open_bench()
   tab.click(role(:tab, "Your own"))
-  bare = tab.stored(:local, "workshop")
+  bare = saved_in(tab)
   tab.click(role(:tab, "Ember"))
   tab.key_down("space")
   wait(500ms)
-  tab.store(:local, "workshop", bare)
+  hear(tab, bare)
   wait(200ms)
   tab.key_up("space")
   expect tab.is_visible("Lanterns of your own") and tab.is_enabled(role(:tab, "Ember"))
@@ -137,7 +137,7 @@ test "the fullest workshop loads, can be peeled in, and takes a fifth of the bro
   push(tab, 500ms)
   tab.reload()
   expect tab.is_disabled("Change design") and tab.has_text(css(".stock"), "110 layers left")
-  expect (tab.stored(:local, "workshop")?.size else panic("nothing is saved")) < limit
+  expect (saved_text(tab)?.size else panic("nothing is saved")) < limit
   tab.click("Take it back")
   tab.reload()
   expect tab.is_visible("Your next leaf is waiting.")

@@ -1,10 +1,12 @@
+import json
 import test_tabs { BrowserTab, css, role, wait }
 import ./helpers/pixels { Rgb, colors_by_the_first_slip, honey, leaf_color, slip_label }
-import ./helpers/playing { open_bench, open_page, push }
-import ./helpers/saves { open_jobs, put_on_bench }
+import ./helpers/playing { click_each, open_bench, open_page, push }
+import ./helpers/saves { hear, miss, open_jobs, put_on_bench, saved_in, saved_text }
 import ./rules/block { Block }
 import ./rules/samples { dusk, own_design, own_job, peel_and_set, peel_loose }
 import ./rules/sheet { Sheet }
+import ./rules/workshop { Workshop }
 
 with test_tabs
 
@@ -84,23 +86,23 @@ test "a tab that missed another's taking back and setting is only brought up to 
   set_time_limit(120s)
   first = open_verdict()
   first.click("Peel another")
-  thrown_away = first.stored(:local, "workshop")
+  thrown_away = saved_in(first)
   second = open_page()
   expect second.is_visible("Take it back")
   first.click("Take it back")
   first.click("Set it in the lantern")
-  set = first.stored(:local, "workshop")
+  set = saved_in(first)
   first.close()
-  second.store(:local, "workshop", thrown_away)
+  hear(second, thrown_away)
   wait(200ms)
 
   // It may even be in the middle of a push, which has to be saved.
   if each(false, true) { second.key_down("space") }
-  second.store(:local, "workshop", set, is_heard: false)
+  miss(second, set)
   expect leaves_set(second) == 0
   second.click("Take it back")
   expect leaves_set(second) == 1 and figures(second) == ""
-  expect second.stored(:local, "workshop") == set
+  expect saved_text(second) == json.encode(set)
 }
 
 test "at any size, the button is on the first screen, moves nothing, and is far from both choices" {
@@ -219,10 +221,12 @@ test "a new design doesn't take the bench from a leaf that's waiting in another 
   first = open_next_leaf()
   first.key_up("space")
   first.click("Take it back")
-  waiting = first.stored(:local, "workshop")
-  first.store(:local, "workshop", `{"is_on_own":true}`)
+  waiting = saved_in(first)
+  var bare = Workshop()
+  bare.take_up_own()
+  hear(first, bare)
   first.click("Design a lantern")
-  first.store(:local, "workshop", waiting)
+  hear(first, waiting)
   wait(200ms)
   first.click("Save")
   expect first.count(css("dialog.editor")) == 0 and figures(first) == apricot_figures
@@ -253,16 +257,16 @@ test "the offer outlasts a change of design, and the editor says when a removal 
   tab = open_jobs([job])
   tab.set_frame_rate(1)
   loss = "Once you save the design, that leaf is gone for good."
-  for target in ["Change design", "Remove pane 1"] { tab.click(target) }
+  click_each(tab, ["Change design", "Remove pane 1"])
   expect tab.is_visible(loss)
-  for target in ["Remove it", "Save", "Take it back"] { tab.click(target) }
+  click_each(tab, ["Remove it", "Save", "Take it back"])
   expect figures(tab) == "100% cream · covers 100% of the pane"
   expect tab.is_visible("The leaf that's there now is 0%.")
 
-  for target in ["Set it in the lantern", "Change design", "Remove pane 1"] { tab.click(target) }
+  click_each(tab, ["Set it in the lantern", "Change design", "Remove pane 1"])
   expect tab.is_visible(
     "{loss} So is any leaf that it replaced, since setting it can't be taken back then."
   )
-  for target in ["Remove it", "Save"] { tab.click(target) }
+  click_each(tab, ["Remove it", "Save"])
   expect not tab.is_visible("Take it back") and leaves_set(tab) == 0
 }

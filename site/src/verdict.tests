@@ -1,7 +1,7 @@
 import test_tabs { BrowserTab, css, role, wait }
 import ./helpers/pixels { apricot, colors_by_the_first_slip, honey, leaf_color, slip_label }
 import ./helpers/playing { open_bench, open_page, peel_straight, push }
-import ./helpers/saves { load, put_on_bench }
+import ./helpers/saves { load, put_on_bench, saved_text }
 import ./rules/block { Block }
 import ./rules/samples { flat_block }
 import ./rules/sheet { Layers, Sheet }
@@ -249,9 +249,9 @@ test "from any pane to any other, the focus stays on it, and Space pushes or els
     wait(100ms)
     expect tab.is_focused(panes[at]) and tab.bounding_box(panes[at]) == place
     if tab.count(css(".push:enabled")) == 0 {
-      before = tab.stored(:local, "workshop")
+      before = saved_text(tab)
       tab.press("space")
-      expect tab.is_focused(panes[at]) and tab.stored(:local, "workshop") == before
+      expect tab.is_focused(panes[at]) and saved_text(tab) == before
     }
   }
 

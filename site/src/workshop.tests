@@ -1,7 +1,7 @@
 import json
 import test_tabs { BrowserTab, css, role, wait }
-import ./helpers/playing { open_bench, open_page, push }
-import ./helpers/saves { load }
+import ./helpers/playing { click_each, open_bench, open_page, push }
+import ./helpers/saves { hear, load, miss, rehearse, saved_in }
 import ./rules/samples { flat_block, peel_loose }
 import ./rules/sheet { Sheet }
 
@@ -51,15 +51,11 @@ test "a tab that missed another's leaf can't put those layers back by peeling it
   set_time_limit(120s)
   tab = open_bench()
   tab.click("honey")
-  whole = tab.stored(:local, "workshop")
-  throw_away_a_leaf(tab, "apricot", 10s)
-  peeled = tab.stored(:local, "workshop")
-  tab.store(:local, "workshop", whole)
-  wait(200ms)
+  peeled = rehearse(tab, () => throw_away_a_leaf(tab, "apricot", 10s))
   expect tab.is_visible("Block 1 · 55 layers left")
 
   tab.key_down("space")
-  tab.store(:local, "workshop", peeled, is_heard: false)
+  miss(tab, peeled)
   wait(6s)
   expect tab.is_visible("Block 1 · 43 layers left") and tab.count(css(".verdict")) == 0
 }
@@ -84,12 +80,12 @@ test "a tab that missed a change of lantern doesn't throw away that lantern's le
   tab.click(role(:tab, "Tide"))
   tab.click("indigo")
   push(tab, 10s)
-  tide_with_a_leaf = tab.stored(:local, "workshop")
+  tide_with_a_leaf = saved_in(tab)
   tab.click(role(:tab, "Ember"))
   tab.click("honey")
   push(tab, 6s)
 
-  tab.store(:local, "workshop", tide_with_a_leaf, is_heard: false)
+  miss(tab, tide_with_a_leaf)
   tab.click("Peel another")
   expect tab.is_visible("Block 1 · 56 layers left") and tab.count(css(".verdict")) == 1
 }
@@ -98,9 +94,9 @@ test "a tab that missed a change of lantern can't choose a pane that the other o
   set_time_limit(120s)
   tab = open_bench()
   tab.click("honey")
-  ember = tab.stored(:local, "workshop")
+  ember = saved_in(tab)
   tab.click(role(:tab, "Carnival"))
-  tab.store(:local, "workshop", ember, is_heard: false)
+  miss(tab, ember)
   tab.click("pink")
   expect tab.texts(css(".wanted strong")) == ["honey, 5 layers"]
 }
@@ -110,28 +106,15 @@ test "a tab that missed a change of lantern keeps its leaf with the lantern that
   tab = open_bench()
   tab.click("honey")
   tab.click(role(:tab, "Tide"))
-  tide = tab.stored(:local, "workshop")
+  tide = saved_in(tab)
   tab.click(role(:tab, "Ember"))
   tab.key_down("space")
-  tab.store(:local, "workshop", tide, is_heard: false)
+  miss(tab, tide)
   wait(6s)
   tab.key_up("space")
   tab.click(role(:tab, "Ember"))
   wait(1s)
   expect tab.is_visible("It tore off short") and tab.is_visible("Block 1 · 50 layers left")
-}
-
-fn saved_in(tab: BrowserTab) -> Workshop {
-  text = tab.stored(:local, "workshop") else return Workshop()
-  json.try_decode<Workshop>(text) else panic("the save can't be read")
-}
-
-// Makes a change as another tab would, but without this one hearing of it. Returns what's saved.
-fn miss(tab: BrowserTab, change: fn(edit Workshop)) -> Workshop {
-  var missed = saved_in(tab)
-  change(edit missed)
-  tab.store(:local, "workshop", json.encode(missed), is_heard: false)
-  missed
 }
 
 fn work_at_the_bench(edit other: Workshop, change: pure fn(edit Job)) {
@@ -147,12 +130,30 @@ fn begin_a_leaf_for(edit other: Workshop, preset: Preset) {
   })
 }
 
+type Missed = another_lantern | another_leaf | another_block | bare_bench
+
+// What another tab would save, with Ember on the bench until then.
+fn save_after(tab: BrowserTab, missed: Missed) -> Workshop {
+  var other = saved_in(tab)
+  match missed {
+    :another_lantern => other.take_up(:given(:tide))
+    :another_leaf => begin_a_leaf_for(edit other, :tide)
+    :another_block => {
+      work_at_the_bench(edit other, (edit current) => current.replace_block())
+      begin_a_leaf_for(edit other, :ember)
+    }
+    :bare_bench => other.take_up_own()
+  }
+
+  other
+}
+
 test "a fresh block in the middle of a push doesn't give up the leaf of another tab's lantern" {
   set_time_limit(120s)
   tab = open_bench()
   tab.key_down("space")
   wait(500ms)
-  _ = miss(tab, (edit other) => begin_a_leaf_for(edit other, :tide))
+  miss(tab, save_after(tab, :another_leaf))
   tab.click("Fresh block")
   expect tab.count(css("dialog")) == 0 and tab.texts(css("[aria-selected=true]")) == ["Tide"]
   tab.key_up("space")
@@ -164,7 +165,6 @@ test "a fresh block in the middle of a push doesn't give up the leaf of another 
 }
 
 type Blade = untouched | pushing | resting | free
-type Missed = another_lantern | another_leaf | another_block | bare_bench
 
 fn open_honey(blade: Blade) -> BrowserTab {
   tab = open_bench()
@@ -173,18 +173,6 @@ fn open_honey(blade: Blade) -> BrowserTab {
   wait(if blade == :free { 4800ms } else { 500ms })
   if blade == :resting { tab.key_up("space") }
   tab
-}
-
-fn carry_out(edit other: Workshop, missed: Missed) {
-  match missed {
-    :another_lantern => other.take_up(:given(:tide))
-    :another_leaf => begin_a_leaf_for(edit other, :tide)
-    :another_block => {
-      work_at_the_bench(edit other, (edit current) => current.replace_block())
-      begin_a_leaf_for(edit other, :ember)
-    }
-    :bare_bench => other.take_up_own()
-  }
 }
 
 fn stock(tab: BrowserTab) -> Text { tab.texts(css(".stock p")).join("") }
@@ -199,7 +187,8 @@ test "whatever the blade is doing and the tab has missed, a fresh block only bri
   set_time_limit(240s)
   (blade, missed) = (each(Blade.all), each(Missed.all))
   tab = open_honey(blade)
-  before = miss(tab, (edit other) => carry_out(edit other, missed))
+  before = save_after(tab, missed)
+  miss(tab, before)
   tab.click("Fresh block")
   expect tab.count(css("dialog")) == 0
   wait(1s)
@@ -216,24 +205,19 @@ test "whatever the blade is doing and the tab has missed, a fresh block only bri
 test "a verdict that a tab had missed takes the focus, even if choosing a pane brought it up" {
   set_time_limit(120s)
   tab = open_bench()
-  _ = miss(
-    tab,
-    (edit other) => work_at_the_bench(edit other, (edit current) => peel_loose(edit current)),
-  )
-
+  var other = saved_in(tab)
+  work_at_the_bench(edit other, (edit current) => peel_loose(edit current))
+  miss(tab, other)
   tab.click("honey")
   expect tab.has_text(css(".figures"), "apricot") and tab.is_focused("Set it in the lantern")
-}
-
-fn choose_for_ember(edit other: Workshop, pane: Int) {
-  work_at_the_bench(edit other, (edit current) => current.choose(pane))
 }
 
 test "a first push in a tab that missed a choice of pane begins no leaf, and the next is for it" {
   set_time_limit(120s)
   tab = open_bench()
   tab.click("magenta")
-  _ = miss(tab, (edit other) => choose_for_ember(edit other, 1))
+  miss(tab, rehearse(tab, () => tab.click("honey")))
+  expect tab.texts(css(".wanted strong")) == ["magenta, 13 layers"]
   push(tab, 500ms)
   expect tab.count(css("li[aria-current=true]")) == 0
   expect tab.texts(css(".wanted strong")) == ["honey, 5 layers"]
@@ -246,7 +230,8 @@ test "whatever a tab has missed, its first push only brings it up to date" {
   set_time_limit(240s)
   missed = each(Missed.all)
   tab = open_honey(:untouched)
-  before = miss(tab, (edit other) => carry_out(edit other, missed))
+  before = save_after(tab, missed)
+  miss(tab, before)
   tab.key_down("space")
   wait(500ms)
   expect not tab.is_visible("Pushing") and stock(tab) == stock_after(missed)
@@ -277,8 +262,8 @@ test "a leaf doesn't go to another pane even if its save is lost, however its pu
 
   tab = open_honey(:pushing)
   var other = Workshop()
-  choose_for_ember(edit other, 3)
-  tab.store(:local, "workshop", json.encode(other), is_heard: is_heard)
+  work_at_the_bench(edit other, (edit current) => current.choose(3))
+  if is_heard { hear(tab, other) } else { miss(tab, other) }
   wait(if ending == :run_to_the_end { 6s } else { 200ms })
   if ending == :fresh_block { tab.click("Fresh block") }
   tab.key_up("space")
@@ -313,7 +298,7 @@ test "a save from before there were designs still loads" {
   expect tab.texts(css(".figures")) == ["0% honey · covers 100% of the pane"]
 
   // That leaf has no crack to remember, and can be taken back all the same.
-  for target in ["Set it in the lantern", "Take it back"] { tab.click(target) }
+  click_each(tab, ["Set it in the lantern", "Take it back"])
   expect tab.texts(css(".figures")) == ["0% honey · covers 100% of the pane"]
   tab.click(role(:tab, "Tide"))
   expect tab.texts(css("li[aria-current=true]")) == ["8"] and tab.is_disabled("aqua")

@@ -16,6 +16,10 @@ pub fn open_bench() -> BrowserTab {
   tab
 }
 
+pub fn click_each(tab: BrowserTab, targets: [Str]) {
+  for target in targets { tab.click(target) }
+}
+
 pub fn push(tab: BrowserTab, time: Duration) {
   tab.key_down("space")
   wait(time)

@@ -1,10 +1,11 @@
-// Saves to start a test from.
+// Saves to start a test from, and saves that come from another browser tab.
 import json
 import test_tabs { BrowserTab, wait }
 import ../rules/block { Block }
 import ../rules/job { Job }
 import ../rules/samples { ember_job }
 import ../rules/sheet { Sheet }
+import ../rules/workshop { Workshop }
 import ./playing { open_bench }
 
 // Starts the page again from this save.
@@ -46,4 +47,29 @@ pub fn put_on_bench(
   panes: List<Sheet?> = [none, none, none, none],
 ) {
   load_jobs(tab, [ember_job(block, loose, panes)])
+}
+
+pub fn saved_text(tab: BrowserTab) -> Text? { tab.stored(:local, "workshop") }
+
+pub fn saved_in(tab: BrowserTab) -> Workshop {
+  text = saved_text(tab) else return Workshop()
+  json.try_decode<Workshop>(text) else panic("the save can't be read")
+}
+
+// Saves this as another browser tab would.
+pub fn hear(tab: BrowserTab, other: Workshop) { tab.store(:local, "workshop", json.encode(other)) }
+
+// The same, but this tab doesn't hear of it, and so falls behind.
+pub fn miss(tab: BrowserTab, other: Workshop) {
+  tab.store(:local, "workshop", json.encode(other), is_heard: false)
+}
+
+// Returns what these steps save, and puts the tab back as it was, so that it can miss them.
+pub fn rehearse(tab: BrowserTab, steps: fn()) -> Workshop {
+  before = saved_in(tab)
+  steps()
+  after = saved_in(tab)
+  hear(tab, before)
+  wait(200ms)
+  after
 }
