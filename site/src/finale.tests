@@ -60,14 +60,6 @@ test "the last lantern has none after it, and its picture can be saved" {
   expect tab.downloads().map(file => file.name) == ["carnival-lantern.png"]
 }
 
-test "the other lanterns have to wait for a leaf that's under way" {
-  set_time_limit(120s)
-  tab = open_bench()
-  expect tab.is_enabled(role(:tab, "Tide"))
-  push(tab, 200ms)
-  expect tab.is_disabled(role(:tab, "Tide"))
-}
-
 test "going on from the finale leaves a leaf under way, which is there on return for its pane" {
   set_time_limit(120s)
   tab = open_nearly_done(:ember)

@@ -1,11 +1,12 @@
 // Players' saves have to go on loading, so these are written out, and not made by the saved types.
 import json { RawJson }
-import test_tabs { BrowserTab, css, role, wait }
-import ./helpers/playing { click_each, open_bench, push }
+import test_tabs { css, role, wait }
+import ./helpers/playing { click_each, findings, open_bench, push }
 import ./helpers/saves { load, saved_text }
 import ./rules/block { Block, Span }
 import ./rules/draft { Draft }
 import ./rules/job { Job }
+import ./rules/samples { flat_block }
 import ./rules/sheet { Column, Lane, Sheet }
 
 with test_tabs
@@ -132,11 +133,57 @@ test "a save with an offer, a design and a waiting leaf loads with all three" {
   expect tab.is_visible("Block 1 · 77 layers left")
 
   click_each(tab, ["Fresh block", "Give it up", role(:tab, "Ember"), "Take it back"])
-  expect tab.texts(css(".findings :is(h2, p, small)")) == [
+  expect findings(tab) == [
     "Pretty, but the wrong color",
     "20% apricot · covers 100% of the pane",
     "The next star is at 40%.",
   ]
 
   expect tab.is_focused("Peel another") and tab.is_visible("Block 1 · 43 layers left")
+}
+
+// This is written out as the page saved it then, with a leaf set, one loose and one under way.
+test "a save from before there were designs still loads" {
+  set_time_limit(120s)
+  (block, leaf) = (flat_block(), Sheet.even(12))
+  begun = Sheet.of((column, _) => if column < 2 { 8 } else { 0 })
+  ember = json.fill(
+    `{"design":"ember","block":?,"blocks_used":2,"panes":[?,null,null,null],"chosen":1,"loose":?}`,
+    block,
+    leaf,
+    leaf,
+  )
+
+  tide = json.fill(
+    `{"design":"tide","block":?,"blocks_used":1,"panes":[null,null,null,null,null],"chosen":0,"progress":{"split":{"block":?,"leaf":?,"front":?,"reached":2},"marks":[]}}`,
+    block,
+    block,
+    begun,
+    List.filled(24, 42),
+  )
+
+  tab = open_bench()
+  load(tab, "\{\"design\":\"ember\",\"jobs\":[{ember},{tide}]}")
+  expect tab.is_visible(role(:tab, "Ember ★ 3/12")) and tab.is_visible("Block 2 · 50 layers left")
+  expect tab.texts(css(".figures")) == ["0% honey · covers 100% of the pane"]
+
+  // That leaf has no crack to remember, and can be taken back all the same.
+  click_each(tab, ["Set it in the lantern", "Take it back"])
+  expect tab.texts(css(".figures")) == ["0% honey · covers 100% of the pane"]
+  tab.click(role(:tab, "Tide"))
+  expect tab.texts(css("li[aria-current=true]")) == ["8"] and tab.is_disabled("aqua")
+}
+
+test "a save from before a verdict could be taken back loads, with nothing to take back" {
+  set_time_limit(120s)
+  ember = json.fill(
+    `{"design":"ember","own":null,"block":?,"blocks_used":1,"panes":[?,null,null,null],"chosen":1,"progress":null,"loose":null,"finished":null}`,
+    flat_block(),
+    Sheet.even(12),
+  )
+
+  rest = `"own_jobs":[],"designs_made":0,"is_on_own":false,"own_serial":0`
+  tab = open_bench()
+  load(tab, "\{\"design\":\"ember\",\"jobs\":[{ember}],{rest}}")
+  expect tab.is_visible(role(:tab, "Ember ★ 3/12")) and not tab.is_visible("Take it back")
 }

@@ -1,6 +1,6 @@
 import test_tabs { BrowserTab, css, role, wait }
 import ./helpers/playing { open_bench, push }
-import ./helpers/saves { hear, open_jobs, saved_in, saved_text }
+import ./helpers/saves { hear, open_jobs, saved_in }
 import ./rules/design { Design }
 import ./rules/job { Job }
 import ./rules/samples { dusk, filled, own_design, own_job, peel_and_set }
@@ -39,6 +39,14 @@ test "each design has its own block and leaves, apart from the lantern that give
   expect tab.is_visible("Block 1 · 50 layers left")
   tab.click("Dusk ★ 3/12")
   expect tab.is_visible("Block 1 · 55 layers left")
+}
+
+test "the other lanterns have to wait for a leaf that's under way" {
+  set_time_limit(120s)
+  tab = open_bench()
+  expect tab.is_enabled(role(:tab, "Tide"))
+  push(tab, 200ms)
+  expect tab.is_disabled(role(:tab, "Tide"))
 }
 
 test "a leaf that's under way doesn't strand a tab that's taken to a bare bench" {
@@ -107,39 +115,4 @@ test "all six tabs are whole at any width from 320, in a window that's short or 
   for step in 320..1200 by 10 {
     for width in [step, step + 9] { expect_all_in_view(tab, width, height) }
   }
-}
-
-// Every lantern is full, each design has eight panes of five bands, and the last has the bench.
-fn open_fullest_workshop(has_replaced: Bool) -> BrowserTab {
-  designs = List.filled_by(4, at => {
-    design = own_design(List.filled(8, [20, 17, 14, 17, 20]), serial: u32(at + 1))
-    Job.of_design(Design { ..design, name: "W".repeat(23) + "{at}" }, :carnival)
-  })
-
-  var jobs = (Preset.all.map(preset => Job(preset)) + designs).map(job => filled(job, foresight: 0))
-  if has_replaced {
-    for edit job in jobs {
-      peel_and_set(edit job, foresight: 0)
-      job.replace_block()
-    }
-  }
-
-  open_jobs(jobs, on_bench: jobs.size - 1)
-}
-
-test "the fullest workshop loads, can be peeled in, and takes a fifth of the browser's room at most" {
-  set_time_limit(240s)
-
-  // Each lantern may also remember a leaf that was replaced. Chromium has room for 5 MiB.
-  (has_replaced, limit) = each((false, 1_000_000), (true, 5 * 1024 * 1024 / 5))
-  tab = open_fullest_workshop(has_replaced)
-  expect tab.count(css(".designs .tally")) == 4 and tab.count(css(".panes .stars")) == 8
-  push(tab, 500ms)
-  tab.reload()
-  expect tab.is_disabled("Change design") and tab.has_text(css(".stock"), "110 layers left")
-  expect (saved_text(tab)?.size else panic("nothing is saved")) < limit
-  tab.click("Take it back")
-  tab.reload()
-  expect tab.is_visible("Your next leaf is waiting.")
-  expect tab.count(css(".panes .stars")) == if has_replaced { 8 } else { 7 }
 }

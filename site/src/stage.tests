@@ -7,7 +7,7 @@ import ./helpers/playing { open_bench, push, tap, wait_for_aim }
 import ./helpers/saves { open_jobs, put_on_bench }
 import ./rules/block { Flaw, Span }
 import ./rules/samples { dusk, flat_block, own_job }
-import ./rules/sheet { Column, Lane, Layers, Sheet }
+import ./rules/sheet { Column, Lane, Sheet }
 
 with test_tabs
 

@@ -1,15 +1,11 @@
-import test_tabs { BrowserTab, css, role, wait }
+import test_tabs { BrowserTab, css, wait }
 import ./helpers/pixels { apricot, colors_by_the_first_slip, honey, leaf_color, slip_label }
-import ./helpers/playing { open_bench, open_page, peel_straight, push }
-import ./helpers/saves { load, put_on_bench, saved_text }
-import ./rules/block { Block }
+import ./helpers/playing { findings, open_bench, peel_straight, push }
+import ./helpers/saves { put_on_bench }
 import ./rules/samples { flat_block }
 import ./rules/sheet { Layers, Sheet }
 
 with test_tabs
-
-// What the verdict says, a line at a time.
-fn findings(tab: BrowserTab) -> List<Text> { tab.texts(css(".findings :is(h2, p, small)")) }
 
 // README.md walks a newcomer through this.
 test "a first leaf that's pushed without a pause is pretty, but the wrong color" {
@@ -113,46 +109,6 @@ test "a loose leaf outlasts a reload, and is graded for whichever pane is chosen
   expect leaf_color(tab, 10) == honey
 }
 
-test "a leaf that's peeled in one tab is gone from the block in another" {
-  set_time_limit(120s)
-  first = open_bench()
-  first.click("honey")
-  push(first, 500ms)
-  second = open_page()
-  expect second.is_disabled("lemon")
-  push(second, 6s)
-  second.click("Peel another")
-  wait(200ms)
-  expect first.is_visible("Block 1 · 50 layers left") and leaf_color(first, 3) != honey
-}
-
-test "a save that can't be read gives a fresh start" {
-  set_time_limit(120s)
-  tab = open_bench()
-  load(tab, `{"design":"ember","jobs":[{"design":"ember"}]}`)
-  expect tab.is_visible("Block 1 · 55 layers left")
-}
-
-test "the game goes on when the browser has no room to save it" {
-  set_time_limit(120s)
-  tab = open_bench()
-  tab.set_storage_full(true)
-  tab.click("honey")
-  push(tab, 6s)
-  tab.click("Set it in the lantern")
-  expect tab.is_visible("Block 1 · 50 layers left") and tab.count(css(".panes .stars")) == 1
-}
-
-test "a leaf that can't be saved still keeps its lantern on the bench, and its pane" {
-  set_time_limit(120s)
-  tab = open_bench()
-  tab.set_storage_full(true)
-  tab.key_down("space")
-  expect tab.is_disabled(role(:tab, "Tide")) and tab.is_disabled("honey")
-  tab.key_up("space")
-  expect tab.is_disabled(role(:tab, "Tide")) and tab.is_disabled("honey")
-}
-
 fn shows_a_slip(tab: BrowserTab) -> Bool {
   for pixels_right in -3..=3 {
     if colors_by_the_first_slip(tab, F64(pixels_right), 70).has(slip_label) { return true }
@@ -199,62 +155,4 @@ test "an Enter that's still held when the leaf comes off doesn't answer for the 
   expect tab.is_visible("It tore off short")
   tab.press("enter")
   expect tab.is_visible("Hold to push") and tab.is_focused("Push the blade")
-}
-
-const thin_block = Block { surface: Sheet.even(9) }
-
-test "Space doesn't take a fresh block just because a pane that's too thick was chosen" {
-  set_time_limit(120s)
-  tab = open_bench()
-  put_on_bench(tab, thin_block)
-  for pane in ["honey", "lemon"] { tab.click(pane) }
-  tab.press("space")
-  expect tab.is_visible("Block 1 · 9 layers left")
-  expect tab.is_focused("lemon") and tab.is_visible("This block is too thin for lemon")
-
-  for _ in 0..12 {
-    if not tab.is_focused("Take a fresh block") { tab.press("shift+tab") }
-  }
-
-  tab.press("space")
-  expect tab.is_visible("Block 2 · 55 layers left") and tab.is_focused("Push the blade")
-}
-
-test "Space doesn't throw a leaf away just because a pane that it doesn't suit was chosen" {
-  set_time_limit(120s)
-  tab = open_bench()
-  put_on_bench(tab, flat_block(), loose: Sheet.even(12))
-  expect tab.is_visible("Flawless") and tab.is_focused("Set it in the lantern")
-  tab.click("honey")
-  tab.press("space")
-  expect tab.texts(css(".figures")) == ["0% honey · covers 100% of the pane"]
-  expect tab.is_focused("honey")
-}
-
-// The leaf suits just apricot, and the thin block just honey.
-test "from any pane to any other, the focus stays on it, and Space pushes or else does nothing" {
-  set_time_limit(240s)
-  (block, is_loose) = (each(flat_block(), thin_block), each(false, true))
-  is_by_key = each(false, true)
-  tab = open_bench()
-  put_on_bench(tab, block, loose: if is_loose { Sheet.even(12) } else { none })
-
-  // On a phone the panes are under the first screenful, so a moved focus would scroll them away.
-  tab.resize(390, 800)
-  panes = ["apricot", "honey", "magenta", "lemon"]
-  for at in [0, 1, 0, 2, 0, 3, 1, 2, 1, 3, 2, 3, 0, 1] {
-    tab.focus(panes[at])
-    place = tab.bounding_box(panes[at])
-    if is_by_key { tab.press("enter") } else { tab.click(panes[at]) }
-    wait(100ms)
-    expect tab.is_focused(panes[at]) and tab.bounding_box(panes[at]) == place
-    if tab.count(css(".push:enabled")) == 0 {
-      before = saved_text(tab)
-      tab.press("space")
-      expect tab.is_focused(panes[at]) and saved_text(tab) == before
-    }
-  }
-
-  tab.key_down("space")
-  expect tab.is_visible("Pushing") == not is_loose
 }

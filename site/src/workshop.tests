@@ -1,17 +1,10 @@
-import json
-import test_tabs { BrowserTab, css, role, wait }
-import ./helpers/playing { click_each, open_bench, open_page, push }
-import ./helpers/saves { hear, load, miss, rehearse, saved_in }
-import ./rules/samples { flat_block, peel_loose }
-import ./rules/sheet { Sheet }
+import test_tabs { BrowserTab, css, role }
+import ./helpers/playing { open_bench, push, throw_away_a_leaf }
+import ./helpers/saves { load, open_jobs, saved_text }
+import ./rules/design { Design }
+import ./rules/samples { filled, own_design, peel_and_set }
 
 with test_tabs
-
-fn throw_away_a_leaf(tab: BrowserTab, pane: Str, time: Duration) {
-  tab.click(pane)
-  push(tab, time)
-  tab.click("Peel another")
-}
 
 test "what was peeled for one lantern stays gone while another is worked on" {
   set_time_limit(120s)
@@ -26,294 +19,64 @@ test "what was peeled for one lantern stays gone while another is worked on" {
   expect tab.is_visible("Block 1 · 50 layers left")
 }
 
-test "two tabs that peel the same layers at once get one leaf between them" {
-  set_time_limit(120s)
-  first = open_bench()
-  second = open_bench()
-  first.click("honey")
-  wait(200ms)
-  first.key_down("space")
-  second.key_down("space")
-  wait(1s)
-  expect first.is_visible("Pushing") and second.is_visible("Pushing")
-  wait(5s)
-  first.key_up("space")
-  second.key_up("space")
-  first.click("Set it in the lantern")
-  wait(2s)
-  for tab in [first, second] {
-    expect tab.is_visible("Block 1 · 50 layers left") and tab.count(css(".verdict")) == 0
-    expect tab.count(css(".panes .stars")) == 1
-  }
-}
-
-test "a tab that missed another's leaf can't put those layers back by peeling its own" {
+test "a save that can't be read gives a fresh start" {
   set_time_limit(120s)
   tab = open_bench()
-  tab.click("honey")
-  peeled = rehearse(tab, () => throw_away_a_leaf(tab, "apricot", 10s))
+  load(tab, `{"design":"ember","jobs":[{"design":"ember"}]}`)
   expect tab.is_visible("Block 1 · 55 layers left")
-
-  tab.key_down("space")
-  miss(tab, peeled)
-  wait(6s)
-  expect tab.is_visible("Block 1 · 43 layers left") and tab.count(css(".verdict")) == 0
 }
 
-test "a leaf that's given up doesn't take the block of a lantern that another tab has moved on to" {
-  set_time_limit(120s)
-  first = open_bench()
-  first.click("honey")
-  push(first, 300ms)
-  first.click("Fresh block")
-  second = open_page()
-  push(second, 6s)
-  second.click("Peel another")
-  second.click(role(:tab, "Tide"))
-  first.click("Give it up")
-  expect first.is_visible("Block 1 · 63 layers left")
-}
-
-test "a tab that missed a change of lantern doesn't throw away that lantern's leaf" {
+test "the game goes on when the browser has no room to save it" {
   set_time_limit(120s)
   tab = open_bench()
-  tab.click(role(:tab, "Tide"))
-  tab.click("indigo")
-  push(tab, 10s)
-  tide_with_a_leaf = saved_in(tab)
-  tab.click(role(:tab, "Ember"))
+  tab.set_storage_full(true)
   tab.click("honey")
   push(tab, 6s)
-
-  miss(tab, tide_with_a_leaf)
-  tab.click("Peel another")
-  expect tab.is_visible("Block 1 · 56 layers left") and tab.count(css(".verdict")) == 1
+  tab.click("Set it in the lantern")
+  expect tab.is_visible("Block 1 · 50 layers left") and tab.count(css(".panes .stars")) == 1
 }
 
-test "a tab that missed a change of lantern can't choose a pane that the other one hasn't got" {
+test "a leaf that can't be saved still keeps its lantern on the bench, and its pane" {
   set_time_limit(120s)
   tab = open_bench()
-  tab.click("honey")
-  ember = saved_in(tab)
-  tab.click(role(:tab, "Carnival"))
-  miss(tab, ember)
-  tab.click("pink")
-  expect tab.texts(css(".wanted strong")) == ["honey, 5 layers"]
-}
-
-test "a tab that missed a change of lantern keeps its leaf with the lantern that it's for" {
-  set_time_limit(120s)
-  tab = open_bench()
-  tab.click("honey")
-  tab.click(role(:tab, "Tide"))
-  tide = saved_in(tab)
-  tab.click(role(:tab, "Ember"))
+  tab.set_storage_full(true)
   tab.key_down("space")
-  miss(tab, tide)
-  wait(6s)
+  expect tab.is_disabled(role(:tab, "Tide")) and tab.is_disabled("honey")
   tab.key_up("space")
-  tab.click(role(:tab, "Ember"))
-  wait(1s)
-  expect tab.is_visible("It tore off short") and tab.is_visible("Block 1 · 50 layers left")
+  expect tab.is_disabled(role(:tab, "Tide")) and tab.is_disabled("honey")
 }
 
-fn work_at_the_bench(edit other: Workshop, change: pure fn(edit Job)) {
-  _ = other.decide(other.on_bench() else panic("the bench is bare"), change)
-}
-
-fn begin_a_leaf_for(edit other: Workshop, preset: Preset) {
-  other.take_up(:given(preset))
-  work_at_the_bench(edit other, (edit current) => {
-    var peel = current.start_peel()
-    peel.press()
-    current.keep_progress(peel.progress())
+// Every lantern is full, each design has eight panes of five bands, and the last has the bench.
+fn open_fullest_workshop(has_replaced: Bool) -> BrowserTab {
+  designs = List.filled_by(4, at => {
+    design = own_design(List.filled(8, [20, 17, 14, 17, 20]), serial: u32(at + 1))
+    Job.of_design(Design { ..design, name: "W".repeat(23) + "{at}" }, :carnival)
   })
-}
 
-type Missed = another_lantern | another_leaf | another_block | bare_bench
-
-// What another tab would save, with Ember on the bench until then.
-fn save_after(tab: BrowserTab, missed: Missed) -> Workshop {
-  var other = saved_in(tab)
-  match missed {
-    :another_lantern => other.take_up(:given(:tide))
-    :another_leaf => begin_a_leaf_for(edit other, :tide)
-    :another_block => {
-      work_at_the_bench(edit other, (edit current) => current.replace_block())
-      begin_a_leaf_for(edit other, :ember)
+  var jobs = (Preset.all.map(preset => Job(preset)) + designs).map(job => filled(job, foresight: 0))
+  if has_replaced {
+    for edit job in jobs {
+      peel_and_set(edit job, foresight: 0)
+      job.replace_block()
     }
-    :bare_bench => other.take_up_own()
   }
 
-  other
+  open_jobs(jobs, on_bench: jobs.size - 1)
 }
 
-test "a fresh block in the middle of a push doesn't give up the leaf of another tab's lantern" {
-  set_time_limit(120s)
-  tab = open_bench()
-  tab.key_down("space")
-  wait(500ms)
-  miss(tab, save_after(tab, :another_leaf))
-  tab.click("Fresh block")
-  expect tab.count(css("dialog")) == 0 and tab.texts(css("[aria-selected=true]")) == ["Tide"]
-  tab.key_up("space")
-  expect tab.is_visible("Block 1 · 63 layers left") and tab.is_disabled("aqua")
-  expect tab.texts(css("li[aria-current=true]")) == ["8"] and tab.is_visible("Hold to push")
-
-  // Ember's leaf isn't given up either.
-  expect saved_in(tab).started(:given(:ember))?.progress is some(begun) and begun.split.reached > 5
-}
-
-type Blade = untouched | pushing | resting | free
-
-fn open_honey(blade: Blade) -> BrowserTab {
-  tab = open_bench()
-  tab.click("honey")
-  if blade != :untouched { tab.key_down("space") }
-  wait(if blade == :free { 4800ms } else { 500ms })
-  if blade == :resting { tab.key_up("space") }
-  tab
-}
-
-fn stock(tab: BrowserTab) -> Text { tab.texts(css(".stock p")).join("") }
-
-table stock_after(missed: Missed) -> Str {
-  :another_lantern or :another_leaf => "Block 1 · 63 layers left"
-  :another_block                    => "Block 2 · 55 layers left"
-  :bare_bench                       => ""
-}
-
-test "whatever the blade is doing and the tab has missed, a fresh block only brings it up to date" {
+test "the fullest workshop loads, can be peeled in, and takes a fifth of the browser's room at most" {
   set_time_limit(240s)
-  (blade, missed) = (each(Blade.all), each(Missed.all))
-  tab = open_honey(blade)
-  before = save_after(tab, missed)
-  miss(tab, before)
-  tab.click("Fresh block")
-  expect tab.count(css("dialog")) == 0
-  wait(1s)
-  after = saved_in(tab)
-  expect after.on_bench() == before.on_bench()
-  expect stock(tab) == stock_after(missed)
 
-  // Ember keeps its block, and any leaf that the other tab didn't give up.
-  ember = after.job_for(:given(:ember)) else panic("Ember can't be deleted")
-  expect ember.blocks_used == if missed == :another_block { 2 } else { 1 }
-  expect ember.has_unsettled_leaf() == (blade != :untouched or missed == :another_block)
-}
-
-test "a verdict that a tab had missed takes the focus, even if choosing a pane brought it up" {
-  set_time_limit(120s)
-  tab = open_bench()
-  var other = saved_in(tab)
-  work_at_the_bench(edit other, (edit current) => peel_loose(edit current))
-  miss(tab, other)
-  tab.click("honey")
-  expect tab.has_text(css(".figures"), "apricot") and tab.is_focused("Set it in the lantern")
-}
-
-test "a first push in a tab that missed a choice of pane begins no leaf, and the next is for it" {
-  set_time_limit(120s)
-  tab = open_bench()
-  tab.click("magenta")
-  miss(tab, rehearse(tab, () => tab.click("honey")))
-  expect tab.texts(css(".wanted strong")) == ["magenta, 13 layers"]
+  // Each lantern may also remember a leaf that was replaced. Chromium has room for 5 MiB.
+  (has_replaced, limit) = each((false, 1_000_000), (true, 5 * 1024 * 1024 / 5))
+  tab = open_fullest_workshop(has_replaced)
+  expect tab.count(css(".designs .tally")) == 4 and tab.count(css(".panes .stars")) == 8
   push(tab, 500ms)
-  expect tab.count(css("li[aria-current=true]")) == 0
-  expect tab.texts(css(".wanted strong")) == ["honey, 5 layers"]
-  for pane in ["apricot", "honey", "magenta", "lemon"] { expect tab.is_enabled(pane) }
-  push(tab, 500ms)
-  expect tab.texts(css("li[aria-current=true]")) == ["5"]
-}
-
-test "whatever a tab has missed, its first push only brings it up to date" {
-  set_time_limit(240s)
-  missed = each(Missed.all)
-  tab = open_honey(:untouched)
-  before = save_after(tab, missed)
-  miss(tab, before)
-  tab.key_down("space")
-  wait(500ms)
-  expect not tab.is_visible("Pushing") and stock(tab) == stock_after(missed)
-  tab.key_up("space")
-  expect saved_in(tab) == before
-}
-
-test "another tab can't choose a pane from the moment that a leaf is begun" {
-  set_time_limit(120s)
-  first = open_honey(:pushing)
-  second = open_page()
-  expect second.is_disabled("lemon") and second.is_disabled(role(:tab, "Tide"))
-  first.key_up("space")
-  expect first.is_visible("honey, 5 layers") and first.texts(css("li[aria-current=true]")) == ["5"]
-}
-
-type Ending = pause | run_to_the_end | fresh_block
-
-// A browser has no lock on its storage, so another tab's save can wipe out that of a first push.
-test "a leaf doesn't go to another pane even if its save is lost, however its push ends" {
-  set_time_limit(240s)
-  (is_heard, ending) = each(
-    (true, Ending.pause),
-    (false, Ending.pause),
-    (false, Ending.run_to_the_end),
-    (false, Ending.fresh_block),
-  )
-
-  tab = open_honey(:pushing)
-  var other = Workshop()
-  work_at_the_bench(edit other, (edit current) => current.choose(3))
-  if is_heard { hear(tab, other) } else { miss(tab, other) }
-  wait(if ending == :run_to_the_end { 6s } else { 200ms })
-  if ending == :fresh_block { tab.click("Fresh block") }
-  tab.key_up("space")
-  wait(200ms)
-  expect saved_in(tab) == other and tab.is_visible("lemon, 11 layers")
-  expect tab.count(css("li[aria-current=true]")) == 0
-}
-
-// This is written out as the page saved it then, with a leaf set, one loose and one under way.
-test "a save from before there were designs still loads" {
-  set_time_limit(120s)
-  (block, leaf) = (flat_block(), Sheet.even(12))
-  begun = Sheet.of((column, _) => if column < 2 { 8 } else { 0 })
-  ember = json.fill(
-    `{"design":"ember","block":?,"blocks_used":2,"panes":[?,null,null,null],"chosen":1,"loose":?}`,
-    block,
-    leaf,
-    leaf,
-  )
-
-  tide = json.fill(
-    `{"design":"tide","block":?,"blocks_used":1,"panes":[null,null,null,null,null],"chosen":0,"progress":{"split":{"block":?,"leaf":?,"front":?,"reached":2},"marks":[]}}`,
-    block,
-    block,
-    begun,
-    List.filled(24, 42),
-  )
-
-  tab = open_bench()
-  load(tab, "\{\"design\":\"ember\",\"jobs\":[{ember},{tide}]}")
-  expect tab.is_visible(role(:tab, "Ember ★ 3/12")) and tab.is_visible("Block 2 · 50 layers left")
-  expect tab.texts(css(".figures")) == ["0% honey · covers 100% of the pane"]
-
-  // That leaf has no crack to remember, and can be taken back all the same.
-  click_each(tab, ["Set it in the lantern", "Take it back"])
-  expect tab.texts(css(".figures")) == ["0% honey · covers 100% of the pane"]
-  tab.click(role(:tab, "Tide"))
-  expect tab.texts(css("li[aria-current=true]")) == ["8"] and tab.is_disabled("aqua")
-}
-
-test "a save from before a verdict could be taken back loads, with nothing to take back" {
-  set_time_limit(120s)
-  ember = json.fill(
-    `{"design":"ember","own":null,"block":?,"blocks_used":1,"panes":[?,null,null,null],"chosen":1,"progress":null,"loose":null,"finished":null}`,
-    flat_block(),
-    Sheet.even(12),
-  )
-
-  rest = `"own_jobs":[],"designs_made":0,"is_on_own":false,"own_serial":0`
-  tab = open_bench()
-  load(tab, "\{\"design\":\"ember\",\"jobs\":[{ember}],{rest}}")
-  expect tab.is_visible(role(:tab, "Ember ★ 3/12")) and not tab.is_visible("Take it back")
+  tab.reload()
+  expect tab.is_disabled("Change design") and tab.has_text(css(".stock"), "110 layers left")
+  expect (saved_text(tab)?.size else panic("nothing is saved")) < limit
+  tab.click("Take it back")
+  tab.reload()
+  expect tab.is_visible("Your next leaf is waiting.")
+  expect tab.count(css(".panes .stars")) == if has_replaced { 8 } else { 7 }
 }

@@ -7,7 +7,7 @@ import ../helpers/playing { open_bench, push }
 import ../helpers/saves { put_on_bench }
 import ../rules/block { Flaw, Span }
 import ../rules/samples { flat_block }
-import ../rules/sheet { Column, Lane, Layers, lanes }
+import ../rules/sheet { Column, Layers, lanes }
 
 with test_tabs
 

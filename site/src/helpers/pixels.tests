@@ -1,4 +1,5 @@
-// A player's eyes. The places are the tests' own figures, and aren't taken from the drawing code.
+// Reads colors back from the canvases. The places are the tests' own figures, and aren't taken from
+// the drawing code.
 import test_tabs { BrowserTab, css, wait }
 import ../art/easel { Frame }
 import ../art/grain { corner }

@@ -1,4 +1,4 @@
-// A player's hands.
+// What a player does at the page.
 import test_tabs { BrowserTab, css, open_blank_tab, wait }
 
 pub fn open_page(has_touch_screen: Bool = false) -> BrowserTab {
@@ -26,6 +26,12 @@ pub fn push(tab: BrowserTab, time: Duration) {
   tab.key_up("space")
 }
 
+pub fn throw_away_a_leaf(tab: BrowserTab, pane: Str, time: Duration) {
+  tab.click(pane)
+  push(tab, time)
+  tab.click("Peel another")
+}
+
 pub fn wait_for_aim(tab: BrowserTab, aim: Str) {
   while not tab.is_visible(aim) { wait(50ms) }
 }
@@ -45,3 +51,6 @@ pub fn peel_straight(tab: BrowserTab) {
     wait(1s)
   }
 }
+
+// What the verdict says, a line at a time.
+pub fn findings(tab: BrowserTab) -> List<Text> { tab.texts(css(".findings :is(h2, p, small)")) }
